@@ -1,0 +1,16 @@
+// Why a line was refused. A refused command changes nothing.
+
+pub table Refusal | reason: Str {
+  bad_command     | "that isn't a command"
+  bad_name        | "a name is 1 to 32 lower-case letters, digits or hyphens"
+  line_too_long   | "that line is too long"
+  not_joined      | "begin with: join HOUSE NAME"
+  already_joined  | "you're already in a house"
+  name_taken      | "someone in that house has that name"
+  house_full      | "that house has no room for another player"
+  server_full     | "the relay is full, so try again later"
+  too_far_behind  | "you aren't reading what you're sent"
+  shutting_down   | "the relay is shutting down"
+}
+
+pub fn Refusal.line(self) -> Text { "error {@name} {@reason}\n" }

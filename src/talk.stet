@@ -1,0 +1,80 @@
+// Handles one connection: it reads the client's commands, and sends what's in its outbox.
+import net
+import shared_state
+import tasks
+import server/listener
+import ./command
+import ./refusal { Refusal }
+import ./state { Seat, Shared }
+
+const max_line_size = 512
+
+pub const options: listener.Options = listener.Options {
+  shutdown_timeout: 4s,
+  files_per_connection: 0,
+  limits: tasks.Limits { cpu: :per_slice(10s), memory: 32 << 20 },
+}
+
+// However a connection ends, even in a panic, its Joined is dropped, and that frees the seat.
+unique type Joined { seat: Seat } cleanup leave(seat)
+
+fn leave(seat: Seat) {
+  shared_state.change(Shared, (state, tx) => state.leave(edit tx, seat))
+}
+
+pub fn handle_connection(edit connection: listener.Connection) {
+  connection.mark_idle()
+
+  // A bad first line closes the connection, since the client may be speaking some other protocol.
+  line = connection.read_line(max_line_size)
+  joined = join(line) catch refusal { return connection.send(refusal.line()) }
+
+  // A player may keep silent for as long as they dare. TCP keepalive drops a dead connection.
+  connection.idle_timeout = forever
+  connection.read_timeout = 60s
+  serve_player(edit connection, joined.seat)
+}
+
+fn join(line: [u8]) -> Joined fails Refusal {
+  :join(house, player) = command.parse(line) else fail Refusal.not_joined
+  seat = Seat { house, player }
+  shared_state.change(Shared, (state, tx) => state.join(edit tx, seat))
+  Joined { seat }
+}
+
+fn serve_player(edit connection: listener.Connection, seat: Seat) {
+  loop {
+    outbox = shared_state.change(Shared, (state, _) => state.take_output(seat))
+    for part in outbox.parts { connection.send(part.value) }
+    if outbox.has_overflowed { return }
+
+    connection.mark_idle()
+    line = connection.read_line_or(
+      max_line_size,
+      state.output_added(seat.house),
+      () => shared_state.read(Shared, state => state.has_output(seat)),
+    ) else continue
+
+    if line.trim().is_empty() { continue }
+    {
+      match command.parse(line) {
+        :join(_, _) => fail Refusal.already_joined
+        :quit => return
+      }
+    } catch Refusal(refusal) {
+      connection.send(refusal.line())
+    }
+  }
+}
+
+// The listener calls this whenever a connection ends, unless handle_connection returned normally.
+pub fn send_goodbye(socket: net.Conn, reason: listener.EndReason) {
+  refusal: Refusal = match reason {
+    :full => :server_full
+    :too_long => :line_too_long
+    :draining => :shutting_down
+    :idle | :stopped(_) | :closed | :aborted => return
+  }
+
+  _ = Net.write(socket, refusal.line())
+}
