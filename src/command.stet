@@ -2,12 +2,13 @@
 import ./names { Name }
 import ./refusal { Refusal }
 
-pub type Command = join(house: Name, player: Name) | quit
+pub type Command = join(house: Name, player: Name) | map | quit
 
 pub fn parse(line: [u8]) -> Command fails Refusal {
   text = line.utf8() else fail Refusal.bad_command
   match text.words().list() {
     ["join", house, player] => :join(parse_name(house), parse_name(player))
+    ["map"] => :map
     ["quit"] => :quit
     else => fail Refusal.bad_command
   }

@@ -1,22 +1,26 @@
-// voices --listen HOST:PORT
+// voices --listen HOST:PORT [--plan FILE]
 //
 // A relay for a haunted house game. README.md describes its protocol.
 
 import cli
+import io
 import net
 import tasks
+import server/config
 import server/listener
+import ./plan { Plan }
 import ./state { Shared }
 import ./talk
 
 data Options is cli.Cli {
   listen: net.Address,  // where players connect
+  plan: cli.File?,      // a floor plan to use in place of the built-in one
 }
 
-// The exit code is 2 for a bad option, and 1 for any other failure.
+// The exit code is 2 for a bad option or a bad plan, and 1 for any other failure.
 fn main() {
-  Options { listen: address } = cli.read<Options>("voices")
-  with Shared = state.new() {
+  Options { listen: address, plan: plan_file } = cli.read<Options>("voices")
+  with Shared = state.new(load_plan(plan_file)) {
     has_listened = listener.serve(
       address.host,
       address.port,
@@ -26,5 +30,12 @@ fn main() {
       talk.send_goodbye,
     )
     if not has_listened { tasks.quit(1) }
+  }
+}
+
+fn load_plan(given: cli.File?) -> Plan {
+  file = given else return plan.built_in()
+  plan.parse(io.read_text(file.path())) catch e {
+    fail config.exit_error(2, "can't use the floor plan: {e}")
   }
 }

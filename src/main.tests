@@ -3,8 +3,20 @@
 import tasks
 import server/scenarios { checkpoint, close, send_sigterm, wait, write_bytes }
 
+// Four rooms in a row.
+const corridor = """
+  doorway ab a b open
+  doorway bc b c archway
+  doorway cd c d open
+  """
+
 fn with_server(scenario: fn()) {
-  scenarios.run(main, settings: ["--listen", "127.0.0.1:8090"], scenario)
+  scenarios.run(
+    main,
+    settings: ["--listen", "127.0.0.1:8090", "--plan", "test.plan"],
+    files: [("test.plan", corridor)],
+    scenario,
+  )
 }
 
 // Sends text on the named connection, which stays open, and returns what arrives at once.
@@ -84,5 +96,12 @@ test "a silent player stays, and doesn't hold up a shutdown" with scenarios {
     expect since.exit_codes() == [0]
     elapsed_ms = checkpoint().at - since.at
     expect elapsed_ms < 1000
+  })
+}
+
+test "the map is the plan that the relay was given" with scenarios {
+  with_server(() => {
+    _ = send("ayu", "join rumah ayu\n")
+    expect send("ayu", "map\n") == "map ab a b open\nmap bc b c archway\nmap cd c d open\n"
   })
 }

@@ -5,6 +5,7 @@ import tasks
 import ./house { House }
 import ./names { Name }
 import ./outbox { Outbox }
+import ./plan { Plan }
 import ./refusal { Refusal }
 
 const max_houses = 250
@@ -12,14 +13,16 @@ const house_changed = tasks.Notify.new()
 
 pub shared port Shared = SharedState<State>
 
-pub type State { houses: Table<Text, House> = Table() }
+pub type State { pub readonly plan: Frozen<Plan>, houses: Table<Text, House> = Table() }
 
 // One player's place in one house.
 pub data Seat { house: Name, player: Name }
 
 fn State.visit_tables(edit self, edit visitor: Visitor) { @houses.visit(edit visitor) }
 
-pub fn new() -> SharedState<State> { shared_state.new(State {}, State.visit_tables) }
+pub fn new(take plan: Plan) -> SharedState<State> {
+  shared_state.new(State { plan: Frozen.of(plan) }, State.visit_tables)
+}
 
 // This is woken whenever the house's members may have something new to be sent.
 pub fn output_added(house: Str) -> tasks.Notify { house_changed.derive_from_text(house) }

@@ -59,6 +59,7 @@ fn serve_player(edit connection: listener.Connection, seat: Seat) {
     {
       match command.parse(line) {
         :join(_, _) => fail Refusal.already_joined
+        :map => connection.send(shared_state.read(Shared, state => state.plan.map_lines()))
         :quit => return
       }
     } catch Refusal(refusal) {

@@ -1,0 +1,100 @@
+// A floor plan: its rooms, the doorways between them, and which doors are closed.
+import ./names { Name }
+
+// The lamp, the creature and the players each start in a different room.
+const min_rooms = 3
+
+pub type RoomId = Size     // A position in a Plan's rooms.
+pub type DoorwayId = Size  // A position in a Plan's doorways.
+
+// An archway has no door to close.
+pub type Door = archway | open | closed
+
+pub data Doorway { name: Name, a: RoomId, b: RoomId, door: Door }
+
+pub fn Doorway.touches(self, room: RoomId) -> Bool { @a == room or @b == room }
+
+// The room on the far side, for someone in a room that this doorway touches.
+pub fn Doorway.beyond(self, room: RoomId) -> RoomId {
+  if @a == room { @b } else { @a }
+}
+
+pub type Plan { pub readonly rooms: List<Name>, pub readonly doorways: List<Doorway> }
+
+// The plan in the form that `parse` reads, with `map` in place of `doorway`.
+pub fn Plan.map_lines(self) -> Text {
+  @doorways.map(way => "map {way.name} {@rooms[way.a]} {@rooms[way.b]} {way.door.name}\n").join("")
+}
+
+pub type PlanError =
+  | bad_line(Int)
+  | name_in_use(Int)
+  | leads_nowhere(Int)
+  | too_few_rooms
+  | cut_off(Name)
+
+PlanError is Shown {
+  fn text(self) -> LogLine {
+    match self {
+      :bad_line(n) => "line {n} isn't `doorway NAME ROOM ROOM archway|open|closed`"
+      :name_in_use(n) => "line {n} gives a doorway a name that's already in use"
+      :leads_nowhere(n) => "line {n} joins a room to itself"
+      :too_few_rooms => "a plan needs at least {min_rooms} rooms"
+      :cut_off(room) => "there's no way from the first room to {room}"
+    }
+  }
+}
+
+const built_in_text: [u8] = embed "rumah.plan"
+
+pub fn built_in() -> Plan {
+  parse(built_in_text.utf8_lossy()) catch _ { panic("the built-in plan is valid") }
+}
+
+// Each line declares a doorway, and a room exists once a doorway names it.
+pub fn parse(text: Str) -> Plan fails PlanError {
+  var plan = Plan { rooms: [], doorways: [] }
+  for index, line in text.lines() {
+    (content, _) = line.cut('#')
+    if not content.is_blank() { plan.add_doorway(content, index + 1) }
+  }
+
+  if plan.rooms.size < min_rooms { fail PlanError.too_few_rooms }
+  if plan.first_room_cut_off() is some(room) { fail PlanError.cut_off(plan.rooms[room]) }
+  plan
+}
+
+fn Plan.add_doorway(edit self, line: Str, number: Int) fails PlanError {
+  bad_line = PlanError.bad_line(number)
+  ["doorway", label, first, second, state] = line.words().list() else fail bad_line
+  name = Name.of(label) else fail bad_line
+  door = Door.from_name(state) else fail bad_line
+  a = @find_or_add_room(Name.of(first) else fail bad_line)
+  b = @find_or_add_room(Name.of(second) else fail bad_line)
+  if a == b { fail PlanError.leads_nowhere(number) }
+
+  // The protocol says `here` in place of a doorway, for a voice in the listener's own room.
+  if name == "here" or @doorways.any(way => way.name == name) { fail PlanError.name_in_use(number) }
+  @doorways.push(Doorway { name, a, b, door })
+}
+
+fn Plan.find_or_add_room(edit self, name: Name) -> RoomId {
+  if @rooms.find(name) is some(room) { return room }
+  @rooms.push(name)
+  @rooms.size - 1
+}
+
+fn Plan.first_room_cut_off(self) -> RoomId? {
+  var reached = Set<RoomId>.of([0]), to_visit: List<RoomId> = [0]
+  while to_visit.pop() is some(room) {
+    for way in @doorways {
+      if way.touches(room) and reached.add(way.beyond(room)) { to_visit.push(way.beyond(room)) }
+    }
+  }
+
+  for room in 0..@rooms.size {
+    if not reached.has(room) { return room }
+  }
+
+  none
+}
