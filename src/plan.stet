@@ -21,6 +21,16 @@ pub fn Doorway.beyond(self, room: RoomId) -> RoomId {
 
 pub type Plan { pub readonly rooms: List<Name>, pub readonly doorways: List<Doorway> }
 
+pub fn Plan.doorways_of(self, room: RoomId) -> List<DoorwayId> {
+  List<DoorwayId>.filled_by(@doorways.size, id => id).filter(id => @doorways[id].touches(room))
+}
+
+pub fn Plan.swing(edit self, doorway: DoorwayId, is_closed: Bool) {
+  require doorway < @doorways.size and @doorways[doorway].door is not :archway
+
+  @doorways[doorway].door = if is_closed { :closed } else { :open }
+}
+
 // The plan in the form that `parse` reads, with `map` in place of `doorway`.
 pub fn Plan.map_lines(self) -> Text {
   @doorways.map(way => "map {way.name} {@rooms[way.a]} {@rooms[way.b]} {way.door.name}\n").join("")

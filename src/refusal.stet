@@ -8,6 +8,11 @@ pub table Refusal | reason: Str {
   already_joined  | "you're already in a house"
   name_taken      | "someone in that house has that name"
   house_full      | "that house has no room for another player"
+  taken           | "the creature has you, so wait for the replay"
+  no_such_doorway | "this room has no doorway of that name"
+  no_door         | "that's an archway, with no door"
+  door_open       | "that door is open"
+  door_closed     | "that door is closed"
   server_full     | "the relay is full, so try again later"
   too_far_behind  | "you aren't reading what you're sent"
   shutting_down   | "the relay is shutting down"

@@ -1,0 +1,128 @@
+// The rules of one night. The players wake apart, and escape if they all gather at the lamp.
+// Nothing here waits or reads a clock: the caller passes the time, and collects what happened.
+import random { Rng }
+import ./event { Ending, Entry, Event, Letter, Notice, View }
+import ./names { Name }
+import ./plan { DoorwayId, Plan, RoomId }
+import ./refusal { Refusal }
+
+pub type Action = go(doorway: Name) | open(doorway: Name) | close(doorway: Name)
+
+type Player { name: Name, room: RoomId }
+
+pub type Night {
+  plan: Plan,
+  lamp: RoomId,
+  players: List<Player>,  // those who are still in the house
+  rng: Rng,
+  length: Duration,
+  now: Duration = 0s,
+  entries: List<Entry> = [],  // what has happened since the last `take_entries`
+}
+
+// Players share a room only if there are too few to go around.
+pub fn Night.new(take plan: Plan, names: [Name], length: Duration, seed: Int) -> Night {
+  var rng = random.new(seed), rooms = List<RoomId>.filled_by(plan.rooms.size, room => room)
+  rng.shuffle(edit rooms)
+  (lamp, beds) = (rooms[0], rooms[2..])
+  players = List.filled_by(names.size, i => Player { name: names[i], room: beds[i % beds.size] })
+
+  var night = Night { plan, lamp, players, rng, length }
+  for player in copy night.players { night.record(:woke(player.name, player.room)) }
+  night
+}
+
+pub fn Night.take_entries(edit self) -> List<Entry> { replace(edit @entries, []) }
+
+pub fn Night.ending(self) -> Ending? {
+  if @players.is_empty() { return :nobody_left }
+  if @players.all(player => player.room == @lamp) {
+    return :escaped(@players.map(player => player.name))
+  }
+
+  if @now >= @length { :dawn } else { none }
+}
+
+// When something will next happen by itself.
+pub fn Night.next_due(self) -> Duration { @length }
+
+pub fn Night.advance(edit self, now: Duration) { @now = now }
+
+pub fn Night.look(self, name: Name) -> View fails Refusal { @view(@players[@find_player(name)]) }
+
+pub fn Night.act(edit self, name: Name, action: Action, now: Duration) fails Refusal {
+  at = @find_player(name)
+  room = @players[at].room
+  @now = now
+  match action {
+    :go(doorway) => @go(at, @find_doorway(room, doorway))
+    :open(doorway) => @swing(name, @find_doorway(room, doorway), is_closed: false)
+    :close(doorway) => @swing(name, @find_doorway(room, doorway), is_closed: true)
+  }
+}
+
+pub fn Night.leave(edit self, name: Name, now: Duration) {
+  @now = now
+  @players.retain(player => player.name != name)
+}
+
+fn Night.find_player(self, name: Name) -> Size fails Refusal {
+  @players.find_where(player => player.name == name) else fail Refusal.taken
+}
+
+fn Night.find_doorway(self, room: RoomId, name: Name) -> DoorwayId fails Refusal {
+  @plan.doorways.find_where(way => way.name == name and way.touches(room))
+    else fail Refusal.no_such_doorway
+}
+
+fn Night.go(edit self, at: Size, doorway: DoorwayId) fails Refusal {
+  way = @plan.doorways[doorway]
+  if way.door is :closed { fail Refusal.door_closed }
+  to = way.beyond(@players[at].room)
+  @players[at].room = to
+  @record(:moved(@players[at].name, doorway, to))
+}
+
+fn Night.swing(edit self, name: Name, doorway: DoorwayId, is_closed: Bool) fails Refusal {
+  match @plan.doorways[doorway].door {
+    :archway => fail Refusal.no_door
+    :open => if not is_closed { fail Refusal.door_open }
+    :closed => if is_closed { fail Refusal.door_closed }
+  }
+
+  @plan.swing(doorway, is_closed)
+  @record(:swung(name, doorway, @plan.doorways[doorway].door))
+}
+
+// Call this once the event has taken effect.
+fn Night.record(edit self, take event: Event) {
+  letters =
+    @players.filter_map(player => Letter { to: player.name, notice: try @perceive(player, event) })
+  @entries.push(Entry { at: @now, event, letters })
+}
+
+// All that a player learns of an event comes from here.
+fn Night.perceive(self, player: Player, event: Event) -> Notice? {
+  match event {
+    :woke(name, _) | :moved(name, _, _) if name == player.name => :view(@view(player))
+    :woke(_, _) => none
+    :moved(name, doorway, to) => {
+      if not @plan.doorways[doorway].touches(player.room) { return none }
+      if player.room == to { :came(name, doorway) } else { :went(name, doorway) }
+    }
+    :swung(_, doorway, door) => {
+      if @plan.doorways[doorway].touches(player.room) { :door(doorway, door) } else { none }
+    }
+  }
+}
+
+fn Night.view(self, player: Player) -> View {
+  View {
+    room: player.room,
+    has_lamp: player.room == @lamp,
+    others: @players
+      .filter(other => other.room == player.room and other.name != player.name)
+      .map(other => other.name),
+    doors: @plan.doorways_of(player.room).map(doorway => (doorway, @plan.doorways[doorway].door)),
+  }
+}
