@@ -22,4 +22,4 @@ pub data Letter { to: Name, notice: Notice }
 // An event, its time since the night began, and what each player was told of it.
 pub data Entry { at: Duration, event: Event, letters: List<Letter> }
 
-pub type Ending = escaped(List<Name>) | dawn | nobody_left
+pub type Ending = escaped(List<Name>) | dawn | nobody_left | relay_fault

@@ -1,38 +1,111 @@
-// One party of players, and what each of them has yet to be sent.
+// One party of players, the night that they're playing, and what each has yet to be sent.
+import ./command { Play }
+import ./event { Ending }
+import ./lines
 import ./names { Name }
+import ./night { Night }
 import ./outbox { Outbox }
+import ./plan { Plan }
 import ./refusal { Refusal }
 
+const min_players = 2
 const max_members = 8
+
+// What every night is played with. With a seed, each night starts the same way.
+pub data Settings { plan: Plan, night_length: Duration, seed: Int? }
+
+type Round { night: Night, began: MonotonicTime }
 
 type Member { name: Name, outbox: Outbox = Outbox() }
 
-pub type House { members: List<Member> = [] }
+pub type House { members: List<Member> = [], round: Round? = none }
 
 pub fn House.new() -> House { House {} }
 
 pub fn House.is_empty(self) -> Bool { @members.is_empty() }
 
 pub fn House.join(edit self, name: Name) fails Refusal {
+  if @round is not none { fail Refusal.night_under_way }
   if @members.any(member => member.name == name) { fail Refusal.name_taken }
   if @members.size >= max_members { fail Refusal.house_full }
   @members.push(Member { name })
   @announce_party()
 }
 
-pub fn House.leave(edit self, name: Name) {
+pub fn House.leave(edit self, name: Name, now: MonotonicTime) {
   @members.retain(member => member.name != name)
   @announce_party()
+  edit round = @round else return
+  round.night.leave(name, now - round.began)
+  @deliver()
 }
 
-pub fn House.has_output(self, name: Name) -> Bool { not @member(name).outbox.parts.is_empty() }
+pub fn House.play(edit self, name: Name, play: Play, settings: Settings, now: MonotonicTime)
+    fails Refusal {
+  match play {
+    :start => @start(settings, now)
+    :look => {
+      round = @round else fail Refusal.no_night
+      view = lines.of_notice(round.night.plan, :view(round.night.look(name)))
+      find_member(edit @members, name).outbox.add(Frozen.of(view))
+    }
+    :act(action) => {
+      edit round = @round else fail Refusal.no_night
+      round.night.act(name, action, now - round.began)
+      @deliver()
+    }
+  }
+}
+
+pub fn House.next_due(self) -> MonotonicTime? {
+  round = try @round
+  round.began + round.night.next_due()
+}
+
+pub fn House.advance(edit self, now: MonotonicTime) {
+  edit round = @round else return
+  round.night.advance(now - round.began)
+  @deliver()
+}
+
+pub fn House.end_night(edit self, ending: Ending) {
+  if @round.take() is none { return }
+  @tell_everyone(lines.of_ending(ending))
+}
+
+pub fn House.has_output(self, name: Name) -> Bool {
+  not find_member(@members, name).outbox.parts.is_empty()
+}
 
 pub fn House.take_output(edit self, name: Name) -> Outbox {
-  replace(edit @member(name).outbox, Outbox())
+  replace(edit find_member(edit @members, name).outbox, Outbox())
 }
 
-fn House.member(self, name: Name) -> edit Member {
-  @members.first_where(member => member.name == name) else panic("a member stays until they leave")
+fn House.start(edit self, settings: Settings, now: MonotonicTime) fails Refusal {
+  if @round is not none { fail Refusal.night_under_way }
+  if @members.size < min_players { fail Refusal.too_few_players }
+  seed = settings.seed else Random.below(Int.max_value())
+  night = Night(settings.plan, @members.map(member => member.name), settings.night_length, seed)
+  @round = Round { night, began: now }
+  @tell_everyone("night {settings.night_length.seconds()}\n")
+  @deliver()
+}
+
+// Sends each player what they were told of the latest events, and ends the night if it's over.
+fn House.deliver(edit self) {
+  edit round = @round else return
+  for entry in round.night.take_entries() {
+    for letter in entry.letters {
+      text = lines.of_notice(round.night.plan, letter.notice)
+      find_member(edit @members, letter.to).outbox.add(Frozen.of(text))
+    }
+  }
+
+  if round.night.ending() is some(ending) { @end_night(ending) }
+}
+
+fn find_member(members: [Member], name: Name) -> edit Member {
+  members.first_where(member => member.name == name) else panic("a member stays until they leave")
 }
 
 fn House.announce_party(edit self) {

@@ -1,4 +1,4 @@
-// voices --listen HOST:PORT [--plan FILE]
+// voices --listen HOST:PORT [--plan FILE] [--night 10m] [--seed N]
 //
 // A relay for a haunted house game. README.md describes its protocol.
 
@@ -8,19 +8,25 @@ import net
 import tasks
 import server/config
 import server/listener
+import ./house { Settings }
 import ./plan { Plan }
 import ./state { Shared }
 import ./talk
+import ./timer
+
+type NightLength = Duration where it >= 1s
 
 data Options is cli.Cli {
-  listen: net.Address,  // where players connect
-  plan: cli.File?,      // a floor plan to use in place of the built-in one
+  listen: net.Address,       // where players connect
+  plan: cli.File?,           // a floor plan to use in place of the built-in one
+  night: NightLength = 10m,  // how long it is until dawn
+  seed: Int?,                // makes every night start the same way, for trying things out
 }
 
 // The exit code is 2 for a bad option or a bad plan, and 1 for any other failure.
 fn main() {
-  Options { listen: address, plan: plan_file } = cli.read<Options>("voices")
-  with Shared = state.new(load_plan(plan_file)) {
+  Options { listen: address, plan: plan_file, night, seed } = cli.read<Options>("voices")
+  with Shared = state.new(Settings { plan: load_plan(plan_file), night_length: night, seed }) {
     has_listened = listener.serve(
       address.host,
       address.port,
@@ -28,6 +34,7 @@ fn main() {
       port => Console.line("listening on {address.line_with_port(port)}"),
       talk.handle_connection,
       talk.send_goodbye,
+      background: timer.run,
     )
     if not has_listened { tasks.quit(1) }
   }

@@ -10,10 +10,13 @@ const corridor = """
   doorway cd c d open
   """
 
+// With this seed, ayu wakes in b and budi in c, and the lamp is in a.
+const seed = 1
+
 fn with_server(scenario: fn()) {
   scenarios.run(
     main,
-    settings: ["--listen", "127.0.0.1:8090", "--plan", "test.plan"],
+    settings: ["--listen", "127.0.0.1:8090", "--plan", "test.plan", "--seed", "{seed}"],
     files: [("test.plan", corridor)],
     scenario,
   )
@@ -25,6 +28,13 @@ fn send(connection: Str, text: Str) -> Text {
 }
 
 fn receive(connection: Str) -> Text { send(connection, "") }
+
+// Starts a night for ayu and budi, and returns what each of them is sent.
+fn start_night() -> (Text, Text) {
+  for name in ["ayu", "budi"] { _ = send(name, "join rumah {name}\n") }
+  _ = receive("ayu")
+  (send("ayu", "start\n"), receive("budi"))
+}
 
 test "a party sees who comes and goes, and other houses don't" with scenarios {
   with_server(() => {
@@ -103,5 +113,67 @@ test "the map is the plan that the relay was given" with scenarios {
   with_server(() => {
     _ = send("ayu", "join rumah ayu\n")
     expect send("ayu", "map\n") == "map ab a b open\nmap bc b c archway\nmap cd c d open\n"
+  })
+}
+
+test "two players wake apart, meet, and escape at the lamp" with scenarios {
+  with_server(() => {
+    (ayu, budi) = start_night()
+    expect ayu == "night 600\nroom b\ndoorway ab open a\ndoorway bc archway c\n"
+    expect budi == "night 600\nroom c\ndoorway bc archway b\ndoorway cd open d\n"
+
+    expect send("budi", "go bc\n") == "room b\ndoorway ab open a\ndoorway bc archway c\nwith ayu\n"
+    expect send("ayu", "go ab\n") == "came budi bc\nroom a\ndoorway ab open b\nlamp\n"
+    expect send("ayu", "close ab\nlook\n") == "door ab closed\nroom a\ndoorway ab closed b\nlamp\n"
+    expect send("budi", "go ab\n")
+      == "went ayu ab\ndoor ab closed\nerror door_closed that door is closed\n"
+    expect send("budi", "open ab\ngo ab\n").ends_with("lamp\nwith ayu\nend escaped ayu budi\n")
+  })
+}
+
+test "a night needs two players, and nobody joins or restarts it" with scenarios {
+  with_server(() => {
+    _ = send("alone", "join villa ayu\n")
+    expect send("alone", "start\n").starts_with("error too_few_players ")
+    expect send("alone", each("look\n", "go ab\n")).starts_with("error no_night ")
+
+    _ = start_night()
+    expect send("budi", "start\n").starts_with("error night_under_way ")
+    expect send("citra", "join rumah citra\n").starts_with("error night_under_way ")
+  })
+}
+
+test "dawn comes on time, and then the party can play again" with scenarios {
+  with_server(() => {
+    _ = start_night()
+    _ = send("budi", "go bc\n")  // They're safe together.
+    wait(598s)
+    expect not receive("ayu").contains("end ")
+    wait(2s)
+    expect receive("ayu").contains("end dawn\n")
+    expect send("ayu", "start\n").starts_with("night 600\n")
+  })
+}
+
+test "if two players close one door at once, it closes once" with scenarios {
+  with_server(() => {
+    _ = start_night()
+    _ = send("budi", "go bc\n")
+    _ = receive("ayu")
+    players = ["ayu", "budi"]
+    replies = simulate(only: [], () => tasks.map_index(2, i => send(players[i], "close ab\n")))
+    expect replies.all(reply => reply.count("door ab closed\n") == 1)
+    expect replies.count(reply => reply.contains("error door_closed ")) == 1
+  })
+}
+
+test "a house that everyone leaves in the night is closed" with scenarios {
+  with_server(() => {
+    _ = start_night()
+    close("ayu")
+    expect receive("budi") == "party budi\n"
+    close("budi")
+    wait(11m)
+    expect send("citra", "join rumah citra\n") == "party citra\n"
   })
 }

@@ -11,7 +11,7 @@ pub type Action = go(doorway: Name) | open(doorway: Name) | close(doorway: Name)
 type Player { name: Name, room: RoomId }
 
 pub type Night {
-  plan: Plan,
+  pub readonly plan: Plan,
   lamp: RoomId,
   players: List<Player>,  // those who are still in the house
   rng: Rng,

@@ -8,6 +8,9 @@ pub table Refusal | reason: Str {
   already_joined  | "you're already in a house"
   name_taken      | "someone in that house has that name"
   house_full      | "that house has no room for another player"
+  night_under_way | "wait until this night is over"
+  too_few_players | "a night needs at least two players"
+  no_night        | "the night hasn't begun, so send: start"
   taken           | "the creature has you, so wait for the replay"
   no_such_doorway | "this room has no doorway of that name"
   no_door         | "that's an archway, with no door"

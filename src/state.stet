@@ -2,26 +2,27 @@
 // state stays as it was and the other connections carry on.
 import shared_state { SharedState, Table, Tx, Visitor }
 import tasks
-import ./house { House }
+import ./command { Play }
+import ./house { House, Settings }
 import ./names { Name }
 import ./outbox { Outbox }
-import ./plan { Plan }
 import ./refusal { Refusal }
 
 const max_houses = 250
 const house_changed = tasks.Notify.new()
+pub const night_started = tasks.Notify.new()
 
 pub shared port Shared = SharedState<State>
 
-pub type State { pub readonly plan: Frozen<Plan>, houses: Table<Text, House> = Table() }
+pub type State { pub readonly settings: Frozen<Settings>, houses: Table<Text, House> = Table() }
 
 // One player's place in one house.
 pub data Seat { house: Name, player: Name }
 
 fn State.visit_tables(edit self, edit visitor: Visitor) { @houses.visit(edit visitor) }
 
-pub fn new(take plan: Plan) -> SharedState<State> {
-  shared_state.new(State { plan: Frozen.of(plan) }, State.visit_tables)
+pub fn new(take settings: Settings) -> SharedState<State> {
+  shared_state.new(State { settings: Frozen.of(settings) }, State.visit_tables)
 }
 
 // This is woken whenever the house's members may have something new to be sent.
@@ -35,11 +36,39 @@ pub fn State.join(edit self, edit tx: Tx, seat: Seat) fails Refusal {
 }
 
 // The last player to leave a house closes it.
-pub fn State.leave(edit self, edit tx: Tx, seat: Seat) {
+pub fn State.leave(edit self, edit tx: Tx, seat: Seat, now: MonotonicTime) {
   edit house = @houses.at_to_edit(seat.house)
-  house.leave(seat.player)
+  house.leave(seat.player, now)
   if house.is_empty() { @houses.remove(seat.house) }
   tx.wake_all(output_added(seat.house))
+}
+
+pub fn State.play(edit self, edit tx: Tx, seat: Seat, play: Play, now: MonotonicTime)
+    fails Refusal {
+  @houses.at_to_edit(seat.house).play(seat.player, play, @settings.value, now)
+  if play is :start { tx.wake_all(night_started) }
+  tx.wake_all(output_added(seat.house))
+}
+
+pub fn State.next_due(self) -> MonotonicTime? {
+  @houses.keys().filter_map(name => @houses.at(name).next_due()).min()
+}
+
+pub fn State.houses_due(self, now: MonotonicTime) -> List<Text> {
+  @houses.keys_where((_, house) => house.next_due() is some(due) and due <= now)
+}
+
+// The house may have closed since it came due.
+pub fn State.advance(edit self, edit tx: Tx, name: Str, now: MonotonicTime) {
+  edit house = @houses.get_to_edit(name) else return
+  house.advance(now)
+  tx.wake_all(output_added(name))
+}
+
+pub fn State.abandon_night(edit self, edit tx: Tx, name: Str) {
+  edit house = @houses.get_to_edit(name) else return
+  house.end_night(:relay_fault)
+  tx.wake_all(output_added(name))
 }
 
 pub fn State.has_output(self, seat: Seat) -> Bool { @houses.at(seat.house).has_output(seat.player) }

@@ -19,7 +19,7 @@ pub const options: listener.Options = listener.Options {
 unique type Joined { seat: Seat } cleanup leave(seat)
 
 fn leave(seat: Seat) {
-  shared_state.change(Shared, (state, tx) => state.leave(edit tx, seat))
+  shared_state.change(Shared, (state, tx) => state.leave(edit tx, seat, Clock.monotonic()))
 }
 
 pub fn handle_connection(edit connection: listener.Connection) {
@@ -59,7 +59,11 @@ fn serve_player(edit connection: listener.Connection, seat: Seat) {
     {
       match command.parse(line) {
         :join(_, _) => fail Refusal.already_joined
-        :map => connection.send(shared_state.read(Shared, state => state.plan.map_lines()))
+        :map => connection.send(shared_state.read(Shared, state => state.settings.plan.map_lines()))
+        :play(play) => shared_state.change(
+          Shared,
+          (state, tx) => state.play(edit tx, seat, play, Clock.monotonic()),
+        )
         :quit => return
       }
     } catch Refusal(refusal) {

@@ -1,0 +1,34 @@
+// The lines that a player is sent while the night lasts. They're made from a Notice and the plan's
+// names alone, so they can't give away anything that the Notice doesn't hold.
+import ./event { Ending, Notice, View }
+import ./plan { Plan }
+
+pub fn of_notice(plan: Plan, notice: Notice) -> Text {
+  match notice {
+    :view(view) => of_view(plan, view)
+    :came(player, doorway) => "came {player} {plan.doorways[doorway].name}\n"
+    :went(player, doorway) => "went {player} {plan.doorways[doorway].name}\n"
+    :door(doorway, door) => "door {plan.doorways[doorway].name} {door.name}\n"
+  }
+}
+
+fn of_view(plan: Plan, view: View) -> Text {
+  var text = "room {plan.rooms[view.room]}\n"
+  for (doorway, door) in view.doors {
+    way = plan.doorways[doorway]
+    text.add("doorway {way.name} {door.name} {plan.rooms[way.beyond(view.room)]}\n")
+  }
+
+  if view.has_lamp { text.add("lamp\n") }
+  if not view.others.is_empty() { text.add("with {view.others.join(" ")}\n") }
+  text
+}
+
+pub fn of_ending(ending: Ending) -> Text {
+  match ending {
+    :escaped(players) => "end escaped {players.join(" ")}\n"
+    :dawn => "end dawn\n"
+    :nobody_left => "end nobody_left\n"
+    :relay_fault => "end relay_fault\n"
+  }
+}
