@@ -1,7 +1,9 @@
 // The lines that a client sends.
+import unicode
 import ./names { Name }
 import ./night { Action }
 import ./refusal { Refusal }
+import ./sound { Volume }
 
 pub type Command = join(house: Name, player: Name) | map | quit | play(Play)
 
@@ -10,7 +12,8 @@ pub type Play = start | look | act(Action)
 
 pub fn parse(line: [u8]) -> Command fails Refusal {
   text = line.utf8() else fail Refusal.bad_command
-  match text.words().list() {
+  fields = unicode.words(text)
+  match fields {
     ["join", house, player] => :join(parse_name(house), parse_name(player))
     ["map"] => :map
     ["quit"] => :quit
@@ -19,8 +22,20 @@ pub fn parse(line: [u8]) -> Command fails Refusal {
     ["go", doorway] => :play(:act(:go(parse_name(doorway))))
     ["open", doorway] => :play(:act(:open(parse_name(doorway))))
     ["close", doorway] => :play(:act(:close(parse_name(doorway))))
+    [verb, ..] if Volume.from_name(verb) is some(volume) => {
+      :play(:act(:speak(volume, parse_words(fields[1..]))))
+    }
     else => fail Refusal.bad_command
   }
+}
+
+// Other players' screens show these, so they mustn't be able to move a cursor or begin a new line.
+fn parse_words(words: [Str]) -> List<Text> fails Refusal {
+  if words.is_empty() or words.any(word => word.chars.any(c => c.is_unsafe_to_print())) {
+    fail Refusal.bad_words
+  }
+
+  words.map(word => Text(word))
 }
 
 fn parse_name(word: Str) -> Name fails Refusal { Name.of(word) else fail Refusal.bad_name }
@@ -29,3 +44,6 @@ expect parse("join rumah ayu") == :join("rumah", "ayu")
 expect parse(" close  teak-door ") == :play(:act(:close("teak-door")))
 expect parse("join rumah Ayu") fails :bad_name
 expect parse(each("", "join rumah", "quit now", "dance")) fails :bad_command
+expect parse("shout di\u{a0}mana\r kafé?") == :play(:act(:speak(:shout, ["di", "mana", "kafé?"])))
+expect parse(each("say", "say \u{1b}[2J", "whisper a\u{202e}b")) fails :bad_words
+expect parse(concat(["say ", [u8(0xff)]])) fails :bad_command

@@ -1,21 +1,32 @@
 // What happens in a night, and the part of it that a player is told.
 import ./names { Name }
 import ./plan { Door, DoorwayId, RoomId }
+import ./sound { Via }
+import ./speech { Speech }
+
+// Words that sound in a room, in a player's voice.
+pub data Utterance { voice: Name, room: RoomId, speech: Speech }
 
 // The truth, which players don't get to see while the night lasts.
 pub type Event =
   | woke(player: Name, room: RoomId)
   | moved(player: Name, doorway: DoorwayId, to: RoomId)
   | swung(player: Name, doorway: DoorwayId, door: Door)
+  | spoke(Utterance)
 
 // What a player sees in their room.
 pub data View { room: RoomId, has_lamp: Bool, others: List<Name>, doors: List<(DoorwayId, Door)> }
+
+// All that a listener gets of an utterance. A word that was lost on the way is none.
+pub data Hearing { voice: Name, via: Via, words: List<Text?> }
 
 pub type Notice =
   | view(View)
   | came(player: Name, doorway: DoorwayId)
   | went(player: Name, doorway: DoorwayId)
   | door(doorway: DoorwayId, door: Door)
+  | said(Speech)
+  | hear(Hearing)
 
 pub data Letter { to: Name, notice: Notice }
 

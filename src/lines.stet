@@ -1,7 +1,8 @@
 // The lines that a player is sent while the night lasts. They're made from a Notice and the plan's
 // names alone, so they can't give away anything that the Notice doesn't hold.
-import ./event { Ending, Notice, View }
+import ./event { Ending, Hearing, Notice, View }
 import ./plan { Plan }
+import ./speech
 
 pub fn of_notice(plan: Plan, notice: Notice) -> Text {
   match notice {
@@ -9,7 +10,19 @@ pub fn of_notice(plan: Plan, notice: Notice) -> Text {
     :came(player, doorway) => "came {player} {plan.doorways[doorway].name}\n"
     :went(player, doorway) => "went {player} {plan.doorways[doorway].name}\n"
     :door(doorway, door) => "door {plan.doorways[doorway].name} {door.name}\n"
+    :said(said) => "said {said.volume.name} {said.text()}\n"
+    :hear(hearing) => "hear {hearing.voice} {of_hearing(plan, hearing)}\n"
   }
+}
+
+// Where the words came from, and what's left of them.
+pub fn of_hearing(plan: Plan, hearing: Hearing) -> Text {
+  via: Str = match hearing.via {
+    :here => "here"
+    :through(doorway) => plan.doorways[doorway].name
+  }
+
+  "{via} {speech.with_gaps(hearing.words)}"
 }
 
 fn of_view(plan: Plan, view: View) -> Text {

@@ -177,3 +177,37 @@ test "a house that everyone leaves in the night is closed" with scenarios {
     expect send("citra", "join rumah citra\n") == "party citra\n"
   })
 }
+
+test "a listener is told the doorway, and loses words to a closed door" with scenarios {
+  with_server(() => {
+    _ = start_night()
+    _ = send("ayu", "go ab\n")
+    _ = receive("budi")
+    words = "satu dua tiga empat lima enam tujuh delapan sembilan sepuluh"
+    expect send("ayu", "shout {words}\n") == "said shout {words}\n"
+    expect receive("budi") == "hear ayu bc {words}\n"
+
+    _ = send("ayu", "close ab\nshout {words}\n")
+    expect receive("budi") == "hear ayu bc satu dua tiga empat ... enam tujuh delapan ... sepuluh\n"
+    _ = send("ayu", "say {words}\nwhisper {words}\n")
+    expect receive("budi") == ""
+  })
+}
+
+test "players who speak at once are heard in the same order by everyone" with scenarios {
+  with_server(() => {
+    _ = start_night()
+    players = ["ayu", "budi"]
+    replies =
+      simulate(only: [], () => tasks.map_index(2, i => send(players[i], "shout {players[i]}\n")))
+    ayu_first: List<Text> = [
+      "said shout ayu\nhear budi bc budi\n",
+      "hear ayu bc ayu\nsaid shout budi\n",
+    ]
+    budi_first: List<Text> = [
+      "hear budi bc budi\nsaid shout ayu\n",
+      "said shout budi\nhear ayu bc ayu\n",
+    ]
+    expect replies == ayu_first or replies == budi_first
+  })
+}

@@ -1,12 +1,18 @@
 // The rules of one night. The players wake apart, and escape if they all gather at the lamp.
 // Nothing here waits or reads a clock: the caller passes the time, and collects what happened.
 import random { Rng }
-import ./event { Ending, Entry, Event, Letter, Notice, View }
+import ./event { Ending, Entry, Event, Hearing, Letter, Notice, Utterance, View }
 import ./names { Name }
 import ./plan { DoorwayId, Plan, RoomId }
 import ./refusal { Refusal }
+import ./sound { Volume }
+import ./speech { Speech }
 
-pub type Action = go(doorway: Name) | open(doorway: Name) | close(doorway: Name)
+pub type Action =
+  | go(doorway: Name)
+  | open(doorway: Name)
+  | close(doorway: Name)
+  | speak(volume: Volume, words: List<Text>)
 
 type Player { name: Name, room: RoomId }
 
@@ -58,6 +64,9 @@ pub fn Night.act(edit self, name: Name, action: Action, now: Duration) fails Ref
     :go(doorway) => @go(at, @find_doorway(room, doorway))
     :open(doorway) => @swing(name, @find_doorway(room, doorway), is_closed: false)
     :close(doorway) => @swing(name, @find_doorway(room, doorway), is_closed: true)
+    :speak(volume, words) => {
+      @record(:spoke(Utterance { voice: name, room, speech: Speech(words, volume, edit @rng) }))
+    }
   }
 }
 
@@ -113,6 +122,18 @@ fn Night.perceive(self, player: Player, event: Event) -> Notice? {
     :swung(_, doorway, door) => {
       if @plan.doorways[doorway].touches(player.room) { :door(doorway, door) } else { none }
     }
+    :spoke(utterance) if utterance.voice == player.name => :said(utterance.speech)
+    :spoke(utterance) => :hear(try hearing(@plan, utterance, player.room))
+  }
+}
+
+// What's heard of an utterance in a room, or none if the room is out of earshot.
+fn hearing(plan: Plan, utterance: Utterance, room: RoomId) -> Hearing? {
+  arrival = try sound.arrival(plan, utterance.room, utterance.speech.volume, room)
+  Hearing {
+    voice: utterance.voice,
+    via: arrival.via,
+    words: utterance.speech.muffled(arrival.strength),
   }
 }
 

@@ -76,3 +76,34 @@ test "otherwise the night ends at dawn, or when nobody is left" {
   night.leave("ayu", 10m)
   expect night.ending() == Ending.nobody_left
 }
+
+const ten_words: List<Text> = ["w0", "w1", "w2", "w3", "w4", "w5", "w6", "w7", "w8", "w9"]
+
+// The doorway and the surviving words of the last thing that this player heard.
+fn Night.last_heard(self, name: Name) -> (sound.Via, List<Text>)? {
+  :hear(heard) = try @told(name).last_where(notice => notice is :hear(_)) else return none
+  (heard.via, heard.words.filter_map(word => word))
+}
+
+test "speech loses words room by room, and then isn't heard at all" {
+  var night = night_with([("ayu", 0), ("a", 0), ("b", 1), ("c", 2), ("d", 3), ("e", 4)])
+  night.does("ayu", :speak(:say, ten_words))
+  expect night.told("ayu") is [:said(_)]
+  expect night.last_heard("a") == (sound.Via.here, ten_words)
+  expect night.last_heard("b") is some((:through(0), words)) and words.size == 7
+  expect night.last_heard("c") is some((:through(1), words)) and words.size == 4
+  expect night.last_heard("d") is some((:through(2), words)) and words.size == 1
+  expect night.told("e").is_empty()
+}
+
+test "closing a door only takes words away" (seed: Int, volume: Volume) {
+  var open = night_with([("ayu", 1), ("budi", each(0..7))])
+  open.rng = random.new(seed)
+  var closed = copy open
+  closed.plan.swing(each(0, 1, 3, 4, 5), true)
+  open.does("ayu", :speak(volume, ten_words))
+  closed.does("ayu", :speak(volume, ten_words))
+  if closed.last_heard("budi") is some((_, fewer)) {
+    expect open.last_heard("budi") is some((_, more)) and fewer.all(word => more.has(word))
+  }
+}

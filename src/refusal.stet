@@ -3,6 +3,7 @@
 pub table Refusal | reason: Str {
   bad_command     | "that isn't a command"
   bad_name        | "a name is 1 to 32 lower-case letters, digits or hyphens"
+  bad_words       | "say at least one word, with no control characters"
   line_too_long   | "that line is too long"
   not_joined      | "begin with: join HOUSE NAME"
   already_joined  | "you're already in a house"

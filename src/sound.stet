@@ -19,10 +19,17 @@ pub type Via = here | through(DoorwayId)
 // How a sound reaches one room by its clearest path.
 pub data Arrival { strength: Int, via: Via }
 
-// Returns how the sound reaches each room, or none for a room that's out of earshot.
-pub fn spread(plan: Plan, origin: RoomId, volume: Volume) -> List<Arrival?> {
+// Returns how the sound reaches a room, or none if the room is out of earshot. If two doorways are
+// equally clear, it comes through the one that's first in the plan.
+pub fn arrival(plan: Plan, origin: RoomId, volume: Volume, room: RoomId) -> Arrival? {
+  if room == origin { return Arrival { strength: volume.loudness, via: :here } }
   strengths = strengths_by_room(plan, origin, volume)
-  List.filled_by(plan.rooms.size, room => arrival(plan, origin, strengths, room))
+  strength = strengths[room]
+  if strength == 0 { return none }
+  doorway = plan.doorways.find_where(
+    way => way.touches(room) and strengths[way.beyond(room)] - loss(way.door) == strength
+  ) else panic("a sound that reached a room came through one of its doorways")
+  Arrival { strength, via: :through(doorway) }
 }
 
 // Passes the sound through every doorway, again and again, until no room gets it any clearer.
@@ -45,15 +52,4 @@ fn strengths_by_room(plan: Plan, origin: RoomId, volume: Volume) -> List<Int> {
 
     if is_settled { return strengths }
   }
-}
-
-// If two doorways are equally clear, the sound comes through the one that's first in the plan.
-fn arrival(plan: Plan, origin: RoomId, strengths: [Int], room: RoomId) -> Arrival? {
-  strength = strengths[room]
-  if strength == 0 { return none }
-  if room == origin { return Arrival { strength, via: :here } }
-  doorway = plan.doorways.find_where(
-    way => way.touches(room) and strengths[way.beyond(room)] - loss(way.door) == strength
-  ) else panic("a sound that reached a room came through one of its doorways")
-  Arrival { strength, via: :through(doorway) }
 }

@@ -6,20 +6,20 @@ fn triangle(door: Str) -> Plan {
 }
 
 test "a closed door sends the sound the long way around" {
-  expect spread(triangle("open"), 0, :say)[2] == Arrival { strength: 7, via: :through(2) }
-  expect spread(triangle("closed"), 0, :say)[2] == Arrival { strength: 4, via: :through(1) }
+  expect arrival(triangle("open"), 0, :say, 2) == Arrival { strength: 7, via: :through(2) }
+  expect arrival(triangle("closed"), 0, :say, 2) == Arrival { strength: 4, via: :through(1) }
 }
 
 test "a whisper passes one open doorway, and no closed door" {
-  arrivals = spread(triangle("closed"), 0, :whisper)
-  expect arrivals[0] == Arrival { strength: 4, via: :here }
-  expect arrivals[1] == Arrival { strength: 1, via: :through(0) }
-  expect arrivals[2] is none
+  plan = triangle("closed")
+  expect arrival(plan, 0, :whisper, 0) == Arrival { strength: 4, via: :here }
+  expect arrival(plan, 0, :whisper, 1) == Arrival { strength: 1, via: :through(0) }
+  expect arrival(plan, 0, :whisper, 2) is none
 }
 
 test "of two equally clear doorways, the first in the plan is named" {
   plan = plans.parse("doorway bc b c open\ndoorway x b a open\ndoorway y a b open")
-  expect spread(plan, 2, :say)[0]?.via == Via.through(1)
+  expect arrival(plan, 2, :say, 0)?.via == Via.through(1)
 }
 
 type SmallRoom = Int where 0 <= it < 6
@@ -63,9 +63,10 @@ test "each room gets the best of all paths" (
   var found = List<(RoomId, Arrival)>()
   walk(plan, origin, Arrival { strength: volume.loudness, via: :here }, edit found)
 
-  for room, arrival in spread(plan, origin, volume) {
+  for room in 0..6 {
+    heard = arrival(plan, origin, volume, room)
     paths = found.filter(path => path.0 == room).map(path => path.1)
-    expect arrival?.strength == paths.map(path => path.strength).max()
-    if arrival is some(best) { expect paths.has(best) }
+    expect heard?.strength == paths.map(path => path.strength).max()
+    if heard is some(best) { expect paths.has(best) }
   }
 }
