@@ -9,10 +9,12 @@ pub data Utterance { voice: Name, room: RoomId, speech: Speech }
 
 // The truth, which players don't get to see while the night lasts.
 pub type Event =
+  | lit(room: RoomId)
   | woke(player: Name, room: RoomId)
   | moved(player: Name, doorway: DoorwayId, to: RoomId)
   | swung(player: Name, doorway: DoorwayId, door: Door)
   | spoke(Utterance)
+  | left(player: Name)
 
 // What a player sees in their room.
 pub data View { room: RoomId, has_lamp: Bool, others: List<Name>, doors: List<(DoorwayId, Door)> }
@@ -33,4 +35,4 @@ pub data Letter { to: Name, notice: Notice }
 // An event, its time since the night began, and what each player was told of it.
 pub data Entry { at: Duration, event: Event, letters: List<Letter> }
 
-pub type Ending = escaped(List<Name>) | dawn | nobody_left | relay_fault
+pub type Ending = escaped(List<Name>) | dawn | nobody_left | replay_full | relay_fault

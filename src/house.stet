@@ -1,4 +1,5 @@
 // One party of players, the night that they're playing, and what each has yet to be sent.
+import shared_state { Visitor }
 import ./command { Play }
 import ./event { Ending }
 import ./lines
@@ -7,6 +8,7 @@ import ./night { Night }
 import ./outbox { Outbox }
 import ./plan { Plan }
 import ./refusal { Refusal }
+import ./replay { Replay }
 
 const min_players = 2
 const max_members = 8
@@ -18,9 +20,11 @@ type Round { night: Night, began: MonotonicTime }
 
 type Member { name: Name, outbox: Outbox = Outbox() }
 
-pub type House { members: List<Member> = [], round: Round? = none }
+pub type House { members: List<Member> = [], round: Round? = none, replay: Replay = Replay() }
 
 pub fn House.new() -> House { House {} }
+
+pub fn House.visit_tables(edit self, edit visitor: Visitor) { @replay.visit_tables(edit visitor) }
 
 pub fn House.is_empty(self) -> Bool { @members.is_empty() }
 
@@ -70,7 +74,7 @@ pub fn House.advance(edit self, now: MonotonicTime) {
 
 pub fn House.end_night(edit self, ending: Ending) {
   if @round.take() is none { return }
-  @tell_everyone(lines.of_ending(ending))
+  @tell_everyone(lines.of_ending(ending) + @replay.finish())
 }
 
 pub fn House.has_output(self, name: Name) -> Bool {
@@ -95,13 +99,18 @@ fn House.start(edit self, settings: Settings, now: MonotonicTime) fails Refusal 
 fn House.deliver(edit self) {
   edit round = @round else return
   for entry in round.night.take_entries() {
+    @replay.add(round.night.plan, entry)
     for letter in entry.letters {
       text = lines.of_notice(round.night.plan, letter.notice)
       find_member(edit @members, letter.to).outbox.add(Frozen.of(text))
     }
   }
 
-  if round.night.ending() is some(ending) { @end_night(ending) }
+  if round.night.ending() is some(ending) {
+    @end_night(ending)
+  } else if @replay.is_full() {
+    @end_night(:replay_full)
+  }
 }
 
 fn find_member(members: [Member], name: Name) -> edit Member {

@@ -42,6 +42,7 @@ pub fn of_ending(ending: Ending) -> Text {
     :escaped(players) => "end escaped {players.join(" ")}\n"
     :dawn => "end dawn\n"
     :nobody_left => "end nobody_left\n"
+    :replay_full => "end replay_full\n"
     :relay_fault => "end relay_fault\n"
   }
 }

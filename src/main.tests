@@ -127,7 +127,8 @@ test "two players wake apart, meet, and escape at the lamp" with scenarios {
     expect send("ayu", "close ab\nlook\n") == "door ab closed\nroom a\ndoorway ab closed b\nlamp\n"
     expect send("budi", "go ab\n")
       == "went ayu ab\ndoor ab closed\nerror door_closed that door is closed\n"
-    expect send("budi", "open ab\ngo ab\n").ends_with("lamp\nwith ayu\nend escaped ayu budi\n")
+    expect send("budi", "open ab\ngo ab\n")
+      .contains("lamp\nwith ayu\nend escaped ayu budi\nreplay ")
   })
 }
 

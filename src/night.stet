@@ -34,6 +34,7 @@ pub fn Night.new(take plan: Plan, names: [Name], length: Duration, seed: Int) ->
   players = List.filled_by(names.size, i => Player { name: names[i], room: beds[i % beds.size] })
 
   var night = Night { plan, lamp, players, rng, length }
+  night.record(:lit(lamp))
   for player in copy night.players { night.record(:woke(player.name, player.room)) }
   night
 }
@@ -73,6 +74,7 @@ pub fn Night.act(edit self, name: Name, action: Action, now: Duration) fails Ref
 pub fn Night.leave(edit self, name: Name, now: Duration) {
   @now = now
   @players.retain(player => player.name != name)
+  @record(:left(name))
 }
 
 fn Night.find_player(self, name: Name) -> Size fails Refusal {
@@ -114,7 +116,7 @@ fn Night.record(edit self, take event: Event) {
 fn Night.perceive(self, player: Player, event: Event) -> Notice? {
   match event {
     :woke(name, _) | :moved(name, _, _) if name == player.name => :view(@view(player))
-    :woke(_, _) => none
+    :lit(_) | :woke(_, _) | :left(_) => none
     :moved(name, doorway, to) => {
       if not @plan.doorways[doorway].touches(player.room) { return none }
       if player.room == to { :came(name, doorway) } else { :went(name, doorway) }

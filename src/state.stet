@@ -19,7 +19,9 @@ pub type State { pub readonly settings: Frozen<Settings>, houses: Table<Text, Ho
 // One player's place in one house.
 pub data Seat { house: Name, player: Name }
 
-fn State.visit_tables(edit self, edit visitor: Visitor) { @houses.visit(edit visitor) }
+fn State.visit_tables(edit self, edit visitor: Visitor) {
+  @houses.visit_with_rows(edit visitor, House.visit_tables)
+}
 
 pub fn new(take settings: Settings) -> SharedState<State> {
   shared_state.new(State { settings: Frozen.of(settings) }, State.visit_tables)

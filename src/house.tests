@@ -1,0 +1,78 @@
+import ./plan as plans
+
+// With this seed, ayu wakes in b and budi in c, and the lamp is in a.
+fn corridor() -> Settings {
+  plan = plans.parse("doorway ab a b open\ndoorway bc b c archway\ndoorway cd c d open")
+  Settings { plan, night_length: 10m, seed: 1 }
+}
+
+fn started(settings: Settings, names: [Name]) -> House {
+  var house = House()
+  for name in names { house.join(name) }
+  house.play(names[0], :start, settings, Clock.monotonic())
+  house
+}
+
+fn House.send(edit self, name: Name, line: Str, now: MonotonicTime) {
+  :play(play) = command.parse(line) else panic("not a command for a house")
+  @play(name, play, corridor(), now)
+}
+
+fn House.receive(edit self, name: Name) -> Text {
+  @take_output(name).parts.map(part => part.value).join("")
+}
+
+test "everyone gets the whole story once the night is over, and not before" {
+  began = Clock.monotonic()
+  var house = started(corridor(), ["ayu", "budi"])
+  house.send("ayu", "go ab", began + 500ms)
+  house.send("ayu", "say lampunya ada di sini", began + 1200ms)
+  house.send("budi", "go bc", began + 2s)
+  house.send("budi", "close ab", began + 2s)
+  house.send("budi", "open ab", began + 2s)
+  for name in ["ayu", "budi"] { expect not house.receive(name).contains("replay") }
+
+  house.send("budi", "go ab", began + 2500ms)
+  ending = """
+    end escaped ayu budi
+    replay 0.0 lamp a
+    replay 0.0 woke ayu b
+    replay 0.0 woke budi c
+    replay 0.5 moved ayu a
+    replay 1.2 spoke ayu a say lampunya ada di sini
+    replay 1.2 heard budi bc lampunya ... di ...
+    replay 2.0 moved budi b
+    replay 2.0 door budi ab closed
+    replay 2.0 door budi ab open
+    replay 2.5 moved budi a
+    replay done
+
+    """
+  expect house.receive("ayu") == "came budi ab\n{ending}"
+  expect house.receive("budi").ends_with(ending)
+}
+
+test "a replay has nothing from the night before" {
+  now = Clock.monotonic()
+  var house = started(corridor(), ["ayu", "budi"])
+  house.send("ayu", "say kemarin", now)
+  house.end_night(:dawn)
+  expect house.receive("ayu").contains("spoke ayu b say kemarin")
+
+  house.send("ayu", "start", now)
+  house.end_night(:dawn)
+  expect not house.receive("ayu").contains("kemarin")
+}
+
+test "a night ends when its replay is full, and the replay has all of it" {
+  now = Clock.monotonic()
+  var house = started(corridor(), ["ayu", "budi"]), shouts = 0, received = ""
+  while not received.contains("end ") {
+    house.send("ayu", "shout {"a".repeat(500)}", now)
+    shouts += 1
+    received = house.receive("budi")
+  }
+
+  expect received.contains("end replay_full\n") and received.size > 4 << 20
+  expect received.count(" spoke ayu ") == shouts
+}
