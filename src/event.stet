@@ -15,9 +15,19 @@ pub type Event =
   | swung(player: Name, doorway: DoorwayId, door: Door)
   | spoke(Utterance)
   | left(player: Name)
+  | creature_woke(room: RoomId)
+  | creature_moved(doorway: DoorwayId, to: RoomId)
+  | creature_opened(doorway: DoorwayId)
+  | taken(player: Name, room: RoomId)
 
 // What a player sees in their room.
-pub data View { room: RoomId, has_lamp: Bool, others: List<Name>, doors: List<(DoorwayId, Door)> }
+pub data View {
+  room: RoomId,
+  has_lamp: Bool,
+  has_creature: Bool,
+  others: List<Name>,
+  doors: List<(DoorwayId, Door)>,
+}
 
 // All that a listener gets of an utterance. A word that was lost on the way is none.
 pub data Hearing { voice: Name, via: Via, words: List<Text?> }
@@ -29,6 +39,9 @@ pub type Notice =
   | door(doorway: DoorwayId, door: Door)
   | said(Speech)
   | hear(Hearing)
+  | creature_came
+  | creature_went
+  | taken
 
 pub data Letter { to: Name, notice: Notice }
 

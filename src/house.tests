@@ -1,6 +1,6 @@
 import ./plan as plans
 
-// With this seed, ayu wakes in b and budi in c, and the lamp is in a.
+// With this seed, ayu wakes in b and budi in c, the lamp is in a and the creature in d.
 fn corridor() -> Settings {
   plan = plans.parse("doorway ab a b open\ndoorway bc b c archway\ndoorway cd c d open")
   Settings { plan, night_length: 10m, seed: 1 }
@@ -36,6 +36,7 @@ test "everyone gets the whole story once the night is over, and not before" {
   ending = """
     end escaped ayu budi
     replay 0.0 lamp a
+    replay 0.0 creature d
     replay 0.0 woke ayu b
     replay 0.0 woke budi c
     replay 0.5 moved ayu a

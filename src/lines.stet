@@ -12,6 +12,9 @@ pub fn of_notice(plan: Plan, notice: Notice) -> Text {
     :door(doorway, door) => "door {plan.doorways[doorway].name} {door.name}\n"
     :said(said) => "said {said.volume.name} {said.text()}\n"
     :hear(hearing) => "hear {hearing.voice} {of_hearing(plan, hearing)}\n"
+    :creature_came => "creature here\n"
+    :creature_went => "creature gone\n"
+    :taken => "taken\n"
   }
 }
 
@@ -34,6 +37,7 @@ fn of_view(plan: Plan, view: View) -> Text {
 
   if view.has_lamp { text.add("lamp\n") }
   if not view.others.is_empty() { text.add("with {view.others.join(" ")}\n") }
+  if view.has_creature { text.add("creature here\n") }
   text
 }
 

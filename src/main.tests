@@ -10,7 +10,7 @@ const corridor = """
   doorway cd c d open
   """
 
-// With this seed, ayu wakes in b and budi in c, and the lamp is in a.
+// With this seed, ayu wakes in b and budi in c, the lamp is in a and the creature in d.
 const seed = 1
 
 fn with_server(scenario: fn()) {
@@ -210,5 +210,17 @@ test "players who speak at once are heard in the same order by everyone" with sc
       "said shout budi\nhear ayu bc ayu\n",
     ]
     expect replies == ayu_first or replies == budi_first
+  })
+}
+
+test "the creature takes players who stand alone, and the night ends with the last" with scenarios {
+  with_server(() => {
+    _ = start_night()
+    wait(15s)
+    expect receive("budi") == "creature here\ntaken\n"
+    expect send("budi", "shout tolong\n").starts_with("error taken ")
+    wait(15s)
+    expect receive("ayu").starts_with("creature here\ntaken\nend nobody_left\n")
+    expect receive("budi").ends_with(" taken ayu b\nreplay done\n")
   })
 }

@@ -1,6 +1,7 @@
 // The rules of one night. The players wake apart, and escape if they all gather at the lamp.
 // Nothing here waits or reads a clock: the caller passes the time, and collects what happened.
 import random { Rng }
+import ./creature { Creature }
 import ./event { Ending, Entry, Event, Hearing, Letter, Notice, Utterance, View }
 import ./names { Name }
 import ./plan { DoorwayId, Plan, RoomId }
@@ -14,12 +15,16 @@ pub type Action =
   | close(doorway: Name)
   | speak(volume: Volume, words: List<Text>)
 
-type Player { name: Name, room: RoomId }
+// How long a player has to get away once they've seen the creature.
+const time_to_flee = creature.shortest_pause
+
+type Player { name: Name, room: RoomId, arrived: Duration = 0s }
 
 pub type Night {
   pub readonly plan: Plan,
   lamp: RoomId,
   players: List<Player>,  // those who are still in the house
+  creature: Creature,
   rng: Rng,
   length: Duration,
   now: Duration = 0s,
@@ -30,11 +35,12 @@ pub type Night {
 pub fn Night.new(take plan: Plan, names: [Name], length: Duration, seed: Int) -> Night {
   var rng = random.new(seed), rooms = List<RoomId>.filled_by(plan.rooms.size, room => room)
   rng.shuffle(edit rooms)
-  (lamp, beds) = (rooms[0], rooms[2..])
+  (lamp, lair, beds) = (rooms[0], rooms[1], rooms[2..])
   players = List.filled_by(names.size, i => Player { name: names[i], room: beds[i % beds.size] })
 
-  var night = Night { plan, lamp, players, rng, length }
+  var night = Night { plan, lamp, players, creature: Creature(lair, seed), rng, length }
   night.record(:lit(lamp))
+  night.record(:creature_woke(lair))
   for player in copy night.players { night.record(:woke(player.name, player.room)) }
   night
 }
@@ -51,9 +57,12 @@ pub fn Night.ending(self) -> Ending? {
 }
 
 // When something will next happen by itself.
-pub fn Night.next_due(self) -> Duration { @length }
+pub fn Night.next_due(self) -> Duration { min(@length, @creature.next_turn) }
 
-pub fn Night.advance(edit self, now: Duration) { @now = now }
+pub fn Night.advance(edit self, now: Duration) {
+  @now = now
+  if @creature.next_turn <= now < @length { @take_creature_turn() }
+}
 
 pub fn Night.look(self, name: Name) -> View fails Refusal { @view(@players[@find_player(name)]) }
 
@@ -66,7 +75,7 @@ pub fn Night.act(edit self, name: Name, action: Action, now: Duration) fails Ref
     :open(doorway) => @swing(name, @find_doorway(room, doorway), is_closed: false)
     :close(doorway) => @swing(name, @find_doorway(room, doorway), is_closed: true)
     :speak(volume, words) => {
-      @record(:spoke(Utterance { voice: name, room, speech: Speech(words, volume, edit @rng) }))
+      @speak(Utterance { voice: name, room, speech: Speech(words, volume, edit @rng) })
     }
   }
 }
@@ -91,6 +100,7 @@ fn Night.go(edit self, at: Size, doorway: DoorwayId) fails Refusal {
   if way.door is :closed { fail Refusal.door_closed }
   to = way.beyond(@players[at].room)
   @players[at].room = to
+  @players[at].arrived = @now
   @record(:moved(@players[at].name, doorway, to))
 }
 
@@ -105,7 +115,42 @@ fn Night.swing(edit self, name: Name, doorway: DoorwayId, is_closed: Bool) fails
   @record(:swung(name, doorway, @plan.doorways[doorway].door))
 }
 
-// Call this once the event has taken effect.
+fn Night.speak(edit self, utterance: Utterance) {
+  @record(:spoke(utterance))
+  if hearing(@plan, utterance, @creature.room) is not none {
+    @creature.follow(utterance.room, utterance.speech.volume)
+  }
+}
+
+// It stays with a player who is alone, and moves on from a group. A door takes a turn to open.
+fn Night.take_creature_turn(edit self) {
+  @creature.begin_turn(@now)
+  if @players_in(@creature.room) is [prey] {
+    if @now - prey.arrived >= time_to_flee { @catch_player(prey) }
+    return
+  }
+
+  doorway = @creature.choose_doorway(@plan)
+  if @plan.doorways[doorway].door is :closed {
+    @plan.swing(doorway, is_closed: false)
+    @record(:creature_opened(doorway))
+  } else {
+    @creature.go(@plan, doorway)
+    @record(:creature_moved(doorway, @creature.room))
+  }
+}
+
+// The others aren't told.
+fn Night.catch_player(edit self, prey: Player) {
+  @record(:taken(prey.name, prey.room))
+  @players.retain(player => player.name != prey.name)
+}
+
+fn Night.players_in(self, room: RoomId) -> List<Player> {
+  @players.filter(player => player.room == room)
+}
+
+// Tells the players who are in the house, going by the rooms that they're in now.
 fn Night.record(edit self, take event: Event) {
   letters =
     @players.filter_map(player => Letter { to: player.name, notice: try @perceive(player, event) })
@@ -116,17 +161,27 @@ fn Night.record(edit self, take event: Event) {
 fn Night.perceive(self, player: Player, event: Event) -> Notice? {
   match event {
     :woke(name, _) | :moved(name, _, _) if name == player.name => :view(@view(player))
-    :lit(_) | :woke(_, _) | :left(_) => none
+    :lit(_) | :woke(_, _) | :left(_) | :creature_woke(_) => none
     :moved(name, doorway, to) => {
       if not @plan.doorways[doorway].touches(player.room) { return none }
       if player.room == to { :came(name, doorway) } else { :went(name, doorway) }
     }
-    :swung(_, doorway, door) => {
-      if @plan.doorways[doorway].touches(player.room) { :door(doorway, door) } else { none }
-    }
+    :swung(_, doorway, _) => @door_seen_from(player.room, doorway)
     :spoke(utterance) if utterance.voice == player.name => :said(utterance.speech)
     :spoke(utterance) => :hear(try hearing(@plan, utterance, player.room))
+    :creature_moved(doorway, to) => {
+      if not @plan.doorways[doorway].touches(player.room) { return none }
+      if player.room == to { :creature_came } else { :creature_went }
+    }
+    :creature_opened(doorway) => @door_seen_from(player.room, doorway)
+    :taken(name, _) => if name == player.name { :taken } else { none }
   }
+}
+
+// A player isn't told who moved a door.
+fn Night.door_seen_from(self, room: RoomId, doorway: DoorwayId) -> Notice? {
+  way = @plan.doorways[doorway]
+  if way.touches(room) { :door(doorway, way.door) } else { none }
 }
 
 // What's heard of an utterance in a room, or none if the room is out of earshot.
@@ -143,6 +198,7 @@ fn Night.view(self, player: Player) -> View {
   View {
     room: player.room,
     has_lamp: player.room == @lamp,
+    has_creature: player.room == @creature.room,
     others: @players
       .filter(other => other.room == player.room and other.name != player.name)
       .map(other => other.name),

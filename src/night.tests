@@ -7,9 +7,16 @@ fn corridor() -> Plan {
 }
 
 // A night in the corridor, with the lamp in room 6 and each player in the given room.
-fn night_with(placed: [(Name, RoomId)]) -> Night {
+fn night_with(placed: [(Name, RoomId)], lair: RoomId = 6) -> Night {
   players = placed.map(((name, room)) => Player { name, room })
-  Night { plan: corridor(), lamp: 6, players, rng: random.new(1), length: 10m }
+  Night {
+    plan: corridor(),
+    lamp: 6,
+    players,
+    creature: Creature(lair, 1),
+    rng: random.new(1),
+    length: 10m,
+  }
 }
 
 fn Night.does(edit self, name: Name, action: Action) { @act(name, action, @now) }
@@ -22,17 +29,27 @@ fn Night.told(self, name: Name) -> List<Notice> {
     .map(letter => letter.notice)
 }
 
-test "players wake apart, away from the lamp, and see only their own rooms" (seed: Int) {
+test "players wake apart, away from the lamp and the creature, and see only their own rooms" (
+  seed: Int,
+) {
   names: List<Name> = ["a", "b", "c", "d", "e", "f", "g", "h"]
   night = Night(plans.built_in(), names, 10m, seed)
-  expect Set.of(night.players.map(player => player.room) + [night.lamp]).size == 9
+  expect Set.of(night.players.map(player => player.room) + [night.lamp, night.creature.room]).size
+    == 10
   for name in names { expect night.told(name) == [:view(night.look(name))] }
 }
 
 test "a move is seen in the two rooms, and nowhere else" {
   var night = night_with([("ayu", 1), ("budi", 1), ("citra", 2), ("dewi", 0)])
   night.does("ayu", :go("d1"))
-  view = View { room: 2, has_lamp: false, others: ["citra"], doors: [(1, :open), (2, :archway)] }
+  view = View {
+    room: 2,
+    has_lamp: false,
+    has_creature: false,
+    others: ["citra"],
+    doors: [(1, :open), (2, :archway)],
+  }
+
   expect night.told("ayu") == [:view(view)]
   expect night.told("budi") == [:went("ayu", 1)]
   expect night.told("citra") == [:came("ayu", 1)]
@@ -106,4 +123,61 @@ test "closing a door only takes words away" (seed: Int, volume: Volume) {
   if closed.last_heard("budi") is some((_, fewer)) {
     expect open.last_heard("budi") is some((_, more)) and fewer.all(word => more.has(word))
   }
+}
+
+fn Night.run_turns(edit self, count: Int) {
+  for _ in 0..count { @advance(@next_due()) }
+}
+
+test "the creature follows a shout, and takes a player who stays" {
+  var night = night_with([("ayu", 0), ("budi", 6)], lair: 3)
+  night.does("ayu", :speak(:shout, ["halo"]))
+  night.run_turns(3)
+  expect night.told("ayu").last() == Notice.creature_came
+  night.run_turns(1)
+  expect night.told("ayu").last() == Notice.taken
+  expect night.told("budi").is_empty()
+
+  expect night.does("ayu", :speak(:say, ["tolong"])) fails :taken
+  expect night.look("ayu") fails :taken
+  night.does("budi", :speak(:shout, ["ayu"]))
+  expect night.told("ayu").last() == Notice.taken
+}
+
+test "a sound that's out of its earshot doesn't change where it goes" (seed: Int) {
+  var silent = night_with([("ayu", 0), ("budi", 0)])
+  silent.creature = Creature(2, seed)
+  var whispering = copy silent
+  whispering.does("ayu", :speak(:whisper, ["halo"]))
+  for _ in 0..10 {
+    silent.run_turns(1)
+    whispering.run_turns(1)
+    expect whispering.creature.room == silent.creature.room
+  }
+}
+
+test "a closed door costs the creature a turn" {
+  var night = night_with([("ayu", 0)], lair: 1)
+  night.does("ayu", :close("d0"))
+  night.does("ayu", :speak(:say, ["halo"]))
+  night.run_turns(1)
+  expect night.creature.room == 1 and night.told("ayu").last() == Notice.door(0, :open)
+  night.run_turns(1)
+  expect night.creature.room == 0
+}
+
+test "a player who walks in on it has time to flee" {
+  var night = night_with([("ayu", 0)], lair: 1)
+  night.act("ayu", :go("d0"), night.next_due() - 1ms)
+  night.run_turns(1)
+  expect night.look("ayu").has_creature
+  night.run_turns(1)
+  expect night.ending() == Ending.nobody_left
+}
+
+test "players who stay together see it come and go, and last until dawn" {
+  var night = night_with([("ayu", 2), ("budi", 2)])
+  while night.ending() is none { night.run_turns(1) }
+  expect night.ending() == Ending.dawn and night.players.size == 2
+  expect night.told("ayu").has(:creature_came) and night.told("ayu").has(:creature_went)
 }

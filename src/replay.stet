@@ -49,6 +49,9 @@ fn describe(plan: Plan, event: Event) -> Text {
     :swung(player, doorway, door) => "door {player} {plan.doorways[doorway].name} {door.name}"
     :spoke(utterance) => "spoke {describe_utterance(plan, utterance)}"
     :left(player) => "left {player}"
+    :creature_woke(room) | :creature_moved(_, room) => "creature {plan.rooms[room]}"
+    :creature_opened(doorway) => "forced {plan.doorways[doorway].name}"
+    :taken(player, room) => "taken {player} {plan.rooms[room]}"
   }
 }
 
