@@ -1,4 +1,4 @@
-// What the creature knows, and what it chooses to do.
+// Where the creature is, and where it goes next.
 import random { Rng }
 import ./plan { DoorwayId, Plan, RoomId }
 import ./sound { Volume }
@@ -7,12 +7,16 @@ import ./sound { Volume }
 pub const shortest_pause = 4s
 const longest_pause = 7s
 
+// How long it keeps still after a call, for someone to come.
+const patience = 12s
+
 // The last sound that it heard.
 data Trail { origin: RoomId, volume: Volume }
 
 pub type Creature {
   pub readonly room: RoomId,
   pub readonly next_turn: Duration,
+  called_at: Duration? = none,  // when it called from this room, if it has
   came_by: DoorwayId? = none,
   trail: Trail? = none,
   rng: Rng,  // its own, so that speech that it doesn't hear can't change its choices
@@ -45,6 +49,16 @@ pub fn Creature.choose_doorway(edit self, plan: Plan) -> DoorwayId {
 pub fn Creature.go(edit self, plan: Plan, doorway: DoorwayId) {
   @room = plan.doorways[doorway].beyond(@room)
   @came_by = doorway
+  @called_at = none
+}
+
+// It calls only once from a room, and then has to move on.
+pub fn Creature.may_call(self) -> Bool { @called_at is none }
+
+pub fn Creature.lie_in_wait(edit self, now: Duration) { @called_at = now }
+
+pub fn Creature.is_waiting(self, now: Duration) -> Bool {
+  @called_at is some(time) and now < time + patience
 }
 
 fn pause(edit rng: Rng) -> Duration {

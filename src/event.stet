@@ -18,6 +18,8 @@ pub type Event =
   | creature_woke(room: RoomId)
   | creature_moved(doorway: DoorwayId, to: RoomId)
   | creature_opened(doorway: DoorwayId)
+  | stole(voice: Name, words: List<Text>)
+  | faked(Utterance)
   | taken(player: Name, room: RoomId)
 
 // What a player sees in their room.

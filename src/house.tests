@@ -42,6 +42,7 @@ test "everyone gets the whole story once the night is over, and not before" {
     replay 0.5 moved ayu a
     replay 1.2 spoke ayu a say lampunya ada di sini
     replay 1.2 heard budi bc lampunya ... di ...
+    replay 1.2 stole ayu di
     replay 2.0 moved budi b
     replay 2.0 door budi ab closed
     replay 2.0 door budi ab open

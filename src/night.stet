@@ -3,6 +3,8 @@
 import random { Rng }
 import ./creature { Creature }
 import ./event { Ending, Entry, Event, Hearing, Letter, Notice, Utterance, View }
+import ./lure { Lure, Target }
+import ./memory { Memory }
 import ./names { Name }
 import ./plan { DoorwayId, Plan, RoomId }
 import ./refusal { Refusal }
@@ -25,6 +27,7 @@ pub type Night {
   lamp: RoomId,
   players: List<Player>,  // those who are still in the house
   creature: Creature,
+  memory: Memory = Memory(),
   rng: Rng,
   length: Duration,
   now: Duration = 0s,
@@ -83,6 +86,7 @@ pub fn Night.act(edit self, name: Name, action: Action, now: Duration) fails Ref
 pub fn Night.leave(edit self, name: Name, now: Duration) {
   @now = now
   @players.retain(player => player.name != name)
+  @memory.forget_voice(name)  // The party knows who has left, so that voice would fool nobody.
   @record(:left(name))
 }
 
@@ -117,12 +121,13 @@ fn Night.swing(edit self, name: Name, doorway: DoorwayId, is_closed: Bool) fails
 
 fn Night.speak(edit self, utterance: Utterance) {
   @record(:spoke(utterance))
-  if hearing(@plan, utterance, @creature.room) is not none {
-    @creature.follow(utterance.room, utterance.speech.volume)
-  }
+  overheard = hearing(@plan, utterance, @creature.room) else return
+  @creature.follow(utterance.room, utterance.speech.volume)
+  words = @memory.steal(overheard, utterance.room, @now)
+  if not words.is_empty() { @record(:stole(utterance.voice, words)) }
 }
 
-// It stays with a player who is alone, and moves on from a group. A door takes a turn to open.
+// It stays with a player who is alone, and moves on from a group.
 fn Night.take_creature_turn(edit self) {
   @creature.begin_turn(@now)
   if @players_in(@creature.room) is [prey] {
@@ -130,6 +135,28 @@ fn Night.take_creature_turn(edit self) {
     return
   }
 
+  if @creature.is_waiting(@now) { return }
+  if @choose_lure() is some(chosen) { @call(chosen) } else { @prowl() }
+}
+
+// It calls only from an empty room, where nobody can see who is speaking.
+fn Night.choose_lure(self) -> Lure? {
+  if not @creature.may_call() or not @players_in(@creature.room).is_empty() { return none }
+  targets = @players
+    .filter(player => @players_in(player.room).size == 1)
+    .map(player => Target { name: player.name, room: player.room })
+  lure.choose(@plan, @creature.room, @memory.phrases, targets, @now)
+}
+
+fn Night.call(edit self, chosen: Lure) {
+  phrase = @memory.spend(chosen.phrase)
+  speech = Speech(phrase.words, chosen.volume, edit @rng)
+  @creature.lie_in_wait(@now)
+  @record(:faked(Utterance { voice: phrase.voice, room: @creature.room, speech }))
+}
+
+// A closed door takes a turn to open.
+fn Night.prowl(edit self) {
   doorway = @creature.choose_doorway(@plan)
   if @plan.doorways[doorway].door is :closed {
     @plan.swing(doorway, is_closed: false)
@@ -150,6 +177,10 @@ fn Night.players_in(self, room: RoomId) -> List<Player> {
   @players.filter(player => player.room == room)
 }
 
+fn Night.is_in(self, name: Name, room: RoomId) -> Bool {
+  @players.any(player => player.name == name and player.room == room)
+}
+
 // Tells the players who are in the house, going by the rooms that they're in now.
 fn Night.record(edit self, take event: Event) {
   letters =
@@ -161,14 +192,17 @@ fn Night.record(edit self, take event: Event) {
 fn Night.perceive(self, player: Player, event: Event) -> Notice? {
   match event {
     :woke(name, _) | :moved(name, _, _) if name == player.name => :view(@view(player))
-    :lit(_) | :woke(_, _) | :left(_) | :creature_woke(_) => none
+    :lit(_) | :woke(_, _) | :left(_) | :creature_woke(_) | :stole(_, _) => none
     :moved(name, doorway, to) => {
       if not @plan.doorways[doorway].touches(player.room) { return none }
       if player.room == to { :came(name, doorway) } else { :went(name, doorway) }
     }
     :swung(_, doorway, _) => @door_seen_from(player.room, doorway)
     :spoke(utterance) if utterance.voice == player.name => :said(utterance.speech)
-    :spoke(utterance) => :hear(try hearing(@plan, utterance, player.room))
+
+    // Those who stand with the voice's owner would know a fake, so it never reaches their room.
+    :faked(utterance) if @is_in(utterance.voice, player.room) => none
+    :spoke(utterance) | :faked(utterance) => :hear(try hearing(@plan, utterance, player.room))
     :creature_moved(doorway, to) => {
       if not @plan.doorways[doorway].touches(player.room) { return none }
       if player.room == to { :creature_came } else { :creature_went }

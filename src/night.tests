@@ -181,3 +181,61 @@ test "players who stay together see it come and go, and last until dawn" {
   expect night.ending() == Ending.dawn and night.players.size == 2
   expect night.told("ayu").has(:creature_came) and night.told("ayu").has(:creature_went)
 }
+
+fn Night.fakes(self) -> List<Utterance> {
+  @entries.filter_map(entry => if entry.event is :faked(fake) { some(fake) } else { none })
+}
+
+// The creature, in room 3, overhears ayu from room 1. Its next turn comes when the phrase is ripe.
+fn night_with_stolen_phrase(others: [(Name, RoomId)]) -> Night {
+  var night = night_with([("ayu", 1)], lair: 3)
+  for (name, room) in others { night.players.push(Player { name, room }) }
+  night.does("ayu", :speak(:say, ten_words))
+  night
+}
+
+test "the creature calls in a friend's voice, with just the words that reached it" {
+  var night = night_with_stolen_phrase([("budi", 4), ("witness", 3)])
+  (_, reached) = night.last_heard("witness") else panic("room 3 is in earshot")
+  night.leave("witness", 0s)
+  _ = night.take_entries()
+  night.advance(8s)
+
+  [fake] = night.fakes() else panic("it should have called once")
+  expect reached.size == 4 and fake.speech.text() == reached.join(" ")
+  expect night.told("budi") is [:hear(heard)] and heard.voice == "ayu" and heard.via == :through(3)
+  expect night.memory.phrases.is_empty()
+}
+
+test "a fake isn't heard by the voice's owner, or by anyone who can see them" {
+  var night = night_with_stolen_phrase([("budi", 5), ("citra", 1)])
+  _ = night.take_entries()
+  night.advance(8s)
+  expect night.told("budi") is [:hear(_)]
+  expect night.told("ayu").is_empty() and night.told("citra").is_empty()
+}
+
+test "the creature doesn't call to a group, or where a group can see it" {
+  var night = night_with_stolen_phrase([("budi", each(3, 4))])
+  night.players.push(Player { name: "citra", room: night.players[1].room })
+  if night.players[1].room == 3 { night.players.push(Player { name: "dewi", room: 4 }) }
+  night.advance(8s)
+  expect night.fakes().is_empty()
+}
+
+test "it keeps the voice of a player it has taken, but not of one who has left" {
+  has_left = each(false, true)
+  var night = night_with_stolen_phrase([("budi", 4)])
+  if has_left { night.leave("ayu", 0s) } else { night.catch_player(copy night.players[0]) }
+  night.advance(8s)
+  expect night.fakes().is_empty() == has_left
+}
+
+test "after a call it keeps still for a while" {
+  var night = night_with_stolen_phrase([("budi", 4)])
+  night.advance(8s)
+  night.advance(19s)
+  expect night.creature.room == 3
+  night.advance(26s)
+  expect night.creature.room == 2
+}

@@ -33,9 +33,10 @@ pub fn Replay.finish(edit self) -> Text {
 fn entry_lines(plan: Plan, entry: Entry) -> Text {
   prefix = "replay {entry.at.float_seconds().to_fixed(1)}"
   var text = "{prefix} {describe(plan, entry.event)}\n"
+  verb = if entry.event is :faked(_) { "fooled" } else { "heard" }
   for letter in entry.letters {
     :hear(hearing) = letter.notice else continue
-    text.add("{prefix} heard {letter.to} {lines.of_hearing(plan, hearing)}\n")
+    text.add("{prefix} {verb} {letter.to} {lines.of_hearing(plan, hearing)}\n")
   }
 
   text
@@ -51,6 +52,8 @@ fn describe(plan: Plan, event: Event) -> Text {
     :left(player) => "left {player}"
     :creature_woke(room) | :creature_moved(_, room) => "creature {plan.rooms[room]}"
     :creature_opened(doorway) => "forced {plan.doorways[doorway].name}"
+    :stole(voice, words) => "stole {voice} {words.join(" ")}"
+    :faked(utterance) => "faked {describe_utterance(plan, utterance)}"
     :taken(player, room) => "taken {player} {plan.rooms[room]}"
   }
 }

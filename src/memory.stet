@@ -1,0 +1,42 @@
+// The phrases that the creature has stolen and not yet used.
+import ./event { Hearing }
+import ./names { Name }
+import ./plan { RoomId }
+
+const max_phrases = 16
+
+// The words that survived of one utterance. The gaps are closed up, because a voice that's near
+// and still full of gaps would give the creature away.
+pub data Phrase { voice: Name, words: List<Text>, spoken_in: RoomId, stolen_at: Duration }
+
+pub type Memory { pub readonly phrases: List<Phrase> = [] }
+
+pub fn Memory.new() -> Memory { Memory {} }
+
+// Returns the words that it kept. If it's full, it forgets the oldest phrase.
+pub fn Memory.steal(edit self, hearing: Hearing, spoken_in: RoomId, now: Duration) -> List<Text> {
+  words = hearing.words.filter_map(word => word)
+  if words.is_empty() { return words }
+  if @phrases.size == max_phrases { _ = @phrases.remove(0) }
+  @phrases.push(Phrase { voice: hearing.voice, words, spoken_in, stolen_at: now })
+  words
+}
+
+// A phrase is used once, so a party that keeps quiet leaves the creature nothing to say.
+pub fn Memory.spend(edit self, at: Size) -> Phrase { @phrases.remove(at) }
+
+pub fn Memory.forget_voice(edit self, voice: Name) {
+  @phrases.retain(phrase => phrase.voice != voice)
+}
+
+test "it keeps the words that it heard, for the latest phrases only" {
+  var memory = Memory()
+  expect memory.steal(Hearing { voice: "ayu", via: :here, words: [none] }, 0, 0s).is_empty()
+  expect memory.phrases.is_empty()
+
+  for i in 0..20 {
+    _ = memory.steal(Hearing { voice: "ayu", via: :here, words: ["di", none, "r{i}"] }, 0, 0s)
+  }
+
+  expect memory.phrases.size == 16 and memory.phrases[0].words == ["di", "r4"]
+}
