@@ -16,7 +16,8 @@ data Trail { origin: RoomId, volume: Volume }
 pub type Creature {
   pub readonly room: RoomId,
   pub readonly next_turn: Duration,
-  called_at: Duration? = none,  // when it called from this room, if it has
+  pub readonly may_call: Bool = true,  // It calls only once from a room, and then has to move on.
+  waits_until: Duration = 0s,
   came_by: DoorwayId? = none,
   trail: Trail? = none,
   rng: Rng,  // its own, so that speech that it doesn't hear can't change its choices
@@ -49,17 +50,17 @@ pub fn Creature.choose_doorway(edit self, plan: Plan) -> DoorwayId {
 pub fn Creature.go(edit self, plan: Plan, doorway: DoorwayId) {
   @room = plan.doorways[doorway].beyond(@room)
   @came_by = doorway
-  @called_at = none
+  @may_call = true
 }
 
-// It calls only once from a room, and then has to move on.
-pub fn Creature.may_call(self) -> Bool { @called_at is none }
-
-pub fn Creature.lie_in_wait(edit self, now: Duration) { @called_at = now }
-
-pub fn Creature.is_waiting(self, now: Duration) -> Bool {
-  @called_at is some(time) and now < time + patience
+pub fn Creature.lie_in_wait(edit self, now: Duration) {
+  @may_call = false
+  @waits_until = now + patience
 }
+
+pub fn Creature.stop_waiting(edit self) { @waits_until = 0s }
+
+pub fn Creature.is_waiting(self, now: Duration) -> Bool { now < @waits_until }
 
 fn pause(edit rng: Rng) -> Duration {
   Duration.from_ms(rng.between(shortest_pause.ms(), longest_pause.ms()))

@@ -102,10 +102,17 @@ fn Night.find_doorway(self, room: RoomId, name: Name) -> DoorwayId fails Refusal
 fn Night.go(edit self, at: Size, doorway: DoorwayId) fails Refusal {
   way = @plan.doorways[doorway]
   if way.door is :closed { fail Refusal.door_closed }
+  was_alone = @players_in(@players[at].room).size == 1
   to = way.beyond(@players[at].room)
   @players[at].room = to
   @players[at].arrived = @now
   @record(:moved(@players[at].name, doorway, to))
+
+  // A player who follows its call gets no time to flee, unless a friend is right behind them.
+  if to == @creature.room and @creature.is_waiting(@now) {
+    @creature.stop_waiting()
+    if was_alone { @catch_player(copy @players[at]) }
+  }
 }
 
 fn Night.swing(edit self, name: Name, doorway: DoorwayId, is_closed: Bool) fails Refusal {
@@ -141,7 +148,7 @@ fn Night.take_creature_turn(edit self) {
 
 // It calls only from an empty room, where nobody can see who is speaking.
 fn Night.choose_lure(self) -> Lure? {
-  if not @creature.may_call() or not @players_in(@creature.room).is_empty() { return none }
+  if not @creature.may_call or not @players_in(@creature.room).is_empty() { return none }
   targets = @players
     .filter(player => @players_in(player.room).size == 1)
     .map(player => Target { name: player.name, room: player.room })

@@ -239,3 +239,24 @@ test "after a call it keeps still for a while" {
   night.advance(26s)
   expect night.creature.room == 2
 }
+
+test "a player who follows the call alone is taken at once" {
+  var night = night_with_stolen_phrase([("budi", 4)])
+  night.advance(8s)
+  night.act("budi", :go("d3"), 20s - 1ms)
+  expect night.told("budi").last() == Notice.taken
+}
+
+test "one who comes late, or with a friend behind them, can still flee" {
+  is_late = each(false, true)
+  var night = night_with_stolen_phrase([("budi", 4), ("citra", 5)])
+  night.advance(8s)
+  if not is_late { night.does("citra", :go("d4")) }
+  night.act("budi", :go("d3"), if is_late { 20s } else { 9s })
+  expect night.look("budi").has_creature
+
+  // It has been seen, so it catches nobody else by surprise.
+  night.does("budi", :go("d2"))
+  night.does("budi", :go("d2"))
+  expect night.look("budi").has_creature
+}
