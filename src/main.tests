@@ -224,3 +224,14 @@ test "the creature takes players who stand alone, and the night ends with the la
     expect receive("budi").ends_with(" taken ayu b\nreplay done\n")
   })
 }
+
+test "a flood is slowed to four lines a second, and all of it is answered" with scenarios {
+  with_server(() => {
+    _ = send("ayu", "join rumah ayu\n")
+    expect send("ayu", "look\n".repeat(40)).count("error no_night ") == 20
+    wait(2s)
+    expect receive("ayu").count("error no_night ") == 8
+    wait(3s)
+    expect receive("ayu").count("error no_night ") == 12
+  })
+}

@@ -1,13 +1,18 @@
 // Handles one connection: it reads the client's commands, and sends what's in its outbox.
 import net
+import rate_limit { Bucket, BucketLimit }
 import shared_state
 import tasks
+import server/config
 import server/listener
-import ./command
+import ./command { Play }
 import ./refusal { Refusal }
 import ./state { Seat, Shared }
 
 const max_line_size = 512
+
+// A client that sends lines faster than this is slowed down, and none of them is lost.
+const pace = BucketLimit { n: 4, per: 1s, burst: 20 }
 
 pub const options: listener.Options = listener.Options {
   shutdown_timeout: 4s,
@@ -38,11 +43,13 @@ pub fn handle_connection(edit connection: listener.Connection) {
 fn join(line: [u8]) -> Joined fails Refusal {
   :join(house, player) = command.parse(line) else fail Refusal.not_joined
   seat = Seat { house, player }
+  if not config.has_memory_for_growth() { fail Refusal.server_full }
   shared_state.change(Shared, (state, tx) => state.join(edit tx, seat))
   Joined { seat }
 }
 
 fn serve_player(edit connection: listener.Connection, seat: Seat) {
+  var allowance = Bucket.full(pace, Clock.monotonic())
   loop {
     outbox = shared_state.change(Shared, (state, _) => state.take_output(seat))
     for part in outbox.parts { connection.send(part.value) }
@@ -55,21 +62,32 @@ fn serve_player(edit connection: listener.Connection, seat: Seat) {
       () => shared_state.read(Shared, state => state.has_output(seat)),
     ) else continue
 
+    keep_pace(edit connection, edit allowance)
     if line.trim().is_empty() { continue }
     {
       match command.parse(line) {
         :join(_, _) => fail Refusal.already_joined
         :map => connection.send(shared_state.read(Shared, state => state.settings.plan.map_lines()))
-        :play(play) => shared_state.change(
-          Shared,
-          (state, tx) => state.play(edit tx, seat, play, Clock.monotonic()),
-        )
+        :play(play) => send_to_house(seat, play)
         :quit => return
       }
     } catch Refusal(refusal) {
       connection.send(refusal.line())
     }
   }
+}
+
+fn keep_pace(edit connection: listener.Connection, edit allowance: Bucket) {
+  while allowance.try_take(pace, Clock.monotonic()) is :wait(delay) {
+    connection.flush()
+    if tasks.sleep(delay) is not :woke { fail listener.EndReason.draining }
+  }
+}
+
+// All but a look add to the house's replay.
+fn send_to_house(seat: Seat, play: Play) fails Refusal {
+  if play is not :look and not config.has_memory_for_growth() { fail Refusal.server_full }
+  shared_state.change(Shared, (state, tx) => state.play(edit tx, seat, play, Clock.monotonic()))
 }
 
 // The listener calls this whenever a connection ends, unless handle_connection returned normally.
