@@ -235,3 +235,10 @@ test "a flood is slowed to four lines a second, and all of it is answered" with 
     expect receive("ayu").count("error no_night ") == 12
   })
 }
+
+test "a long line counts as several" with scenarios {
+  with_server(() => {
+    _ = send("ayu", "join rumah ayu\n")
+    expect send("ayu", "say {"a".repeat(300)}\n".repeat(5)).count("error no_night ") == 4
+  })
+}

@@ -11,8 +11,10 @@ import ./state { Seat, Shared }
 
 const max_line_size = 512
 
-// A client that sends lines faster than this is slowed down, and none of them is lost.
+// A client that sends lines faster than this is slowed down, and none of them is lost. A long line
+// counts as several, since the work of relaying it grows with its words.
 const pace = BucketLimit { n: 4, per: 1s, burst: 20 }
+const bytes_per_token = 64
 
 pub const options: listener.Options = listener.Options {
   shutdown_timeout: 4s,
@@ -62,7 +64,7 @@ fn serve_player(edit connection: listener.Connection, seat: Seat) {
       () => shared_state.read(Shared, state => state.has_output(seat)),
     ) else continue
 
-    keep_pace(edit connection, edit allowance)
+    keep_pace(edit connection, edit allowance, 1 + line.size / bytes_per_token)
     if line.trim().is_empty() { continue }
     {
       match command.parse(line) {
@@ -77,10 +79,12 @@ fn serve_player(edit connection: listener.Connection, seat: Seat) {
   }
 }
 
-fn keep_pace(edit connection: listener.Connection, edit allowance: Bucket) {
-  while allowance.try_take(pace, Clock.monotonic()) is :wait(delay) {
-    connection.flush()
-    if tasks.sleep(delay) is not :woke { fail listener.EndReason.draining }
+fn keep_pace(edit connection: listener.Connection, edit allowance: Bucket, tokens: Int) {
+  for _ in 0..tokens {
+    while allowance.try_take(pace, Clock.monotonic()) is :wait(delay) {
+      connection.flush()
+      if tasks.sleep(delay) is not :woke { fail listener.EndReason.draining }
+    }
   }
 }
 
