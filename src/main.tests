@@ -242,3 +242,15 @@ test "a long line counts as several" with scenarios {
     expect send("ayu", "say {"a".repeat(300)}\n".repeat(5)).count("error no_night ") == 4
   })
 }
+
+test "a shutdown doesn't wait for a slowed client's backlog" with scenarios {
+  with_server(() => {
+    _ = send("ayu", "join rumah ayu\n{"look\n".repeat(100)}")
+    since = checkpoint()
+    send_sigterm()
+    expect since.exit_codes() == [0]
+    expect receive("ayu").contains("error shutting_down ")
+    elapsed_ms = checkpoint().at - since.at
+    expect elapsed_ms < 3000
+  })
+}

@@ -83,7 +83,9 @@ fn keep_pace(edit connection: listener.Connection, edit allowance: Bucket, token
   for _ in 0..tokens {
     while allowance.try_take(pace, Clock.monotonic()) is :wait(delay) {
       connection.flush()
-      if tasks.sleep(delay) is not :woke { fail listener.EndReason.draining }
+      if listener.is_draining() or tasks.sleep(delay) is not :woke {
+        fail listener.EndReason.draining
+      }
     }
   }
 }
