@@ -2,7 +2,8 @@
 // Nothing here waits or reads a clock: the caller passes the time, and collects what happened.
 import random { Rng }
 import ./creature { Creature }
-import ./event { Ending, Entry, Event, Hearing, Letter, Notice, Utterance, View }
+import ./earshot
+import ./event { Ending, Entry, Event, Letter, Notice, Utterance, View }
 import ./lure { Lure, Target }
 import ./memory { Memory }
 import ./names { Name }
@@ -128,7 +129,7 @@ fn Night.swing(edit self, name: Name, doorway: DoorwayId, is_closed: Bool) fails
 
 fn Night.speak(edit self, utterance: Utterance) {
   @record(:spoke(utterance))
-  overheard = hearing(@plan, utterance, @creature.room) else return
+  overheard = earshot.hear(@plan, utterance, @creature.room) else return
   @creature.follow(utterance.room, utterance.speech.volume)
   words = @memory.steal(overheard, utterance.room, @now)
   if not words.is_empty() { @record(:stole(utterance.voice, words)) }
@@ -190,13 +191,41 @@ fn Night.is_in(self, name: Name, room: RoomId) -> Bool {
 
 // Tells the players who are in the house, going by the rooms that they're in now.
 fn Night.record(edit self, take event: Event) {
+  // Words go only to players who are in the house, and only as they sound in that player's room.
+  claim @entries.size == old @entries.size + 1
+  claim every letter in @entries[@entries.size - 1].letters {
+    any player in @players {
+      player.name == letter.to and may_be_told(@plan, player, event, letter.notice)
+    }
+  }
+
   letters =
     @players.filter_map(player => Letter { to: player.name, notice: try @perceive(player, event) })
   @entries.push(Entry { at: @now, event, letters })
 }
 
+spec fn may_be_told(plan: Plan, player: Player, event: Event, notice: Notice) -> Bool {
+  match notice {
+    :hear(hearing) => match event {
+      :spoke(utterance) | :faked(utterance) =>
+        earshot.is_true_to(plan, utterance, player.room, hearing)
+      else => false
+    }
+    :said(speech) =>
+      event is :spoke(utterance) and utterance.voice == player.name and utterance.speech == speech
+    else => true
+  }
+}
+
 // All that a player learns of an event comes from here.
 fn Night.perceive(self, player: Player, event: Event) -> Notice? {
+  claim if result is some(notice) { may_be_told(@plan, player, event, notice) }
+
+  // Nobody in earshot misses a friend's voice.
+  claim if event is :spoke(utterance) and utterance.voice != player.name {
+    (result is some(:hear(_))) == earshot.is_in_earshot(@plan, utterance, player.room)
+  }
+
   match event {
     :woke(name, _) | :moved(name, _, _) if name == player.name => :view(@view(player))
     :lit(_) | :woke(_, _) | :left(_) | :creature_woke(_) | :stole(_, _) => none
@@ -209,7 +238,7 @@ fn Night.perceive(self, player: Player, event: Event) -> Notice? {
 
     // Those who stand with the voice's owner would know a fake, so it never reaches their room.
     :faked(utterance) if @is_in(utterance.voice, player.room) => none
-    :spoke(utterance) | :faked(utterance) => :hear(try hearing(@plan, utterance, player.room))
+    :spoke(utterance) | :faked(utterance) => :hear(try earshot.hear(@plan, utterance, player.room))
     :creature_moved(doorway, to) => {
       if not @plan.doorways[doorway].touches(player.room) { return none }
       if player.room == to { :creature_came } else { :creature_went }
@@ -223,16 +252,6 @@ fn Night.perceive(self, player: Player, event: Event) -> Notice? {
 fn Night.door_seen_from(self, room: RoomId, doorway: DoorwayId) -> Notice? {
   way = @plan.doorways[doorway]
   if way.touches(room) { :door(doorway, way.door) } else { none }
-}
-
-// What's heard of an utterance in a room, or none if the room is out of earshot.
-fn hearing(plan: Plan, utterance: Utterance, room: RoomId) -> Hearing? {
-  arrival = try sound.arrival(plan, utterance.room, utterance.speech.volume, room)
-  Hearing {
-    voice: utterance.voice,
-    via: arrival.via,
-    words: utterance.speech.muffled(arrival.strength),
-  }
 }
 
 fn Night.view(self, player: Player) -> View {

@@ -25,8 +25,17 @@ pub fn Plan.doorways_of(self, room: RoomId) -> List<DoorwayId> {
   List<DoorwayId>.filled_by(@doorways.size, id => id).filter(id => @doorways[id].touches(room))
 }
 
+// These are the same doorways, and every door that was closed still is.
+pub spec fn only_closes_doors(before: Plan, after: Plan) -> Bool {
+  after.doorways.size == before.doorways.size and every at, way in before.doorways {
+    later = after.doorways[at]
+    later.a == way.a and later.b == way.b and (later.door is :closed or later.door == way.door)
+  }
+}
+
 pub fn Plan.swing(edit self, doorway: DoorwayId, is_closed: Bool) {
   require doorway < @doorways.size and @doorways[doorway].door is not :archway
+  claim if is_closed { only_closes_doors(old self, self) }
 
   @doorways[doorway].door = if is_closed { :closed } else { :open }
 }

@@ -1,7 +1,7 @@
 // How a sound travels through a floor plan.
 part proofs/sound
 
-import ./plan { Door, Doorway, DoorwayId, Plan, RoomId }
+import ./plan { Door, Doorway, DoorwayId, Plan, RoomId, only_closes_doors }
 
 // A sound's strength in the room where it's made.
 pub table Volume | loudness: Int {

@@ -1,4 +1,4 @@
-// Why `arrival` finds the clearest path.
+// Why `arrival` finds the clearest path, and why closing a door can't help a sound.
 part of sound
 
 // Each room's strength is 0, or comes from a real path.
@@ -39,7 +39,7 @@ proof fn no_path_is_clearer(
   }
 }
 
-proof fn carries_less(
+pub proof fn carries_less(
   plan: Plan,
   origin: RoomId,
   volume: Volume,
@@ -55,6 +55,43 @@ proof fn carries_less(
 
   if last_step(plan, origin, volume, room, more) is some(way) {
     carries_less(plan, origin, volume, way.beyond(room), more + toll(way), less + toll(way))
+  }
+}
+
+pub proof fn closed_doors_carry_no_more(
+  before: Plan,
+  after: Plan,
+  origin: RoomId,
+  volume: Volume,
+  room: RoomId,
+  strength: Int,
+) {
+  require only_closes_doors(before, after)
+  claim if carries(after, origin, volume, room, strength) {
+    carries(before, origin, volume, room, strength)
+  }
+
+  decreases volume.loudness - strength
+
+  if last_step(after, origin, volume, room, strength) is some(way) {
+    closed_doors_carry_no_more(
+      before,
+      after,
+      origin,
+      volume,
+      way.beyond(room),
+      strength + toll(way),
+    )
+    if after.doorways.find(way) is some(at) {
+      carries_less(
+        before,
+        origin,
+        volume,
+        way.beyond(room),
+        strength + toll(way),
+        strength + toll(before.doorways[at]),
+      )
+    }
   }
 }
 
