@@ -9,12 +9,26 @@ const max_phrases = 16
 // and still full of gaps would give the creature away.
 pub data Phrase { voice: Name, words: List<Text>, spoken_in: RoomId, stolen_at: Duration }
 
-pub type Memory { pub readonly phrases: List<Phrase> = [] }
+pub type Memory {
+  pub readonly phrases: List<Phrase> = [],
+  pub readonly overheard: ProofOnly<List<Hearing>> = proof_only([]),  // all that it has ever heard
+}
+  claim every phrase in @phrases { was_overheard(@overheard, phrase.voice, phrase.words) }
+
+// These are exactly the words that got through of something that it heard in this voice.
+pub spec fn was_overheard(overheard: [Hearing], voice: Name, words: [Text]) -> Bool {
+  any hearing in overheard {
+    hearing.voice == voice and hearing.words.filter_map(word => word) == words
+  }
+}
 
 pub fn Memory.new() -> Memory { Memory {} }
 
 // Returns the words that it kept. If it's full, it forgets the oldest phrase.
 pub fn Memory.steal(edit self, hearing: Hearing, spoken_in: RoomId, now: Duration) -> List<Text> {
+  claim @overheard == old @overheard + [hearing]
+
+  @overheard = proof_only(@overheard + [hearing])
   words = hearing.words.filter_map(word => word)
   if words.is_empty() { return words }
   if @phrases.size == max_phrases { _ = @phrases.remove(0) }

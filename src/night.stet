@@ -3,7 +3,7 @@
 import random { Rng }
 import ./creature { Creature }
 import ./earshot
-import ./event { Ending, Entry, Event, Letter, Notice, Utterance, View }
+import ./event { Ending, Entry, Event, Hearing, Letter, Notice, Utterance, View }
 import ./lure { Lure, Target }
 import ./memory { Memory }
 import ./names { Name }
@@ -34,9 +34,19 @@ pub type Night {
   now: Duration = 0s,
   entries: List<Entry> = [],  // what has happened since the last `take_entries`
 }
+  // The creature repeats only words that it heard.
+  claim every entry in @entries { is_honest(@memory.overheard, entry.event) }
+
+spec fn is_honest(overheard: [Hearing], event: Event) -> Bool {
+  if event is :faked(fake) {
+    memory.was_overheard(overheard, fake.voice, fake.speech.words.map(word => word.text))
+  }
+}
 
 // Players share a room only if there are too few to go around.
 pub fn Night.new(take plan: Plan, names: [Name], length: Duration, seed: Int) -> Night {
+  claim result.memory.overheard.is_empty()
+
   var rng = random.new(seed), rooms = List<RoomId>.filled_by(plan.rooms.size, room => room)
   rng.shuffle(edit rooms)
   (lamp, lair, beds) = (rooms[0], rooms[1], rooms[2..])
@@ -64,6 +74,8 @@ pub fn Night.ending(self) -> Ending? {
 pub fn Night.next_due(self) -> Duration { min(@length, @creature.next_turn) }
 
 pub fn Night.advance(edit self, now: Duration) {
+  claim @memory.overheard == old @memory.overheard
+
   @now = now
   if @creature.next_turn <= now < @length { @take_creature_turn() }
 }
@@ -71,6 +83,8 @@ pub fn Night.advance(edit self, now: Duration) {
 pub fn Night.look(self, name: Name) -> View fails Refusal { @view(@players[@find_player(name)]) }
 
 pub fn Night.act(edit self, name: Name, action: Action, now: Duration) fails Refusal {
+  claim if action is not :speak(_, _) { @memory.overheard == old @memory.overheard }
+
   at = @find_player(name)
   room = @players[at].room
   @now = now
@@ -85,6 +99,8 @@ pub fn Night.act(edit self, name: Name, action: Action, now: Duration) fails Ref
 }
 
 pub fn Night.leave(edit self, name: Name, now: Duration) {
+  claim @memory.overheard == old @memory.overheard
+
   @now = now
   @players.retain(player => player.name != name)
   @memory.forget_voice(name)  // The party knows who has left, so that voice would fool nobody.
@@ -128,6 +144,15 @@ fn Night.swing(edit self, name: Name, doorway: DoorwayId, is_closed: Bool) fails
 }
 
 fn Night.speak(edit self, utterance: Utterance) {
+  // The creature hears just what a player in its room would.
+  claim if earshot.is_in_earshot(@plan, utterance, @creature.room) {
+    @memory.overheard.last() is some(heard)
+      and @memory.overheard == old @memory.overheard + [heard]
+      and earshot.is_true_to(@plan, utterance, @creature.room, heard)
+  } else {
+    @memory.overheard == old @memory.overheard
+  }
+
   @record(:spoke(utterance))
   overheard = earshot.hear(@plan, utterance, @creature.room) else return
   @creature.follow(utterance.room, utterance.speech.volume)
@@ -191,6 +216,8 @@ fn Night.is_in(self, name: Name, room: RoomId) -> Bool {
 
 // Tells the players who are in the house, going by the rooms that they're in now.
 fn Night.record(edit self, take event: Event) {
+  proved require is_honest(@memory.overheard, event)
+
   // Words go only to players who are in the house, and only as they sound in that player's room.
   claim @entries.size == old @entries.size + 1
   claim every letter in @entries[@entries.size - 1].letters {
@@ -245,6 +272,14 @@ fn Night.perceive(self, player: Player, event: Event) -> Notice? {
     }
     :creature_opened(doorway) => @door_seen_from(player.room, doorway)
     :taken(name, _) => if name == player.name { :taken } else { none }
+  }
+}
+
+// A fake that reaches a player is just what they'd get if their friend had really said it there.
+pub proof fn fakes_pass_for_real(night: Night, at: Size, utterance: Utterance) {
+  require at < night.players.size
+  claim if night.perceive(night.players[at], :faked(utterance)) is some(notice) {
+    notice is :hear(_) and night.perceive(night.players[at], :spoke(utterance)) == notice
   }
 }
 

@@ -15,6 +15,11 @@ pub type Speech { pub readonly volume: Volume, pub readonly words: List<Word> }
 // The needs are spread evenly and then shuffled, so that half the strength keeps half the words.
 // None is over the volume's loudness, so even a whisper is whole in its own room.
 pub fn Speech.new(texts: [Text], volume: Volume, edit rng: Rng) -> Speech {
+  claim result.volume == volume and result.words.map(word => word.text) == texts
+
+  // Nothing is lost in the speaker's own room, and nothing is heard without a sound to carry it.
+  claim every word in result.words { 1 <= word.needs <= volume.loudness }
+
   highest = min(volume.loudness, clear_strength)
   offset = rng.below(highest)
   var needs = List.filled_by(texts.size, i => 1 + (i * highest + offset) / texts.size)
