@@ -88,11 +88,11 @@ fn strengths_by_room(plan: Plan, origin: RoomId, volume: Volume) -> List<Int> {
   var strengths = List.filled(plan.rooms.size, 0)
   strengths[origin] = volume.loudness
   loop {
+    // No room is ever given more than a real path brings it.
     invariant is_reached(plan, origin, volume, strengths)
 
     var is_settled = true
     for at, way in plan.doorways {
-      invariant is_reached(plan, origin, volume, strengths)
       invariant if is_settled { is_stable(plan.doorways[..at], strengths) }
 
       lost = loss(way.door)
