@@ -254,3 +254,24 @@ test "a shutdown doesn't wait for a slowed client's backlog" with scenarios {
     expect elapsed_ms < 3000
   })
 }
+
+// This is the night that README.md shows.
+test "a stolen shout lures a player, and only the replay shows that it was fake" with scenarios {
+  scenarios.run(main, settings: ["--listen", "127.0.0.1:8090", "--seed", "4"], () => {
+    _ = start_night()
+    wait(2s)
+    words = "budi aku di sini cepat ikuti suaraku jangan takut"
+    _ = send("ayu", "shout {words}\n")
+    expect receive("budi") == "hear ayu front-door budi aku di sini cepat ikuti suaraku ... takut\n"
+    wait(12s)
+    expect receive("budi") == "hear ayu front-door {words}\n"
+    expect receive("ayu") == ""
+    expect send("budi", "go front-door\ngo carved-arch\n").ends_with("creature here\ntaken\n")
+
+    close("ayu")
+    replay = receive("budi")
+    expect replay.contains(" spoke ayu lorong shout {words}\n")
+    expect replay.contains(" faked ayu ruang-makan shout {words}\n")
+    expect replay.contains(" fooled budi front-door {words}\n")
+  })
+}
