@@ -11,3 +11,27 @@
 4. The creature repeats only words that it actually heard.
 5. While the night lasts, I can't tell the creature's messages from my friends'.
 6. The final replay shows every message that was the creature's, and blames it for no other.
+
+## Other rules
+Speech:
+- A word is whatever lies between spaces, and is heard whole or not at all. A line with a control character in a word is refused.
+- Everyone in earshot gets a `hear` line, even if it's only `...`. A run of lost words is one `...`.
+- A listener who is further off hears only some of the words that a nearer one hears.
+- If two doorways are equally clear, the one that's first in the plan is named.
+- Nobody can speak between nights. Steps and doors make no sound that the creature hears.
+
+The creature:
+- It acts every 4 to 7 seconds. It heads for the last voice that it heard, while that would still be in earshot, and otherwise wanders. Opening a door costs it a turn.
+- It never takes a player who has company, and the others aren't told when it takes one.
+- It keeps its last 16 phrases, with their gaps closed up, and uses each once. A phrase has to be 8 seconds old, and is never called from the room where it was spoken.
+- It calls only from an empty room, and only when a player who is alone would hear most of the words. Others in earshot hear it too, apart from anyone in the same room as the voice's owner.
+- After a call it waits for 12 seconds. A player who walks in during that time is taken at once, unless they left a friend in the room behind them.
+- It keeps the voices of the players that it has taken, and forgets those who leave.
+
+Houses and connections:
+- Players wake in the same room only if the plan has too few. A plan needs three rooms, all joined up.
+- A player who leaves or is taken doesn't have to reach the lamp for the others to escape. After a night, the party can `start` another.
+- The relay holds 250 houses, and a house closes when its last player leaves. If memory runs short, joining, starting and acting are refused with `server_full`.
+- After a burst of 20 lines, a client is slowed to 4 a second. A line counts once more for each 64 bytes in it.
+- A night ends early once its replay reaches 4 MiB, so that no replay leaves anything out.
+- A connection is closed if its first line isn't a `join` that succeeds, if a line is too long, if it's silent for a minute before joining or partway through a line, or if it falls 2,000 messages or 16 MiB behind.

@@ -1,3 +1,82 @@
 # Voices Through the House
 
-A relay for a haunted house game, with a line protocol over TCP.
+A relay for a haunted house game in which talking is the risky part. Two to eight players wake in different rooms, and escape if they all gather at the lamp before dawn. Their speech loses words in every room and door that it passes. A creature listens too. It follows sounds, takes players who are alone, and calls out the words that it has stolen in a friend's name. Only the replay at the end says which voices were real.
+
+## Running it
+
+    stet build
+    tmp/main --listen 127.0.0.1:7000 --seed 4
+
+| Option | |
+|-|-|
+| `--listen HOST:PORT` | Where players connect |
+| `--plan FILE` | A floor plan of your own. [src/rumah.plan](src/rumah.plan) is the built-in one, and shows the format |
+| `--night 10m` | How long it is until dawn |
+| `--seed N` | Starts every night the same way. Leave it out for real games |
+
+It speaks lines of UTF-8 over plain TCP, so a client such as `nc` will do, and it keeps everything in memory. With that seed, send `join rumah ayu` from one client, and `join rumah budi` from another. Two seconds after budi sends `start`, have ayu send `shout budi aku di sini cepat ikuti suaraku jangan takut`. This is budi's side, with `>` before what he sends:
+
+    > start
+    night 600
+    room teras
+    doorway front-door open ruang-tamu
+    hear ayu front-door budi aku di sini cepat ikuti suaraku ... takut
+    hear ayu front-door budi aku di sini cepat ikuti suaraku jangan takut
+    > go front-door
+    > go carved-arch
+    room ruang-makan
+    creature here
+    taken
+
+The second call was clearer, as if she had come closer. When ayu sends `quit`, he finds out why (both excerpts leave out some lines):
+
+    end nobody_left
+    replay 2.0 spoke ayu lorong shout budi aku di sini cepat ikuti suaraku jangan takut
+    replay 2.0 stole ayu budi aku di sini cepat ikuti suaraku jangan takut
+    replay 10.7 faked ayu ruang-makan shout budi aku di sini cepat ikuti suaraku jangan takut
+    replay 10.7 fooled budi front-door budi aku di sini cepat ikuti suaraku jangan takut
+    replay 16.0 taken budi ruang-makan
+    replay done
+
+## How sound travels
+A whisper starts with a strength of 4, speech with 10 and a shout with 18. A sound loses 3 through an archway or an open door, and 7 through a closed one. It takes the path that loses least, and a room that it reaches with nothing left is out of earshot. Each point of strength carries a tenth of the words, or a quarter of a whisper's. Lost words become `...`.
+
+## The protocol
+A name is 1 to 32 lower-case letters, digits or hyphens. A line is at most 512 bytes.
+
+| A client sends | To |
+|-|-|
+| `join HOUSE NAME` | Join a party. This has to come first, and opens the house if it's new |
+| `start` | Begin a night for everyone in the house |
+| `whisper WORDS`, `say WORDS`, `shout WORDS` | Speak |
+| `go DOORWAY`, `open DOORWAY`, `close DOORWAY` | Use a doorway of this room |
+| `look` | See the room again |
+| `map` | List the plan, with its doors as they are at nightfall |
+| `quit` | Leave |
+
+| The relay sends | When |
+|-|-|
+| `party NAME…` | Someone joins or leaves |
+| `map DOORWAY ROOM ROOM STATE` | You asked. A STATE is `archway`, `open` or `closed` |
+| `night SECONDS` | A night begins |
+| `room ROOM` | You wake, move or look. `doorway DOORWAY STATE ROOM` follows for each way out, and then `lamp`, `with NAME…` and `creature here` if they apply |
+| `came NAME DOORWAY`, `went NAME DOORWAY` | Someone enters or leaves your room |
+| `door DOORWAY STATE` | One of your room's doors is moved, from either side |
+| `said VOLUME WORDS` | You spoke |
+| `hear NAME DOORWAY WORDS` | A voice reaches you. DOORWAY is `here` if it's in your room |
+| `creature here`, `creature gone` | If you're alone with it, you have at least four seconds to leave, unless you followed its call |
+| `taken` | It has you. You hear nothing more until the night ends |
+| `end escaped NAME…`, `end dawn`, `end nobody_left` | The night is over. Rarely, it's `end replay_full` or `end relay_fault` |
+| `replay SECONDS EVENT` | After `end`, for each event in order, and then `replay done` |
+| `error CODE REASON` | A line was refused. [src/refusal.stet](src/refusal.stet) has the codes |
+
+A replay's events are `lamp ROOM`, `woke NAME ROOM`, `moved NAME ROOM`, `door NAME DOORWAY STATE`, `left NAME` and `spoke NAME ROOM VOLUME WORDS`, which is followed by `heard LISTENER DOORWAY WORDS` for each listener. The creature's are `creature ROOM`, `forced DOORWAY`, `stole NAME WORDS`, `taken NAME ROOM` and `faked NAME ROOM VOLUME WORDS`, which is followed by `fooled LISTENER DOORWAY WORDS`.
+
+## What's proved, and what's tested
+These are proved of the messages that the night's rules address to each player, on any floor plan:
+- A listener gets a word exactly when some path carries it to their room, and no player in earshot misses a friend's voice. The doorway that they're told is the end of a clearest path.
+- Of the same utterance, whatever is heard with more doors closed would have been heard without.
+- The creature hears just what a player in its room would. Each thing that it says is exactly the words that it heard of one utterance, in that speaker's name.
+- A fake that reaches a player is the same message that they'd get if their friend had said those words from the creature's room.
+
+Turning those messages into lines and sending each to the right connection is only tested. So are the share of words that each strength carries, the replay and that it's held back until the end, and the rules for walking, hunting and escaping. src/audit.tests plays random nights and checks what each player heard against the replay and an independent model of sound. test/run.stet runs the built relay with 2,000 players.
