@@ -85,6 +85,15 @@ pub fn Night.look(self, name: Name) -> View fails Refusal { @view(@players[@find
 pub fn Night.act(edit self, name: Name, action: Action, now: Duration) fails Refusal {
   claim if action is not :speak(_, _) { @memory.overheard == old @memory.overheard }
 
+  // A player's words sound in their own name, from the room where they stand.
+  claim if succeeds and action is :speak(volume, words) {
+    @entries.get(old @entries.size)?.event is some(:spoke(said))
+      and said.voice == name
+      and @is_in(name, said.room)
+      and said.speech.volume == volume
+      and said.speech.words.map(word => word.text) == words
+  }
+
   at = @find_player(name)
   room = @players[at].room
   @now = now
@@ -182,6 +191,8 @@ fn Night.choose_lure(self) -> Lure? {
 }
 
 fn Night.call(edit self, chosen: Lure) {
+  claim @entries.last()?.event is some(:faked(fake)) and fake.room == @creature.room
+
   phrase = @memory.spend(chosen.phrase)
   speech = Speech(phrase.words, chosen.volume, edit @rng)
   @creature.lie_in_wait(@now)
@@ -223,6 +234,13 @@ fn Night.record(edit self, take event: Event) {
   claim every letter in @entries[@entries.size - 1].letters {
     any player in @players {
       player.name == letter.to and may_be_told(@plan, player, event, letter.notice)
+    }
+  }
+
+  // Nobody who should be told is left out.
+  claim every player in @players {
+    if @perceive(player, event) is some(notice) {
+      @entries[@entries.size - 1].letters.has(Letter { to: player.name, notice })
     }
   }
 
