@@ -7,7 +7,7 @@ import ./event { Ending, Entry, Event, Hearing, Letter, Notice, Utterance, View 
 import ./lure { Lure, Target }
 import ./memory { Memory }
 import ./names { Name }
-import ./plan { DoorwayId, Plan, RoomId }
+import ./plan { Door, DoorwayId, Plan, RoomId }
 import ./refusal { Refusal }
 import ./sound { Volume }
 import ./speech { Speech }
@@ -179,6 +179,34 @@ fn Night.take_creature_turn(edit self) {
 
   if @creature.is_waiting(@now) { return }
   if @choose_lure() is some(chosen) { @call(chosen) } else { @prowl() }
+}
+
+// Plays any turn of the creature's twice, the second time with one more door closed. Every word
+// that a player gets the second time, they got the first time too.
+pub fn closing_a_door_never_helps_a_call(night: Night, doorway: DoorwayId) -> ProofOnly<Bool> {
+  require night.entries.is_empty()
+  require night.plan.doorways.get(doorway)?.door == Door.open
+  claim result
+
+  var open = copy night, shut = copy night
+  shut.plan.swing(doorway, is_closed: true)
+  open.take_creature_turn()
+  shut.take_creature_turn()
+  proof_only(has_no_new_word(open.entries, shut.entries))
+}
+
+spec fn has_no_new_word(before: [Entry], after: [Entry]) -> Bool {
+  every name: Name, word: Text {
+    if gets_word(after, name, word) { gets_word(before, name, word) }
+  }
+}
+
+spec fn gets_word(entries: [Entry], name: Name, word: Text) -> Bool {
+  any entry in entries {
+    any letter in entry.letters {
+      letter.to == name and letter.notice is :hear(hearing) and hearing.words.has(some(word))
+    }
+  }
 }
 
 // It calls only from an empty room, where nobody can see who is speaking.

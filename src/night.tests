@@ -260,3 +260,59 @@ test "one who comes late, or with a friend behind them, can still flee" {
   night.does("budi", :go("d2"))
   expect night.look("budi").has_creature
 }
+
+// The built-in house with its doors drawn at random, and a creature that has several ripe phrases.
+// No word is in two phrases, so a change of phrase shows.
+fn night_ready_to_call(seed: Int) -> Night {
+  var rng = random.new(seed), plan = plans.built_in()
+  for id, way in copy plan.doorways {
+    if way.door is not :archway { plan.swing(id, is_closed: rng.chance(0.25)) }
+  }
+
+  var night = Night(plan, List<Name>.filled_by(rng.between(2, 8), i => "p{i}"), 10m, seed)
+  for edit player in night.players { player.room = rng.below(plan.rooms.size) }
+  for phrase in 0..rng.between(1, 5) {
+    voice = night.players[rng.below(night.players.size)].name
+    words = List<Text?>.filled_by(rng.between(1, 12), i => "w{phrase}-{i}")
+    _ = night.memory.steal(Hearing { voice, via: :here, words }, rng.below(plan.rooms.size), 0s)
+  }
+
+  night
+}
+
+// Plays the creature's turn, and then plays it again after each door in turn is shut. Returns how
+// many times a call got through to someone after a door was shut.
+fn shut_doors_one_by_one(seed: Int) -> Int {
+  var night = night_ready_to_call(seed), rng = random.stream(seed, 2), calls = 0
+  var doors = List<DoorwayId>.filled_by(night.plan.doorways.size, id => id)
+  doors.retain(id => night.plan.doorways[id].door is :open)
+  rng.shuffle(edit doors)
+
+  var before = words_of_turn(night)
+  for door in doors {
+    night.plan.swing(door, is_closed: true)
+    after = words_of_turn(night)
+    expect after.filter(heard => not before.has(heard)) == []
+    if not after.is_empty() { calls += 1 }
+    before = after
+  }
+
+  calls
+}
+
+// Each word that the creature's next turn would bring a player, with that player's name.
+fn words_of_turn(take night: Night) -> List<(Name, Text)> {
+  night.advance(8s)
+  night.players.flat_map(player => {
+    words = night.last_heard(player.name)?.1 else []
+    words.map(word => (player.name, word))
+  })
+}
+
+test "with more doors closed, nobody gets a new word of the creature's turn" (seed: Int) {
+  _ = shut_doors_one_by_one(seed)
+}
+
+test "those turns do have calls that get through" {
+  expect List.filled_by(200, seed => shut_doors_one_by_one(seed)).count(calls => calls > 0) >= 80
+}
