@@ -6,7 +6,7 @@
 
 ## Rules that must always hold
 1. I never receive a word that was spoken out of my earshot.
-2. Closing a door never makes speech clearer for anyone.
+2. Closing a door never makes speech clearer for anyone, whether the voice is a friend's or the creature's.
 3. I hear a voice by its clearest path, and I'm told only which doorway it came through.
 4. The creature repeats only words that it actually heard.
 5. While the night lasts, I can't tell the creature's messages from my friends'.
@@ -25,6 +25,8 @@ The creature:
 - It never takes a player who has company, and the others aren't told when it takes one.
 - It keeps its last 16 phrases, with their gaps closed up, and uses each once. A phrase has to be 8 seconds old, and is never called from the room where it was spoken.
 - It calls only from an empty room, and only when a player who is alone would hear most of the words. Others in earshot hear it too, apart from anyone in the same room as the voice's owner.
+- It picks a call's phrase and volume as if every door were open, even those that were closed at nightfall. If closed doors would keep that call from tempting anyone, it moves on, and tries no louder call or other phrase on that turn.
+- On any one turn, more closed doors bring nobody a new word of its call. They can still change what it overhears and where it walks, and so its later calls.
 - After a call it waits for 12 seconds. A player who walks in during that time is taken at once, unless they left a friend in the room behind them.
 - It keeps the voices of the players that it has taken, and forgets those who leave.
 

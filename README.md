@@ -76,7 +76,8 @@ A replay's events are `lamp ROOM`, `woke NAME ROOM`, `moved NAME ROOM`, `door NA
 These are proved of the messages that the night's rules address to each player, on any floor plan:
 - A listener gets a word exactly when some path carries it to their room, and no player in earshot misses a friend's voice. The doorway that they're told is the end of a clearest path.
 - Of the same utterance, whatever is heard with more doors closed would have been heard without.
+- On any one turn of the creature's, closing a door brings no player a word that they wouldn't have had with it open. That covers its choice of phrase and volume, and whether it calls at all.
 - The creature hears just what a player in its room would. Each thing that it says is exactly the words that it heard of one utterance, in that speaker's name.
 - A fake that reaches a player is the same message that they'd get if their friend had said those words from the creature's room.
 
-Turning those messages into lines and sending each to the right connection is only tested. So are the share of words that each strength carries, the replay and that it's held back until the end, and the rules for walking, hunting and escaping. src/audit.tests plays random nights and checks what each player heard against the replay and an independent model of sound. test/run.stet runs the built relay with 2,000 players.
+Turning those messages into lines and sending each to the right connection is only tested. So are the share of words that each strength carries, the replay and that it's held back until the end, that the creature does call when it could tempt someone, and the rules for walking, hunting and escaping. src/audit.tests plays random nights and checks what each player heard against the replay and an independent model of sound. test/run.stet runs the built relay with 2,000 players.

@@ -30,10 +30,23 @@ pub spec fn is_true_to(plan: Plan, utterance: Utterance, room: RoomId, hearing: 
     }
 }
 
+// Some path carries this word of the utterance to the room.
+pub spec fn carries_word(plan: Plan, utterance: Utterance, room: RoomId, text: Text) -> Bool {
+  opaque
+  is_in_earshot(plan, utterance, room) and any word in utterance.speech.words {
+    word.text == text
+      and sound.carries(plan, utterance.room, utterance.speech.volume, room, word.needs)
+  }
+}
+
 // Returns none if the room is out of earshot.
 pub fn hear(plan: Plan, utterance: Utterance, room: RoomId) -> Hearing? {
   claim (result is not none) == is_in_earshot(plan, utterance, room)
   claim if result is some(hearing) { is_true_to(plan, utterance, room, hearing) }
+  claim every text: Text {
+    (result is some(hearing) and hearing.words.has(some(text)))
+      == carries_word(plan, utterance, room, text)
+  }
 
   Utterance { voice, room: origin, speech } = utterance
   arrival = try sound.arrival(plan, origin, speech.volume, room)
@@ -59,6 +72,29 @@ pub proof fn closing_doors_never_helps(
       and hear(after, utterance, room) is some(muffled) {
     heard is some(clear)
       and every at, word in muffled.words { word is none or clear.words.get(at) == some(word) }
+  }
+
+  Utterance { room: origin, speech, .. } = utterance
+  sound.closed_doors_carry_no_more(before, after, origin, speech.volume, room, 1)
+  prove every word in speech.words {
+    if sound.carries(after, origin, speech.volume, room, word.needs) {
+      sound.carries(before, origin, speech.volume, room, word.needs)
+    }
+  } by {
+    sound.closed_doors_carry_no_more(before, after, origin, speech.volume, room, word.needs)
+  }
+}
+
+pub proof fn carries_no_new_word(
+  before: Plan,
+  after: Plan,
+  utterance: Utterance,
+  room: RoomId,
+  text: Text,
+) {
+  require only_closes_doors(before, after)
+  claim if carries_word(after, utterance, room, text) {
+    carries_word(before, utterance, room, text)
   }
 
   Utterance { room: origin, speech, .. } = utterance

@@ -1,9 +1,14 @@
 import ./plan as plans
 
-// Six rooms in a row. The creature is in the first.
+// Six rooms in a row. Doorway n leads from room n to the next, and the creature is in room 0.
+fn row(closed: [DoorwayId] = []) -> Plan {
+  var plan = plans.parse(List.filled_by(5, n => "doorway d{n} r{n} r{n + 1} open").join("\n"))
+  for doorway in closed { plan.swing(doorway, is_closed: true) }
+  plan
+}
+
 fn lure_for(target: Target, phrases: [Phrase], now: Duration = 8s) -> Lure? {
-  plan = plans.parse(List.filled_by(5, n => "doorway d{n} r{n} r{n + 1} open").join("\n"))
-  choose(plan, 0, phrases, [target], now)
+  choose(row(), 0, phrases, [target], now)
 }
 
 const call = Phrase { voice: "ayu", words: ["sini"], spoken_in: 2, stolen_at: 0s }
@@ -24,4 +29,27 @@ test "it doesn't use a player's own voice, a fresh phrase, or one from the room 
 test "it prefers the longest phrase" {
   longer = Phrase { ..call, words: ["ke", "sini"] }
   expect lure_for(next_door, [call, longer, call])?.phrase == 1
+}
+
+test "it keeps quiet sooner than raise its voice for a closed door" {
+  expect choose(row(closed: [0]), 0, [call], [next_door], 8s) is none
+}
+
+test "it still calls through a closed door, if the same call is tempting there" {
+  target = Target { name: "budi", room: 2 }
+  expect choose(row(closed: [1]), 0, [call], [target], 8s) == Lure { phrase: 0, volume: :shout }
+  expect choose(row(closed: [0, 1]), 0, [call], [target], 8s) is none
+}
+
+test "it doesn't turn to another phrase when its target is shut away" {
+  longer = Phrase { ..call, voice: "budi", words: ["ke", "sini"] }
+  targets = [next_door, Target { name: "ayu", room: 3 }]
+  expect choose(row(), 0, [call, longer], targets, 8s) == Lure { phrase: 1, volume: :shout }
+  expect choose(row(closed: [2]), 0, [call, longer], targets, 8s) is none
+}
+
+test "it makes the same call if that would tempt someone else" {
+  targets = [Target { name: "citra", room: 3 }, next_door]
+  expect choose(row(closed: each([], [2])), 0, [call], targets, 8s)
+    == Lure { phrase: 0, volume: :shout }
 }

@@ -1,5 +1,7 @@
 // The rules of one night. The players wake apart, and escape if they all gather at the lamp.
 // Nothing here waits or reads a clock: the caller passes the time, and collects what happened.
+part proofs/night
+
 import random { Rng }
 import ./creature { Creature }
 import ./earshot
@@ -171,7 +173,15 @@ fn Night.speak(edit self, utterance: Utterance) {
 
 // It stays with a player who is alone, and moves on from a group.
 fn Night.take_creature_turn(edit self) {
+  claim if (old @entries).is_empty() {
+    every name: Name, word: Text {
+      gets_word(@entries, name, word) == (old self).turn_brings(name, word)
+    }
+  }
+
+  spec start = self
   @creature.begin_turn(@now)
+  prove @choose_lure() == start.choose_lure()
   if @players_in(@creature.room) is [prey] {
     if @now - prey.arrived >= time_to_flee { @catch_player(prey) }
     return
@@ -190,6 +200,7 @@ pub fn closing_a_door_never_helps_a_call(night: Night, doorway: DoorwayId) -> Pr
 
   var open = copy night, shut = copy night
   shut.plan.swing(doorway, is_closed: true)
+  proof shut_turn_brings_no_more(night, shut, doorway)
   open.take_creature_turn()
   shut.take_creature_turn()
   proof_only(has_no_new_word(open.entries, shut.entries))
@@ -212,17 +223,27 @@ spec fn gets_word(entries: [Entry], name: Name, word: Text) -> Bool {
 // It calls only from an empty room, where nobody can see who is speaking.
 fn Night.choose_lure(self) -> Lure? {
   if not @creature.may_call or not @players_in(@creature.room).is_empty() { return none }
-  targets = @players
+  lure.choose(@plan, @creature.room, @memory.phrases, @targets(), @now)
+}
+
+fn Night.targets(self) -> List<Target> {
+  @players
     .filter(player => @players_in(player.room).size == 1)
     .map(player => Target { name: player.name, room: player.room })
-  lure.choose(@plan, @creature.room, @memory.phrases, targets, @now)
 }
 
 fn Night.call(edit self, chosen: Lure) {
   claim @entries.last()?.event is some(:faked(fake)) and fake.room == @creature.room
+  claim if (old @entries).is_empty() {
+    every name: Name, word: Text {
+      gets_word(@entries, name, word) == (old self).brings((old self).fake_of(chosen), name, word)
+    }
+  }
 
   phrase = @memory.spend(chosen.phrase)
   speech = Speech(phrase.words, chosen.volume, edit @rng)
+  prove Utterance { voice: phrase.voice, room: @creature.room, speech }
+    == (old self).fake_of(chosen)
   @creature.lie_in_wait(@now)
   @record(:faked(Utterance { voice: phrase.voice, room: @creature.room, speech }))
 }
@@ -272,6 +293,10 @@ fn Night.record(edit self, take event: Event) {
     }
   }
 
+  claim if (old @entries).is_empty() and event is :faked(fake) {
+    every name: Name, word: Text { gets_word(@entries, name, word) == @brings(fake, name, word) }
+  }
+
   letters =
     @players.filter_map(player => Letter { to: player.name, notice: try @perceive(player, event) })
   @entries.push(Entry { at: @now, event, letters })
@@ -297,6 +322,14 @@ fn Night.perceive(self, player: Player, event: Event) -> Notice? {
   // Nobody in earshot misses a friend's voice.
   claim if event is :spoke(utterance) and utterance.voice != player.name {
     (result is some(:hear(_))) == earshot.is_in_earshot(@plan, utterance, player.room)
+  }
+
+  claim if event is :faked(fake) {
+    every word: Text {
+      (result is some(:hear(hearing)) and hearing.words.has(some(word)))
+        == (not @is_in(fake.voice, player.room)
+          and earshot.carries_word(@plan, fake, player.room, word))
+    }
   }
 
   match event {

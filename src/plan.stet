@@ -40,6 +40,25 @@ pub fn Plan.swing(edit self, doorway: DoorwayId, is_closed: Bool) {
   @doorways[doorway].door = if is_closed { :closed } else { :open }
 }
 
+pub fn Plan.with_doors_open(self) -> Plan {
+  doorways =
+    @doorways.map(way => if way.door is :closed { Doorway { ..way, door: :open } } else { way })
+  Plan { rooms: @rooms, doorways }
+}
+
+// The two plans differ only in that this door, which was open, is now closed.
+pub spec fn closes_door(before: Plan, after: Plan, doorway: DoorwayId) -> Bool {
+  after.rooms == before.rooms
+    and after.doorways.size == before.doorways.size
+    and every at, way in before.doorways {
+      if at == doorway {
+        way.door is :open and after.doorways[at] == Doorway { ..way, door: :closed }
+      } else {
+        after.doorways[at] == way
+      }
+    }
+}
+
 // The plan in the form that `parse` reads, with `map` in place of `doorway`.
 pub fn Plan.map_lines(self) -> Text {
   @doorways.map(way => "map {way.name} {@rooms[way.a]} {@rooms[way.b]} {way.door.name}\n").join("")
