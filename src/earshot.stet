@@ -98,7 +98,6 @@ pub proof fn carries_no_new_word(
   }
 
   Utterance { room: origin, speech, .. } = utterance
-  sound.closed_doors_carry_no_more(before, after, origin, speech.volume, room, 1)
   prove every word in speech.words {
     if sound.carries(after, origin, speech.volume, room, word.needs) {
       sound.carries(before, origin, speech.volume, room, word.needs)

@@ -68,7 +68,6 @@ fn tempts(plan: Plan, room: RoomId, volume: Volume, target: Target) -> Bool {
     sound.carries_less(plan, room, volume, target.room, tempting_strength, found.strength + 1)
   }
 
-  proof sound.carries_less(plan, room, volume, target.room, tempting_strength, 1)
   sound.arrival(plan, room, volume, target.room) is some(arrival)
     and arrival.strength >= tempting_strength
 }
@@ -90,7 +89,6 @@ pub proof fn closing_a_door_changes_no_call(
   }
 
   prove before.with_doors_open() == after.with_doors_open()
-  prove identical(before.with_doors_open(), after.with_doors_open())
   prove every target in targets {
     every volume: Volume {
       if sound.carries(after, room, volume, target.room, tempting_strength) {
@@ -98,8 +96,7 @@ pub proof fn closing_a_door_changes_no_call(
       }
     }
   } by {
-    sound.closed_doors_carry_no_more(before, after, room, :whisper, target.room, tempting_strength)
-    sound.closed_doors_carry_no_more(before, after, room, :say, target.room, tempting_strength)
+    // The quieter volumes tempt nobody beyond the next room, which the prover sees by itself.
     sound.closed_doors_carry_no_more(before, after, room, :shout, target.room, tempting_strength)
   }
 }

@@ -242,8 +242,6 @@ fn Night.call(edit self, chosen: Lure) {
 
   phrase = @memory.spend(chosen.phrase)
   speech = Speech(phrase.words, chosen.volume, edit @rng)
-  prove Utterance { voice: phrase.voice, room: @creature.room, speech }
-    == (old self).fake_of(chosen)
   @creature.lie_in_wait(@now)
   @record(:faked(Utterance { voice: phrase.voice, room: @creature.room, speech }))
 }

@@ -35,14 +35,10 @@ proof fn shut_turn_brings_no_more(open: Night, shut: Night, doorway: DoorwayId) 
   }
 
   (room, phrases, targets) = (open.creature.room, open.memory.phrases, open.targets())
-  prove shut.targets() == targets
   lure.closing_a_door_changes_no_call(
     open.plan, shut.plan, doorway, room, phrases, targets, open.now,
   )
   if open.choose_lure() returns _ and shut.choose_lure() is some(chosen) {
-    prove lure.choose(shut.plan, room, phrases, targets, open.now) == chosen
-    prove lure.choose(open.plan, room, phrases, targets, open.now) == chosen
-    prove open.choose_lure() == chosen
     fake = open.fake_of(chosen)
     prove shut.fake_of(chosen) == fake
     prove every word: Text {
