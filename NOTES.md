@@ -1,8 +1,7 @@
 # Notes
 
 ## Open questions
-- The brief doesn't say how a night is won or what the creature does to a player that it has lured. Here the players wake apart and have to gather at a lamp, and the creature takes a player who is alone with it. Does the studio's game have an ending of its own that should replace this?
-- The brief has no accounts. Anyone who knows a house's name may join it between nights, and a player whose connection drops can't come back until the night is over. Is that enough?
+None.
 
 ## Rules that must always hold
 1. I never receive a word that was spoken out of my earshot.
@@ -31,6 +30,7 @@ The creature:
 - It keeps the voices of the players that it has taken, and forgets those who leave.
 
 Houses and connections:
+- There are no accounts. Anyone who knows a house's name may join it between nights, and a player whose connection drops waits for the next night.
 - Players wake in the same room only if the plan has too few. A plan needs three rooms, all joined up.
 - A player who leaves or is taken doesn't have to reach the lamp for the others to escape. After a night, the party can `start` another.
 - The relay holds 250 houses, and a house closes when its last player leaves. If memory runs short, joining, starting and acting are refused with `server_full`.
