@@ -80,4 +80,4 @@ These are proved of the messages that the night's rules address to each player, 
 - The creature hears just what a player in its room would. Each thing that it says is exactly the words that it heard of one utterance, in that speaker's name.
 - A fake that reaches a player is the same message that they'd get if their friend had said those words from the creature's room.
 
-Turning those messages into lines and sending each to the right connection is only tested. So are the share of words that each strength carries, the replay and that it's held back until the end, that the creature does call when it could tempt someone, and the rules for walking, hunting and escaping. src/audit.tests plays random nights and checks what each player heard against the replay and an independent model of sound. test/run.stet runs the built relay with 2,000 players.
+Turning those messages into lines and sending each to the right connection is only tested. So are the share of words that each strength carries, the replay and that it's held back until the end, and the rules for walking, hunting and escaping, including when the creature calls and how loudly. src/audit.tests plays random nights and checks what each player heard against the replay and an independent model of sound. test/run.stet runs the built relay with 2,000 players.
