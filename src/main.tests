@@ -1,5 +1,7 @@
 // These tests run the real main on a simulated network and clock, so a wait takes no time and a
 // race can be repeated.
+import runtime
+import sim
 import tasks
 import server/scenarios { checkpoint, close, send_sigterm, wait, write_bytes }
 
@@ -334,5 +336,60 @@ test "the creature calls through a door that it has forced" with scenarios {
 test "closing the forced door again lets no more of the call through" with scenarios {
   with_stolen_count(11, ["iron-door", "back-door"], (_, calls) => {
     expect words_beyond("dua empat sembilan", calls) == []
+  })
+}
+
+const server_full = "error server_full the relay is full, so try again later\n"
+
+test "while memory is short, joining, starting and acting are refused" with scenarios {
+  with_server(() => {
+    for name in ["citra", "dewi"] { _ = send(name, "join villa {name}\n") }
+    _ = start_night()
+    runtime.simulate_memory_shortage(true)
+    reply = write_bytes("eko", "join villa eko\n", 1s)
+    expect reply.bytes() == server_full and reply.is_closed()
+    expect send("dewi", "start\n") == server_full
+    for line in ["shout halo", "go ab", "close ab"] {
+      expect send("ayu", "{line}\n") == server_full
+    }
+
+    expect send("ayu", "look\n") == "room b\ndoorway ab open a\ndoorway bc archway c\n"
+    expect send("ayu", "map\n").starts_with("map ab ")
+    expect receive("budi") == ""
+
+    runtime.simulate_memory_shortage(false)
+    expect send("eko", "join villa eko\n") == "party citra dewi eko\n"
+    expect send("dewi", "start\n").contains("night 600\n")
+    expect send("ayu", "shout halo\n") == "said shout halo\n"
+  })
+}
+
+// With no memory left, the creature's next turn can't be added to the replay, and so it panics.
+test "a fault ends one night, with its whole replay, and the relay carries on" with scenarios {
+  sim.allow_panics(1)
+  scenarios.run(main, settings: ["--listen", "127.0.0.1:8090", "--seed", "4"], () => {
+    _ = start_night()
+    wait(2s)
+    _ = send("ayu", "shout budi aku di sini\n")
+    wait(22s)
+    [_, call] = receive("budi").lines().map(line => Text(line)) else panic("it should have called")
+
+    // The shortage is over before the first turn of the creature in the other house.
+    for name in ["citra", "dewi"] { _ = send(name, "join villa {name}\n") }
+    _ = send("dewi", "start\n")
+    runtime.simulate_memory_shortage(true)
+    wait(3500ms)
+    runtime.simulate_memory_shortage(false)
+    ending = receive("budi")
+    expect ending.starts_with("end relay_fault\nreplay 0.0 lamp ")
+    expect ending.ends_with(" fooled budi {call.trim_prefix("hear ayu ")}\nreplay done\n")
+    expect receive("ayu") == ending
+    expect send("dewi", "shout halo\n") == "said shout halo\n"
+
+    // The timer is still running, and the next replay has nothing of the night that was abandoned.
+    expect send("ayu", "start\n").starts_with("night 600\n")
+    replay = replay_at_dawn()
+    expect replay.ends_with("replay done\n") and not replay.contains("sini")
+    expect not replay.contains("relay_fault")
   })
 }
