@@ -393,3 +393,17 @@ test "a fault ends one night, with its whole replay, and the relay carries on" w
     expect not replay.contains("relay_fault")
   })
 }
+
+test "a player who leaves while memory is short still frees their name" with scenarios {
+  with_server(() => {
+    _ = start_night()
+    runtime.simulate_memory_shortage(true)
+    close("ayu")
+    wait(1s)
+    runtime.simulate_memory_shortage(false)
+    ending = receive("budi")
+    expect ending.starts_with("end relay_fault\nreplay 0.0 lamp a\n")
+    expect ending.ends_with("replay done\nparty budi\n")
+    expect send("ayu", "join rumah ayu\n") == "party budi ayu\n"
+  })
+}

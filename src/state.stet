@@ -14,13 +14,21 @@ pub const night_started = tasks.Notify.new()
 
 pub shared port Shared = SharedState<State>
 
-pub type State { pub readonly settings: Frozen<Settings>, houses: Table<Text, House> = Table() }
+pub type State {
+  pub readonly settings: Frozen<Settings>,
+  houses: Table<Text, House> = Table(),
+
+  // A row for each player. When memory is nearly gone, only a change that removes a row is allowed,
+  // and leaving has to be one.
+  seats: Table<(Name, Name), ()> = Table(),
+}
 
 // One player's place in one house.
 pub data Seat { house: Name, player: Name }
 
 fn State.visit_tables(edit self, edit visitor: Visitor) {
   @houses.visit_with_rows(edit visitor, House.visit_tables)
+  @seats.visit(edit visitor)
 }
 
 pub fn new(take settings: Settings) -> SharedState<State> {
@@ -34,6 +42,7 @@ pub fn output_added(house: Str) -> tasks.Notify { house_changed.derive_from_text
 pub fn State.join(edit self, edit tx: Tx, seat: Seat) fails Refusal {
   if @houses.size() >= max_houses and not @houses.has(seat.house) { fail Refusal.server_full }
   @houses.get_or_insert(seat.house, House()).join(seat.player)
+  @seats.put((seat.house, seat.player), ())
   tx.wake_all(output_added(seat.house))
 }
 
@@ -42,6 +51,7 @@ pub fn State.leave(edit self, edit tx: Tx, seat: Seat, now: MonotonicTime) {
   edit house = @houses.at_to_edit(seat.house)
   house.leave(seat.player, now)
   if house.is_empty() { @houses.remove(seat.house) }
+  @seats.remove((seat.house, seat.player))
   tx.wake_all(output_added(seat.house))
 }
 

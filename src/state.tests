@@ -8,5 +8,6 @@ test "a full relay refuses a new house, but not a new player, until a house clos
   state.join(edit tx, Seat { house: "h0", player: "budi" })
 
   state.leave(edit tx, Seat { house: "h1", player: "ayu" }, Clock.monotonic())
+  expect state.seats.size() == max_houses  // There are two players in h0, and none in h1.
   state.join(edit tx, Seat { house: "new", player: "ayu" })
 }

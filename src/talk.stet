@@ -1,6 +1,7 @@
 // Handles one connection: it reads the client's commands, and sends what's in its outbox.
 import net
 import rate_limit { Bucket, BucketLimit }
+import serving
 import shared_state
 import tasks
 import server/config
@@ -16,6 +17,9 @@ const max_line_size = 512
 const pace = BucketLimit { n: 4, per: 1s, burst: 20 }
 const bytes_per_token = 64
 
+// Past this share of the process's memory, shared_state refuses a change that adds a row.
+const state_memory_percent = 75
+
 pub const options: listener.Options = listener.Options {
   shutdown_timeout: 4s,
   files_per_connection: 0,
@@ -25,8 +29,14 @@ pub const options: listener.Options = listener.Options {
 // However a connection ends, even in a panic, its Joined is dropped, and that frees the seat.
 unique type Joined { seat: Seat } cleanup leave(seat)
 
+// Leaving adds to the night's replay, and would panic if there were no room for that. The seat has
+// to be freed all the same, so then the night is given up first.
 fn leave(seat: Seat) {
-  shared_state.change(Shared, (state, tx) => state.leave(edit tx, seat, Clock.monotonic()))
+  is_out_of_memory = serving.lasts_past(state_memory_percent, 0)
+  shared_state.change(Shared, (state, tx) => {
+    if is_out_of_memory { state.abandon_night(edit tx, seat.house) }
+    state.leave(edit tx, seat, Clock.monotonic())
+  })
 }
 
 pub fn handle_connection(edit connection: listener.Connection) {
