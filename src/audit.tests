@@ -1,167 +1,65 @@
-// Plays generated nights, and audits each one from the lines that the players were sent. The audit
-// follows README.md, and calls none of the code that it checks.
-import random
+// Plays generated nights in one house, and audits each of them.
+import random { Rng }
+import ./auditor { Transcript, audit_night }
 import ./command
 import ./house { House, Settings }
 import ./names { Name }
-import ./plan
+import ./plan { Plan }
 
-const party: List<Name> = ["ayu", "budi", "citra", "dewi"]
-
-data Way { name: Text, a: Text, b: Text, is_closed: Bool }
-data Voice { name: Text, room: Text, volume: Text, words: List<Text>, is_fake: Bool }
-
-// The house as the replay has described it so far.
-type Audit {
-  ways: List<Way>,
-  rooms: Map<Text, Text> = Map(),  // where each player is
-  creature: Text = "",
-  voice: Voice? = none,          // the latest to sound
-  listeners: Set<Text> = Set(),  // who has yet to hear it
-  stolen: List<Voice> = [],
-  hear_lines: Map<Text, List<Text>> = Map(),
-  fooled: Int = 0,
-}
-
-// The strength of the best path, trying every one.
-fn Audit.strength(self, origin: Str, loudness: Int, room: Str) -> Int {
-  if loudness <= 0 or origin == room { return max(loudness, 0) }
-  var best = 0
-  for way in @ways {
-    if way.a == origin {
-      best = max(best, @strength(way.b, loudness - loss(way), room))
-    }
-
-    if way.b == origin {
-      best = max(best, @strength(way.a, loudness - loss(way), room))
-    }
+// Each room is joined to an earlier one. A few more doorways make loops, or double one up.
+fn random_plan(edit rng: Rng) -> Plan {
+  rooms = rng.between(3, 12)
+  var text = ""
+  for id in 1..rooms + rng.below(4) {
+    a = if id < rooms { id } else { rng.between(1, rooms - 1) }
+    door = ["archway", "open", "open", "closed"][rng.below(4)]
+    text.add("doorway d{id} r{a} r{rng.below(a)} {door}\n")
   }
 
-  best
+  plan.parse(text)
 }
 
-fn loss(way: Way) -> Int {
-  if way.is_closed { 7 } else { 3 }
-}
-
-table loudness(volume: Str) -> Int {
-  "whisper" => 4
-  "say"     => 10
-  else      => 18
-}
-
-fn Audit.strength_in(self, room: Str) -> Int {
-  voice = @voice else panic("nobody has spoken")
-  @strength(voice.room, loudness(voice.volume), room)
-}
-
-// Checks that these words are the right share of the latest voice's, in its order.
-fn Audit.expect_fragment(self, room: Str, words: [Text]) {
-  voice = @voice else panic("nobody has spoken")
-  expect @strength_in(room) > 0
-  expect voice.words.filter(word => words.has(word)) == words
-
-  whole = min(loudness(voice.volume), 10)
-  share = voice.words.size * min(@strength_in(room), whole)
-  expect share / whole <= words.size <= share.ceil_div(whole)
-}
-
-fn Audit.begin_voice(edit self, voice: Voice) {
-  @voice = voice
-  for name, room in copy @rooms {
-    is_spared = name == voice.name or (voice.is_fake and @rooms.get(voice.name) == room)
-    if not is_spared and @strength_in(room) > 0 { @listeners.add(name) }
-  }
-
-  if not voice.is_fake {
-    expect @rooms[voice.name] == voice.room
-    return
-  }
-
-  expect voice.room == @creature and not @rooms.values().has(voice.room)
-  at = @stolen.find_where(phrase => phrase.name == voice.name and phrase.words == voice.words)
-    else panic("the creature said what it never heard")
-  expect @stolen.remove(at).room != voice.room
-}
-
-fn Audit.hear(edit self, listener: Str, via: Str, words: [Text], is_fake: Bool) {
-  voice = copy (@voice else panic("nobody has spoken"))
-  room = copy @rooms[listener]
-  expect voice.is_fake == is_fake and @listeners.swap_remove(listener)
-  @expect_fragment(room, words.filter(word => word != "..."))
-  expect (via == "here") == (room == voice.room)
-  if via != "here" {
-    way = @ways.first_where(way => way.name == via and (way.a == room or way.b == room))
-      else panic("that isn't a doorway of the listener's room")
-    expect @strength_in(if way.a == room { way.b } else { way.a }) - loss(way) == @strength_in(room)
-  }
-
-  @hear_lines.get_or_insert(listener, []).push("hear {voice.name} {via} {words.join(" ")}")
-  if is_fake { @fooled += 1 }
-}
-
-fn Audit.set_door(edit self, name: Str, is_closed: Bool) {
-  for edit way in @ways {
-    if way.name == name { way.is_closed = is_closed }
-  }
-}
-
-// `fields` is a line of the replay, without `replay` and the time.
-fn Audit.read(edit self, fields: [Text]) {
-  if fields[0] != "heard" and fields[0] != "fooled" { expect @listeners.is_empty() }
-  match fields {
-    ["lamp", _] => {}
-    ["woke" | "moved", name, room] => @rooms[name] = room
-    ["taken", name, room] => expect room == @creature and @rooms.swap_remove(name) == room
-    ["creature", room] => @creature = room
-    ["door", _, doorway, door] => @set_door(doorway, door == "closed")
-    ["forced", doorway] => @set_door(doorway, false)
-    ["spoke" | "faked", name, room, volume, ..] => {
-      @begin_voice(Voice { name, room, volume, words: fields[4..], is_fake: fields[0] == "faked" })
-    }
-    ["heard" | "fooled", name, via, ..] => @hear(name, via, fields[3..], fields[0] == "fooled")
-    ["stole", name, ..] => {
-      voice = copy (@voice else panic("nobody has spoken"))
-      expect voice.name == name and not voice.is_fake
-      @expect_fragment(@creature, fields[2..])
-      @stolen.push(Voice { ..voice, words: fields[2..] })
-    }
-    else => panic("an unknown line in the replay")
-  }
-}
-
-// Returns what each player was sent. No word is spoken twice, so each can be traced to its source.
-fn play_at_random(seed: Int) -> List<Text> {
-  settings = Settings { plan: plan.built_in(), night_length: 2m, seed }
-  var house = House(), rng = random.new(seed), now = Clock.monotonic(), spoken = 0
-  for name in party { house.join(name) }
-  house.play("ayu", :start, settings, now)
+// Plays until the night ends. Before each command, this is the chance that someone leaves, but the
+// last player stays for the replay.
+fn play_night(
+  edit house: House,
+  edit party: List<Name>,
+  settings: Settings,
+  leaving: F64,
+  edit rng: Rng,
+) -> Transcript {
+  var transcript = Transcript { map: settings.plan.map_lines(), received: Map() }
+  var now = Clock.monotonic(), spoken = 0
+  for name in party { _ = house.take_output(name) }
+  house.play(party[0], :start, settings, now)
 
   while house.next_due() is some(due) {
     now = min(due, now + Duration.from_ms(rng.below(1500)))
+    at = rng.below(party.size)
     if now == due {
       house.advance(now)
-      continue
-    }
-
-    verb = ["go", "go", "go", "open", "close", "whisper", "say", "shout"][rng.below(8)]
-    words = List.filled_by(rng.between(1, 12), i => "w{spoken + i}")
-    spoken += words.size
-    name = party[rng.below(party.size)]
-    if verb is "whisper" | "say" | "shout" {
-      send(edit house, name, "{verb} {words.join(" ")}", settings, now)
+    } else if party.size > 1 and rng.chance(leaving) {
+      name = party.remove(at)
+      transcript.received[name] = receive(edit house, name)
+      house.leave(name, now)
     } else {
-      doorway = settings.plan.doorways[rng.below(settings.plan.doorways.size)].name
-      send(edit house, name, "{verb} {doorway}", settings, now)
+      send(edit house, party[at], random_line(settings.plan, edit spoken, edit rng), settings, now)
     }
   }
 
-  var received = List<Text>()
-  for name in party {
-    received.push(house.take_output(name).parts.map(part => part.value).join(""))
+  for name in party { transcript.received[name] = receive(edit house, name) }
+  transcript
+}
+
+fn random_line(floor: Plan, edit spoken: Int, edit rng: Rng) -> Text {
+  verb = ["go", "go", "go", "open", "close", "whisper", "say", "shout"][rng.below(8)]
+  if verb is "go" | "open" | "close" {
+    return "{verb} {floor.doorways[rng.below(floor.doorways.size)].name}"
   }
 
-  received
+  words = List.filled_by(rng.between(1, 12), i => "w{spoken + i}")
+  spoken += words.size
+  "{verb} {words.join(" ")}"
 }
 
 // Many of the random commands are refused, and that's part of the test.
@@ -170,38 +68,54 @@ fn send(edit house: House, name: Name, line: Str, settings: Settings, now: Monot
   house.play(name, play, settings, now) catch _ {}
 }
 
-// Returns how many times a player heard the creature.
-fn audit_night(seed: Int) -> Int {
-  received = play_at_random(seed)
-  ways = plan.built_in().map_lines().lines().map(line => {
-    ["map", name, a, b, door] = line.words().list() else panic("not a line of the map")
-    Way { name, a, b, is_closed: door == "closed" }
-  })
-
-  var audit = Audit { ways }
-  replay = received[0].cut_text("\nend ").1 else panic("the night didn't end")
-  lines = replay.lines()
-  expect lines.last() == "replay done"
-  for line in lines[1..lines.size - 1] { audit.read(line.words().map(word => Text(word))[2..]) }
-  expect audit.listeners.is_empty()
-
-  // The replay accounts for every voice that a player heard, and nothing else carried words.
-  for at, name in party {
-    (night, ending) = received[at].cut_text("\nend ")
-    expect ending == replay
-    heard = night.lines().filter(line => line.starts_with("hear ")).map(line => Text(line))
-    expect heard == (audit.hear_lines.get(name) else [])
-    for line in night.lines() {
-      expect line.cut(' ').0 is "party" | "night" | "room" | "doorway" | "lamp" | "with" | "came"
-        | "went" | "door" | "said" | "hear" | "creature" | "taken"
-    }
-  }
-
-  audit.fooled
+fn receive(edit house: House, name: Name) -> Text {
+  house.take_output(name).parts.map(part => part.value).join("")
 }
 
-test "a random night keeps every rule" (seed: Int) { _ = audit_night(seed) }
+// Four players in the built-in house. Returns the replay.
+fn audit_built_in_night(seed: Int) -> List<Text> {
+  settings = Settings { plan: plan.built_in(), night_length: 2m, seed }
+  var house = House(), rng = random.new(seed), party: List<Name> = ["ayu", "budi", "citra", "dewi"]
+  for name in party { house.join(name) }
+  audit_night(play_night(edit house, edit party, settings, leaving: 0.0, edit rng))
+}
+
+// Two nights on a random plan. Some players leave, and their names may be taken up for the second
+// night. Returns both replays.
+fn audit_random_house(seed: Int) -> List<Text> {
+  var house = House(), rng = random.new(seed), party = List<Name>(), replays = List<Text>()
+  floor = random_plan(edit rng)
+  for _ in 0..2 {
+    for i in 0..rng.between(2, 8) {
+      if party.has("p{i}") { continue }
+      house.join("p{i}")
+      party.push("p{i}")
+    }
+
+    settings = Settings { plan: floor, night_length: 1m, seed: rng.below(1 << 32) }
+    replays += audit_night(play_night(edit house, edit party, settings, leaving: 0.02, edit rng))
+  }
+
+  replays
+}
+
+fn count_with(replays: [List<Text>], wanted: Str) -> Int {
+  replays.count(lines => lines.any(line => line.contains(wanted)))
+}
+
+test "a random night keeps every rule" (seed: Int) { _ = audit_built_in_night(seed) }
 
 test "the random nights do have fakes in them" {
-  expect List.filled_by(20, seed => audit_night(seed)).count(fooled => fooled > 0) >= 15
+  expect count_with(List.filled_by(20, seed => audit_built_in_night(seed)), " fooled ") >= 15
+}
+
+test "so do nights on any plan, with any party, and with players who leave" (seed: Int) {
+  _ = audit_random_house(seed)
+}
+
+test "those nights have every kind of event and ending" {
+  replays = List.filled_by(40, seed => audit_random_house(seed))
+  for wanted in [" fooled ", " left ", " taken ", " forced ", "escaped", "dawn", "nobody_left"] {
+    expect count_with(replays, wanted) >= 5
+  }
 }
