@@ -1,6 +1,6 @@
 // Plays generated nights in one house, and audits each of them.
 import random { Rng }
-import ./auditor { Transcript, audit_night }
+import ./auditor { Deed, Transcript, audit_night }
 import ./command
 import ./house { House, Settings }
 import ./names { Name }
@@ -19,16 +19,20 @@ fn random_plan(edit rng: Rng) -> Plan {
   plan.parse(text)
 }
 
-// Plays until the night ends. Before each command, this is the chance that someone leaves, but the
-// last player stays for the replay.
+// Plays a night, audits it and returns its replay. `leaving` is the chance that a player leaves in
+// place of a command, but the last one stays for the replay.
 fn play_night(
   edit house: House,
   edit party: List<Name>,
   settings: Settings,
   leaving: F64,
   edit rng: Rng,
-) -> Transcript {
-  var transcript = Transcript { map: settings.plan.map_lines(), received: Map() }
+) -> List<Text> {
+  var transcript = Transcript {
+    map: settings.plan.map_lines(),
+    party: party.map(name => Text(name)),
+  }
+
   var now = Clock.monotonic(), spoken = 0
   for name in party { _ = house.take_output(name) }
   house.play(party[0], :start, settings, now)
@@ -42,13 +46,19 @@ fn play_night(
       name = party.remove(at)
       transcript.received[name] = receive(edit house, name)
       house.leave(name, now)
+      transcript.deeds.push(Deed { player: name, line: "quit" })
     } else {
-      send(edit house, party[at], random_line(settings.plan, edit spoken, edit rng), settings, now)
+      deed = Deed { player: party[at], line: random_line(settings.plan, edit spoken, edit rng) }
+      :play(play) = command.parse(deed.line) else panic("not a command for a house")
+
+      // Many of the random commands are refused, and that's part of the test.
+      house.play(party[at], play, settings, now) catch _ { continue }
+      transcript.deeds.push(deed)
     }
   }
 
   for name in party { transcript.received[name] = receive(edit house, name) }
-  transcript
+  audit_night(transcript, settings.night_length)
 }
 
 fn random_line(floor: Plan, edit spoken: Int, edit rng: Rng) -> Text {
@@ -62,12 +72,6 @@ fn random_line(floor: Plan, edit spoken: Int, edit rng: Rng) -> Text {
   "{verb} {words.join(" ")}"
 }
 
-// Many of the random commands are refused, and that's part of the test.
-fn send(edit house: House, name: Name, line: Str, settings: Settings, now: MonotonicTime) {
-  :play(play) = command.parse(line) else panic("not a command for a house")
-  house.play(name, play, settings, now) catch _ {}
-}
-
 fn receive(edit house: House, name: Name) -> Text {
   house.take_output(name).parts.map(part => part.value).join("")
 }
@@ -77,7 +81,7 @@ fn audit_built_in_night(seed: Int) -> List<Text> {
   settings = Settings { plan: plan.built_in(), night_length: 2m, seed }
   var house = House(), rng = random.new(seed), party: List<Name> = ["ayu", "budi", "citra", "dewi"]
   for name in party { house.join(name) }
-  audit_night(play_night(edit house, edit party, settings, leaving: 0.0, edit rng))
+  play_night(edit house, edit party, settings, leaving: 0.0, edit rng)
 }
 
 // Two nights on a random plan. Some players leave, and their names may be taken up for the second
@@ -93,7 +97,7 @@ fn audit_random_house(seed: Int) -> List<Text> {
     }
 
     settings = Settings { plan: floor, night_length: 1m, seed: rng.below(1 << 32) }
-    replays += audit_night(play_night(edit house, edit party, settings, leaving: 0.02, edit rng))
+    replays += play_night(edit house, edit party, settings, leaving: 0.02, edit rng)
   }
 
   replays

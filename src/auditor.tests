@@ -1,26 +1,55 @@
-// Audits a night from the lines that its players were sent. The audit follows README.md, and calls
-// none of the code that it checks.
+// Audits a night from the lines that its players sent and were sent. It holds the replay against
+// what the players really did, and works out from it every line that each should have got. The
+// audit follows README.md, and calls none of the code that it checks.
+
+// A command that wasn't refused.
+pub data Deed { player: Text, line: Text }
 
 // One night, as its players saw it. No word is spoken twice, so each can be traced to its source.
 pub data Transcript {
-  map: Text,                  // the reply to `map`
-  received: Map<Text, Text>,  // what each player was sent, until the night ended or they left
+  map: Text,  // the reply to `map`
+  party: List<Text>,
+  deeds: List<Deed> = [],
+  received: Map<Text, Text> = Map(),  // from the line `night`, until it ended or the player left
 }
 
-data Way { name: Text, a: Text, b: Text, is_closed: Bool }
+data Way { name: Text, a: Text, b: Text, door: Text }
 data Voice { name: Text, room: Text, volume: Text, words: List<Text>, is_fake: Bool }
 
 // The house as the replay has described it so far.
 type Audit {
   ways: List<Way>,
+  party: List<Text>,               // those who haven't left
+  deeds: List<Deed>,               // those that the replay has yet to show
   rooms: Map<Text, Text> = Map(),  // where each player is
-  leavers: Set<Text> = Set(),
-  creature: Text = "",
+  lamp: Text = "",
+  creature: Text? = none,
   voice: Voice? = none,          // the latest to sound
   listeners: Set<Text> = Set(),  // who has yet to hear it
   stolen: List<Voice> = [],
-  hear_lines: Map<Text, List<Text>> = Map(),
-  fooled: Int = 0,
+  due: Map<Text, Text> = Map(),  // what each player should have been sent
+}
+
+fn Way.joins(self, one: Str, other: Str) -> Bool {
+  (@a == one and @b == other) or (@a == other and @b == one)
+}
+
+fn Audit.way(self, name: Str) -> edit Way {
+  @ways.first_where(way => way.name == name) else panic("that isn't a doorway")
+}
+
+fn Audit.players_in(self, room: Str) -> List<Text> {
+  @party.filter(name => @rooms.get(name) == room)
+}
+
+fn Audit.tell(edit self, names: [Text], line: Str) {
+  for name in names { @due.get_or_insert(name, "").add("{line}\n") }
+}
+
+// Whatever the replay says that a player did has to be the next thing that anyone really did.
+fn Audit.next_deed(edit self, name: Str) -> Text {
+  expect @deeds.first()?.player == name
+  @deeds.remove(0).line
 }
 
 // The strength of the best path, trying every one.
@@ -41,7 +70,7 @@ fn Audit.strength(self, origin: Str, loudness: Int, room: Str) -> Int {
 }
 
 fn loss(way: Way) -> Int {
-  if way.is_closed { 7 } else { 3 }
+  if way.door == "closed" { 7 } else { 3 }
 }
 
 table loudness(volume: Str) -> Int {
@@ -74,7 +103,9 @@ fn Audit.begin_voice(edit self, voice: Voice) {
   }
 
   if not voice.is_fake {
-    expect @rooms[voice.name] == voice.room
+    line = "{voice.volume} {voice.words.join(" ")}"
+    expect @rooms[voice.name] == voice.room and @next_deed(voice.name) == line
+    @tell([voice.name], "said {line}")
     return
   }
 
@@ -96,31 +127,82 @@ fn Audit.hear(edit self, listener: Str, via: Str, words: [Text], is_fake: Bool) 
     expect @strength_in(if way.a == room { way.b } else { way.a }) - loss(way) == @strength_in(room)
   }
 
-  @hear_lines.get_or_insert(listener, []).push("hear {voice.name} {via} {words.join(" ")}")
-  if is_fake { @fooled += 1 }
+  @tell([listener], "hear {voice.name} {via} {words.join(" ")}")
 }
 
-fn Audit.set_door(edit self, name: Str, is_closed: Bool) {
-  for edit way in @ways {
-    if way.name == name { way.is_closed = is_closed }
+fn Audit.show_room(edit self, name: Text) {
+  room = copy @rooms[name]
+  @tell([name], "room {room}")
+  for way in copy @ways {
+    if way.a == room { @tell([name], "doorway {way.name} {way.door} {way.b}") }
+    if way.b == room { @tell([name], "doorway {way.name} {way.door} {way.a}") }
   }
+
+  others = @players_in(room).filter(other => other != name)
+  if room == @lamp { @tell([name], "lamp") }
+  if not others.is_empty() { @tell([name], "with {others.join(" ")}") }
+  if room == @creature { @tell([name], "creature here") }
+}
+
+fn Audit.wake(edit self, name: Text, room: Text) {
+  @rooms[name] = room
+  if @rooms.size < @party.size { return }
+  for each in copy @party { @show_room(each) }
+}
+
+fn Audit.move(edit self, name: Text, to: Text) {
+  line = @next_deed(name)
+  doorway = line.strip_prefix("go ") else panic("the replay has a move that nobody made")
+  from = @rooms.swap_remove(name) else panic("only a player in the house can move")
+  expect @way(doorway).joins(from, to) and @way(doorway).door != "closed"
+  @tell(@players_in(from), "went {name} {doorway}")
+  @tell(@players_in(to), "came {name} {doorway}")
+  @rooms[name] = to
+  @show_room(name)
+}
+
+fn Audit.move_creature(edit self, to: Text) {
+  from = replace(edit @creature, to) else return
+  expect @ways.any(way => way.joins(from, to) and way.door != "closed")
+  @tell(@players_in(from), "creature gone")
+  @tell(@players_in(to), "creature here")
+}
+
+fn Audit.swing(edit self, from: Text?, doorway: Str, door: Text) {
+  way = copy @way(doorway)
+  expect from == way.a or from == way.b
+  expect way.door != "archway" and way.door != door
+  @way(doorway).door = door
+  @tell(@players_in(way.a) + @players_in(way.b), "door {doorway} {door}")
+}
+
+fn Audit.leave(edit self, name: Text) {
+  expect @next_deed(name) == "quit"
+  @rooms.swap_remove(name)
+  @stolen.retain(phrase => phrase.name != name)
+  @party.retain(other => other != name)
+  @tell(@party, "party {@party.join(" ")}")
 }
 
 // `fields` is a line of the replay, without `replay` and the time.
 fn Audit.read(edit self, fields: [Text]) {
   if fields[0] != "heard" and fields[0] != "fooled" { expect @listeners.is_empty() }
   match fields {
-    ["lamp", _] => {}
-    ["woke" | "moved", name, room] => @rooms[name] = room
-    ["taken", name, room] => expect room == @creature and @rooms.swap_remove(name) == room
-    ["left", name] => {
+    ["lamp", room] => @lamp = room
+    ["woke", name, room] => @wake(name, room)
+    ["moved", name, room] => @move(name, room)
+    ["taken", name, room] => {
+      expect room == @creature and @players_in(room) == [name]
       @rooms.swap_remove(name)
-      @stolen.retain(phrase => phrase.name != name)
-      @leavers.add(name)
+      @tell([name], "taken")
     }
-    ["creature", room] => @creature = room
-    ["door", _, doorway, door] => @set_door(doorway, door == "closed")
-    ["forced", doorway] => @set_door(doorway, false)
+    ["left", name] => @leave(name)
+    ["creature", room] => @move_creature(room)
+    ["door", name, doorway, door] => {
+      expect @next_deed(name) == "{if door == "closed" { "close" } else { "open" }} {doorway}"
+      @swing(@rooms[name], doorway, door)
+    }
+    ["forced", doorway] => @swing(@creature, doorway, "open")
     ["spoke" | "faked", name, room, volume, ..] => {
       @begin_voice(Voice { name, room, volume, words: fields[4..], is_fake: fields[0] == "faked" })
     }
@@ -128,39 +210,40 @@ fn Audit.read(edit self, fields: [Text]) {
     ["stole", name, ..] => {
       voice = copy (@voice else panic("nobody has spoken"))
       expect voice.name == name and not voice.is_fake
-      @expect_fragment(@creature, fields[2..])
+      @expect_fragment(@creature else panic("the creature isn't awake"), fields[2..])
       @stolen.push(Voice { ..voice, words: fields[2..] })
     }
     else => panic("an unknown line in the replay")
   }
 }
 
+fn Audit.ending(self) -> Text {
+  if @rooms.is_empty() { return "nobody_left" }
+  at_lamp = @players_in(@lamp)
+  if at_lamp.size == @rooms.size { "escaped {at_lamp.join(" ")}" } else { "dawn" }
+}
+
 // Returns the lines of the replay, once they've passed.
-pub fn audit_night(transcript: Transcript) -> List<Text> {
+pub fn audit_night(transcript: Transcript, length: Duration) -> List<Text> {
   ways = transcript.map.lines().map(line => {
     ["map", name, a, b, door] = line.words().list() else panic("not a line of the map")
-    Way { name, a, b, is_closed: door == "closed" }
+    Way { name, a, b, door }
   })
 
-  var audit = Audit { ways }
+  var audit = Audit { ways, party: transcript.party, deeds: transcript.deeds }
+  audit.tell(transcript.party, "night {length.seconds()}")
   endings = transcript.received.values().filter_map(text => Text(try text.cut_text("\nend ").1))
-  replay = endings.first() else panic("the night didn't end")
-  lines = replay.lines()
+  lines = (endings.first() else panic("the night didn't end")).lines().map(line => Text(line))
   expect lines.last() == "replay done"
-  for line in lines[1..lines.size - 1] { audit.read(line.words().map(word => Text(word))[2..]) }
-  expect audit.listeners.is_empty()
-
-  // The replay accounts for every voice that a player heard, and nothing else carried words.
-  for name, received in transcript.received {
-    (night, ending) = received.cut_text("\nend ")
-    if audit.leavers.has(name) { expect ending is none } else { expect ending == replay }
-    heard = night.lines().filter(line => line.starts_with("hear ")).map(line => Text(line))
-    expect heard == (audit.hear_lines.get(name) else [])
-    for line in night.lines() {
-      expect line.cut(' ').0 is "party" | "night" | "room" | "doorway" | "lamp" | "with" | "came"
-        | "went" | "door" | "said" | "hear" | "creature" | "taken"
-    }
+  for line in lines[1..lines.size - 1] {
+    expect line.starts_with("replay ")
+    audit.read(line.words().map(word => Text(word))[2..])
   }
 
-  lines.map(line => Text(line))
+  expect audit.listeners.is_empty() and audit.deeds.is_empty() and lines[0] == audit.ending()
+
+  // Each player got just those lines, and then the replay if they stayed for it.
+  audit.tell(audit.party, "end {lines.join("\n")}")
+  for name in transcript.party { expect transcript.received[name] == audit.due[name] }
+  lines
 }
