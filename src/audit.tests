@@ -1,13 +1,16 @@
-// Plays generated nights in one house, and audits each of them.
+// Plays generated nights, in one House and then on the whole relay, and audits each of them.
 import random { Rng }
+import tasks
+import server/scenarios { wait, write_bytes }
 import ./auditor { Deed, Transcript, audit_night }
 import ./command
 import ./house { House, Settings }
+import ./main
 import ./names { Name }
 import ./plan { Plan }
 
 // Each room is joined to an earlier one. A few more doorways make loops, or double one up.
-fn random_plan(edit rng: Rng) -> Plan {
+fn random_plan(edit rng: Rng) -> Text {
   rooms = rng.between(3, 12)
   var text = ""
   for id in 1..rooms + rng.below(4) {
@@ -16,7 +19,7 @@ fn random_plan(edit rng: Rng) -> Plan {
     text.add("doorway d{id} r{a} r{rng.below(a)} {door}\n")
   }
 
-  plan.parse(text)
+  text
 }
 
 // Plays a night, audits it and returns its replay. `leaving` is the chance that a player leaves in
@@ -88,7 +91,7 @@ fn audit_built_in_night(seed: Int) -> List<Text> {
 // night. Returns both replays.
 fn audit_random_house(seed: Int) -> List<Text> {
   var house = House(), rng = random.new(seed), party = List<Name>(), replays = List<Text>()
-  floor = random_plan(edit rng)
+  floor = plan.parse(random_plan(edit rng))
   for _ in 0..2 {
     for i in 0..rng.between(2, 8) {
       if party.has("p{i}") { continue }
@@ -122,4 +125,64 @@ test "those nights have every kind of event and ending" {
   for wanted in [" fooled ", " left ", " taken ", " forced ", "escaped", "dawn", "nobody_left"] {
     expect count_with(replays, wanted) >= 5
   }
+}
+
+// Sends text on a player's connection, and returns what arrives at once.
+fn send(house: Int, name: Str, text: Str) -> Text {
+  write_bytes("h{house} {name}", text, 100ms).bytes().utf8_lossy()
+}
+
+// Keeps what arrives, apart from the refusal of this line. Returns false if there was one.
+fn Transcript.send(edit self, house: Int, name: Text, text: Str) -> Bool {
+  lines = send(house, name, text).lines().map(line => "{line}\n")
+  @received.get_or_insert(name, "") += lines.filter(line => not line.starts_with("error ")).join("")
+  not lines.any(line => line.starts_with("error "))
+}
+
+const wire_night = 40s
+
+// Every house has the same names for its players, and none has a word that another has.
+fn play_over_the_wire(house: Int, floor: Plan, seed: Int) -> List<Text> {
+  var rng = random.stream(seed, house), spoken = house * 100_000
+  var party = List.filled_by(rng.between(2, 8), i => "p{i}")
+  for name in party { _ = send(house, name, "join h{house} {name}\n") }
+  for name in party { _ = send(house, name, "") }
+  var transcript = Transcript { map: send(house, "p0", "map\n"), party }
+  expect transcript.send(house, "p0", "start\n")
+
+  while not transcript.received.any((_, text) => text.contains("\nend ")) {
+    wait(Duration.from_ms(rng.between(400, 900)))  // Nobody is slowed at this pace.
+    at = rng.below(party.size)
+    is_leaving = party.size > 1 and rng.chance(0.03)
+    player = if is_leaving { party.remove(at) } else { copy party[at] }
+    line = if is_leaving { "quit" } else { random_line(floor, edit spoken, edit rng) }
+    is_done = transcript.send(house, player, "{line}\n")
+
+    // The night may just have ended, and a player who leaves after that is no part of it.
+    if is_leaving and transcript.received[player].contains("\nend ") {
+      for name in party {
+        _ = transcript.send(house, name, "")
+        transcript.received[name] =
+          transcript.received[name].trim_suffix("party {party.join(" ")}\n")
+      }
+    } else if is_done {
+      transcript.deeds.push(Deed { player, line })
+    }
+  }
+
+  for name in party { _ = transcript.send(house, name, "") }
+  audit_night(transcript, wire_night)
+}
+
+test "with several houses at once, each connection gets just its own player's lines"
+    with scenarios {
+  seed = each(0..8)
+  var rng = random.new(seed)
+  text = random_plan(edit rng)
+  floor = plan.parse(text)
+  settings = ["--listen", "127.0.0.1:8090", "--plan", "test.plan", "--night", "{wire_night}"]
+  scenarios.run(main.main, settings: settings, files: [("test.plan", text)], () => {
+    replays = tasks.map_index(4, house => play_over_the_wire(house, floor, seed))
+    expect count_with(replays, " heard ") >= 2
+  })
 }
