@@ -2,9 +2,12 @@
 // names alone, so they can't give away anything that the Notice doesn't hold.
 import ./event { Ending, Hearing, Notice, View }
 import ./plan { Plan }
+import ./protocol
 import ./speech
 
 pub fn of_notice(plan: Plan, notice: Notice) -> Text {
+  claim result == protocol.notice(plan, notice)
+
   match notice {
     :view(view) => of_view(plan, view)
     :came(player, doorway) => "came {player} {plan.doorways[doorway].name}\n"
@@ -20,6 +23,8 @@ pub fn of_notice(plan: Plan, notice: Notice) -> Text {
 
 // Where the words came from, and what's left of them.
 pub fn of_hearing(plan: Plan, hearing: Hearing) -> Text {
+  claim result == protocol.heard(plan, hearing)
+
   via: Str = match hearing.via {
     :here => "here"
     :through(doorway) => plan.doorways[doorway].name
@@ -29,8 +34,13 @@ pub fn of_hearing(plan: Plan, hearing: Hearing) -> Text {
 }
 
 fn of_view(plan: Plan, view: View) -> Text {
+  claim result == protocol.view(plan, view)
+
   var text = "room {plan.rooms[view.room]}\n"
-  for (doorway, door) in view.doors {
+  spec heading = text
+  for at, (doorway, door) in view.doors {
+    invariant text == heading.bytes + protocol.ways_out(plan, view.room, view.doors[..at])
+
     way = plan.doorways[doorway]
     text.add("doorway {way.name} {door.name} {plan.rooms[way.beyond(view.room)]}\n")
   }
@@ -42,6 +52,8 @@ fn of_view(plan: Plan, view: View) -> Text {
 }
 
 pub fn of_ending(ending: Ending) -> Text {
+  claim result == protocol.ending(ending)
+
   match ending {
     :escaped(players) => "end escaped {players.join(" ")}\n"
     :dawn => "end dawn\n"

@@ -1,5 +1,6 @@
 // What's said, and which of its words survive as the sound weakens.
 import random { Rng }
+import ./protocol
 import ./sound { Volume }
 
 // A sound that's at least this strong loses no words.
@@ -39,10 +40,16 @@ pub fn Speech.text(self) -> Text { @words.map(word => word.text).join(" ") }
 
 // A run of lost words is one gap, so a listener can't count them.
 pub fn with_gaps(words: [Text?]) -> Text {
-  var runs = List<Text?>()
+  claim result == protocol.gapped(words)
+
+  var text = ""
   for at, word in words {
-    if word is not none or at == 0 or words[at - 1] is not none { runs.push(word) }
+    invariant text == protocol.gapped(words[..at])
+
+    if word is none and at > 0 and words[at - 1] is none { continue }
+    if at > 0 { text.add(" ") }
+    text.add(word else "...")
   }
 
-  runs.map(word => word else "...").join(" ")
+  text
 }
