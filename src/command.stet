@@ -47,3 +47,9 @@ expect parse(each("", "join rumah", "quit now", "dance")) fails :bad_command
 expect parse("shout di\u{a0}mana\r kafé?") == :play(:act(:speak(:shout, ["di", "mana", "kafé?"])))
 expect parse(each("say", "say \u{1b}[2J", "whisper a\u{202e}b")) fails :bad_words
 expect parse(concat(["say ", [u8(0xff)]])) fails :bad_command
+
+test "nobody can put a line of their own in another player's night or replay" {
+  line_break = each("\n", "\r", "\u{b}", "\u{c}", "\u{1c}", "\u{85}", "\u{2028}", "\u{2029}")
+  command = parse("say a{line_break}replay 1.0 faked budi") catch :bad_words { return }
+  expect command == :play(:act(:speak(:say, ["a", "replay", "1.0", "faked", "budi"])))
+}

@@ -1,6 +1,6 @@
 // The bytes that README.md says a player is sent. Only claims use these, to check the code in
 // lines.stet and replay.stet, so keep them apart from that code.
-import ./event { Ending, Hearing, Notice, View }
+import ./event { Ending, Entry, Event, Hearing, Letter, Notice, Utterance, View }
 import ./plan { Door, DoorwayId, Plan, RoomId }
 import ./speech { Speech }
 
@@ -48,6 +48,47 @@ pub spec fn ending(how: Ending) -> [u8] {
     :replay_full => "end replay_full\n".bytes
     :relay_fault => "end relay_fault\n".bytes
   }
+}
+
+// An entry's part of the replay: the event, and then a line for each player who heard it.
+pub spec fn passage(plan: Plan, entry: Entry) -> [u8] {
+  opaque
+  prefix = "replay ".bytes + seconds(entry.at) + " "
+  verb = if entry.event is :faked(_) { "fooled ".bytes } else { "heard ".bytes }
+  prefix + event(plan, entry.event) + "\n" + listeners(plan, prefix + verb, entry.letters)
+}
+
+spec fn seconds(at: Duration) -> [u8] { at.float_seconds().to_fixed(1).bytes }
+
+pub spec fn listeners(plan: Plan, prefix: [u8], letters: [Letter]) -> [u8] {
+  letters.flat_map(letter => listener(plan, prefix, letter))
+}
+
+spec fn listener(plan: Plan, prefix: [u8], letter: Letter) -> [u8] {
+  :hear(hearing) = letter.notice else return []
+  prefix + "{letter.to} " + heard(plan, hearing) + "\n"
+}
+
+pub spec fn event(plan: Plan, what: Event) -> [u8] {
+  opaque
+  match what {
+    :lit(at) => "lamp ".bytes + room(plan, at)
+    :woke(player, at) => "woke {player} ".bytes + room(plan, at)
+    :moved(player, _, to) => "moved {player} ".bytes + room(plan, to)
+    :swung(player, way, door) => "door {player} ".bytes + doorway(plan, way) + " {door.name}"
+    :spoke(voiced) => "spoke ".bytes + utterance(plan, voiced)
+    :left(player) => "left {player}".bytes
+    :creature_woke(at) | :creature_moved(_, at) => "creature ".bytes + room(plan, at)
+    :creature_opened(way) => "forced ".bytes + doorway(plan, way)
+    :stole(voice, words) => "stole {voice} {words.join(" ")}".bytes
+    :faked(voiced) => "faked ".bytes + utterance(plan, voiced)
+    :taken(player, at) => "taken {player} ".bytes + room(plan, at)
+  }
+}
+
+// NAME ROOM VOLUME WORDS
+spec fn utterance(plan: Plan, voiced: Utterance) -> [u8] {
+  "{voiced.voice} ".bytes + room(plan, voiced.room) + " " + spoken(voiced.speech)
 }
 
 // VOLUME WORDS

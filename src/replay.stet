@@ -1,40 +1,79 @@
 // The true story of a night, which nobody is sent until the night is over.
-import shared_state { Queue, Visitor }
+import shared_state { Table, Visitor }
 import ./event { Entry, Event, Utterance }
 import ./lines
 import ./plan { Plan }
+import ./protocol
 
 // A night ends once its replay is this large, so that the replay never has to leave anything out.
 const max_bytes = 4 << 20
 
-pub type Replay { entries: Queue<Text> = Queue(), bytes: Size = 0 }
+pub type Replay {
+  entries: Table<Size, Text> = Table(),  // by position
+  count: Size = 0,
+  bytes: Size = 0,
+  added: ProofOnly<List<Text>> = proof_only([]),
+}
+  claim @count == @added.size and every at, text in @added { @entries.get(at) == text }
+  claim @bytes == @added.flat_map(text => text.bytes).size
 
-pub fn Replay.new() -> Replay { Replay {} }
+// All that has been added since it was last finished.
+pub spec fn Replay.story(self) -> [u8] { @added.flat_map(text => text.bytes) }
+
+pub fn Replay.new() -> Replay {
+  claim result.story().is_empty()
+
+  Replay {}
+}
 
 pub fn Replay.visit_tables(edit self, edit visitor: Visitor) { @entries.visit(edit visitor) }
 
-pub fn Replay.is_full(self) -> Bool { @bytes >= max_bytes }
+pub fn Replay.is_full(self) -> Bool {
+  claim result == (@story().size >= max_bytes)
+
+  @bytes >= max_bytes
+}
 
 pub fn Replay.add(edit self, plan: Plan, entry: Entry) {
+  claim @story() == (old self).story() + protocol.passage(plan, entry)
+
   text = entry_lines(plan, entry)
+  @added = proof_only(@added + [text])
   @bytes += text.size
-  @entries.push_back(text)
+  @entries.put(@count, text)
+  @count += 1
 }
 
 // Returns the whole replay, and leaves this one empty for the next night.
 pub fn Replay.finish(edit self) -> Text {
+  claim result == (old self).story() + "replay done\n"
+  claim @story().is_empty()
+
   var text = ""
-  while @entries.pop_front() is some(entry) { text.add(entry) }
-  @bytes = 0
+  for at in 0..@count {
+    invariant text == @added[..at].flat_map(entry => entry.bytes)
+    invariant every later in at..@count { @entries.get(later) == @added[later] }
+
+    text.add(@entries.at(at))
+    @entries.remove(at)
+  }
+
+  (@count, @bytes, @added) = (0, 0, proof_only([]))
   text + "replay done\n"
 }
 
 // The event, and then what each listener heard of it.
 fn entry_lines(plan: Plan, entry: Entry) -> Text {
+  claim result == protocol.passage(plan, entry)
+
   prefix = "replay {entry.at.float_seconds().to_fixed(1)}"
   var text = "{prefix} {describe(plan, entry.event)}\n"
   verb = if entry.event is :faked(_) { "fooled" } else { "heard" }
-  for letter in entry.letters {
+  spec heading = text
+  for at, letter in entry.letters {
+    invariant text
+      == heading.bytes + protocol.listeners(plan, "{prefix} {verb} ".bytes, entry.letters[..at])
+
     :hear(hearing) = letter.notice else continue
     text.add("{prefix} {verb} {letter.to} {lines.of_hearing(plan, hearing)}\n")
   }
@@ -43,6 +82,11 @@ fn entry_lines(plan: Plan, entry: Entry) -> Text {
 }
 
 fn describe(plan: Plan, event: Event) -> Text {
+  claim result == protocol.event(plan, event)
+
+  // Nothing but a call of the creature's is put down to it.
+  claim result.starts_with("faked ") == (event is :faked(_))
+
   match event {
     :lit(room) => "lamp {plan.rooms[room]}"
     :woke(player, room) => "woke {player} {plan.rooms[room]}"
