@@ -1,12 +1,15 @@
 // One party of players, the night that they're playing, and what each has yet to be sent.
+part proofs/house
+
 import shared_state { Visitor }
 import ./command { Play }
-import ./event { Ending }
+import ./event { Ending, Entry, Letter }
 import ./lines
 import ./names { Name }
 import ./night { Night }
 import ./outbox { Outbox }
 import ./plan { Plan }
+import ./protocol
 import ./refusal { Refusal }
 import ./replay { Replay }
 
@@ -21,6 +24,11 @@ type Round { night: Night, began: MonotonicTime }
 type Member { name: Name, outbox: Outbox = Outbox() }
 
 pub type House { members: List<Member> = [], round: Round? = none, replay: Replay = Replay() }
+  // A name belongs to one member, and so to one connection.
+  claim has_distinct_names(@members)
+
+  // No night begins with anything left over in its replay.
+  claim if @round is none { @replay.story().is_empty() }
 
 pub fn House.new() -> House { House {} }
 
@@ -73,6 +81,13 @@ pub fn House.advance(edit self, now: MonotonicTime) {
 }
 
 pub fn House.end_night(edit self, ending: Ending) {
+  claim @round is none
+  claim if old @round is none {
+    identical(self, old self)
+  } else {
+    all_get(old @members, @members, farewell(ending, (old @replay).story()))
+  }
+
   if @round.take() is none { return }
   @tell_everyone(lines.of_ending(ending) + @replay.finish())
 }
@@ -97,19 +112,39 @@ fn House.start(edit self, settings: Settings, now: MonotonicTime) fails Refusal 
 
 // Sends each player what they were told of the latest events, and ends the night if it's over.
 fn House.deliver(edit self) {
+  claim if old @round is some(was) {
+    @has_relayed(old @members, (old @replay).story(), [], was.night)
+  }
+
   edit round = @round else return
-  for entry in round.night.take_entries() {
+  entries = round.night.take_entries()
+  for at, entry in entries {
+    invariant @replay.story() == (old @replay).story() + passages(round.night.plan, entries[..at])
+    invariant each_gets(old @members, @members, round.night.plan, entries[..at])
+
     @replay.add(round.night.plan, entry)
-    for letter in entry.letters {
-      text = lines.of_notice(round.night.plan, letter.notice)
-      find_member(edit @members, letter.to).outbox.add(Frozen.of(text))
-    }
+    post(edit @members, round.night.plan, entry.letters)
   }
 
   if round.night.ending() is some(ending) {
     @end_night(ending)
   } else if @replay.is_full() {
     @end_night(:replay_full)
+  }
+}
+
+fn post(edit members: List<Member>, plan: Plan, letters: [Letter]) {
+  proved require has_distinct_names(members)
+  claim members.size == old members.size and every i, was in old members {
+    was.gained(members[i], addressed_to(was.name, plan, letters))
+  }
+
+  for at, letter in letters {
+    invariant members.size == old members.size and every i, was in old members {
+      was.gained(members[i], addressed_to(was.name, plan, letters[..at]))
+    }
+
+    find_member(edit members, letter.to).outbox.add(Frozen.of(lines.of_notice(plan, letter.notice)))
   }
 }
 
@@ -122,6 +157,9 @@ fn House.announce_party(edit self) {
 }
 
 fn House.tell_everyone(edit self, take lines: Text) {
+  claim all_get(old @members, @members, lines.bytes)
+  claim identical(self, House { ..old self, members: @members })
+
   part = Frozen.of(lines)
   for edit member in @members { member.outbox.add(part) }
 }

@@ -34,7 +34,7 @@ pub type Night {
   rng: Rng,
   length: Duration,
   now: Duration = 0s,
-  entries: List<Entry> = [],  // what has happened since the last `take_entries`
+  pub readonly entries: List<Entry> = [],  // what has happened since the last `take_entries`
 }
   // The creature repeats only words that it heard.
   claim every entry in @entries { is_honest(@memory.overheard, entry.event) }
@@ -61,7 +61,13 @@ pub fn Night.new(take plan: Plan, names: [Name], length: Duration, seed: Int) ->
   night
 }
 
-pub fn Night.take_entries(edit self) -> List<Entry> { replace(edit @entries, []) }
+pub fn Night.take_entries(edit self) -> List<Entry> {
+  claim result == old @entries and identical(self, (old self).without_entries())
+
+  replace(edit @entries, [])
+}
+
+pub spec fn Night.without_entries(self) -> Night { Night { ..self, entries: [] } }
 
 pub fn Night.ending(self) -> Ending? {
   if @players.is_empty() { return :nobody_left }

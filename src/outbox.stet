@@ -11,11 +11,33 @@ pub type Outbox {
   pub readonly parts: List<Frozen<Text>> = [],
   pub readonly has_overflowed: Bool = false,
   bytes: Size = 0,
+  added: ProofOnly<List<Text>> = proof_only([]),  // all that it has been given
+}
+  // It holds what it was given, in order. If it overflows, it holds the start of that and a
+  // refusal.
+  claim if not @has_overflowed { texts(@parts) == @added and @bytes == total_size(@added) }
+  claim if @has_overflowed {
+    @parts.last() is some(last)
+      and last.value == Refusal.too_far_behind.line()
+      and texts(@parts[..@parts.size - 1]).is_prefix_of(@added)
+      and (@added.size > max_parts or total_size(@added) > max_bytes)
+  }
+
+pub spec fn Outbox.contents(self) -> [u8] { @added.flat_map(part => part.bytes) }
+
+spec fn texts(parts: [Frozen<Text>]) -> [Text] { parts.map(part => part.value) }
+spec fn total_size(parts: [Text]) -> Int { parts.sum(part => part.size) }
+
+pub fn Outbox.new() -> Outbox {
+  claim result.contents().is_empty()
+
+  Outbox {}
 }
 
-pub fn Outbox.new() -> Outbox { Outbox {} }
-
 pub fn Outbox.add(edit self, take part: Frozen<Text>) {
+  claim @contents() == (old self).contents() + part.value.bytes
+
+  @added = proof_only(@added + [part.value])
   if @has_overflowed { return }
   if @parts.size >= max_parts or @bytes + part.value.size > max_bytes {
     @has_overflowed = true

@@ -6,7 +6,7 @@ import ./plan { Plan }
 import ./protocol
 
 // A night ends once its replay is this large, so that the replay never has to leave anything out.
-const max_bytes = 4 << 20
+pub const max_bytes = 4 << 20
 
 pub type Replay {
   entries: Table<Size, Text> = Table(),  // by position
