@@ -6,7 +6,7 @@ import ./command { Play }
 import ./event { Ending, Entry, Letter }
 import ./lines
 import ./names { Name }
-import ./night { Night }
+import ./night { Action, Night }
 import ./outbox { Outbox }
 import ./plan { Plan }
 import ./protocol
@@ -37,6 +37,18 @@ pub fn House.visit_tables(edit self, edit visitor: Visitor) { @replay.visit_tabl
 pub fn House.is_empty(self) -> Bool { @members.is_empty() }
 
 pub fn House.join(edit self, name: Name) fails Refusal {
+  claim succeeds
+    == (old @round is none and old @members.size < 8 and not (old self).has_member(name))
+
+  // A newcomer gets nothing that was meant for anyone else, even an earlier player of that name.
+  claim if succeeds {
+    @round is none
+      and all_get(old @members, @members[..old @members.size], party(@members))
+      and @members[old @members.size..] is [newcomer]
+      and newcomer.name == name
+      and newcomer.outbox.contents() == party(@members)
+  }
+
   if @round is not none { fail Refusal.night_under_way }
   if @members.any(member => member.name == name) { fail Refusal.name_taken }
   if @members.size >= max_members { fail Refusal.house_full }
@@ -45,6 +57,13 @@ pub fn House.join(edit self, name: Name) fails Refusal {
 }
 
 pub fn House.leave(edit self, name: Name, now: MonotonicTime) {
+  spec staying = (old @members).filter(member => member.name != name)
+  claim if old @round is some(was) {
+    @has_relayed(staying, (old @replay).story(), party(staying), after_leaving(was, name, now))
+  } else {
+    @round is none and all_get(staying, @members, party(staying))
+  }
+
   @members.retain(member => member.name != name)
   @announce_party()
   edit round = @round else return
@@ -54,6 +73,34 @@ pub fn House.leave(edit self, name: Name, now: MonotonicTime) {
 
 pub fn House.play(edit self, name: Name, play: Play, settings: Settings, now: MonotonicTime)
     fails Refusal {
+  // A refusal sends nobody anything, and leaves nothing to be sent later.
+  claim if fails {
+    identical(self, House { ..old self, round: @round })
+      and @round?.night.entries == (old @round)?.night.entries
+  }
+
+  claim if play is :act(action) and old @round is some(was) {
+    if after_acting(was, name, action, now) is some(night) {
+      succeeds and @has_relayed(old @members, (old @replay).story(), [], night)
+    } else {
+      fails
+    }
+  }
+
+  claim if play is :look and succeeds {
+    old @round is some(was)
+      and was.night.look(name) returns view
+      and only_one_gets(old @members, @members, name, protocol.notice(was.night.plan, :view(view)))
+      and identical(self, House { ..old self, members: @members })
+  }
+
+  claim if play is :start {
+    succeeds == (old @round is none and old @members.size >= 2)
+      and if succeeds { @has_started(old @members, settings) }
+  } else {
+    if old @round is none { fails }
+  }
+
   match play {
     :start => @start(settings, now)
     :look => {
@@ -75,6 +122,12 @@ pub fn House.next_due(self) -> MonotonicTime? {
 }
 
 pub fn House.advance(edit self, now: MonotonicTime) {
+  claim if old @round is some(was) {
+    @has_relayed(old @members, (old @replay).story(), [], after_waiting(was, now))
+  } else {
+    identical(self, old self)
+  }
+
   edit round = @round else return
   round.night.advance(now - round.began)
   @deliver()
@@ -97,6 +150,18 @@ pub fn House.has_output(self, name: Name) -> Bool {
 }
 
 pub fn House.take_output(edit self, name: Name) -> Outbox {
+  claim identical(self, House { ..old self, members: @members })
+  claim (old self).has_member(name) and @members.size == old @members.size
+  claim every at, was in old @members {
+    if was.name == name {
+      identical(result, was.outbox)
+        and @members[at].name == name
+        and @members[at].outbox.contents().is_empty()
+    } else {
+      identical(@members[at], was)
+    }
+  }
+
   replace(edit find_member(edit @members, name).outbox, Outbox())
 }
 

@@ -7,6 +7,10 @@ spec fn has_distinct_names(members: [Member]) -> Bool {
   }
 }
 
+spec fn House.has_member(self, name: Name) -> Bool {
+  any member in @members { member.name == name }
+}
+
 // It's the same member, and these bytes are all that was added to their outbox.
 spec fn Member.gained(self, later: Member, bytes: [u8]) -> Bool {
   later.name == @name and later.outbox.contents() == @outbox.contents() + bytes
@@ -14,6 +18,12 @@ spec fn Member.gained(self, later: Member, bytes: [u8]) -> Bool {
 
 spec fn all_get(before: [Member], after: [Member], bytes: [u8]) -> Bool {
   after.size == before.size and every at, member in before { member.gained(after[at], bytes) }
+}
+
+spec fn only_one_gets(before: [Member], after: [Member], name: Name, bytes: [u8]) -> Bool {
+  after.size == before.size and every at, member in before {
+    member.gained(after[at], if member.name == name { bytes } else { [] })
+  }
 }
 
 spec fn each_gets(before: [Member], after: [Member], plan: Plan, entries: [Entry]) -> Bool {
@@ -38,6 +48,10 @@ spec fn passages(plan: Plan, entries: [Entry]) -> [u8] {
   entries.flat_map(entry => protocol.passage(plan, entry))
 }
 
+spec fn party(members: [Member]) -> [u8] {
+  "party {members.map(member => member.name).join(" ")}\n".bytes
+}
+
 spec fn farewell(ending: Ending, story: [u8]) -> [u8] {
   protocol.ending(ending) + story + "replay done\n"
 }
@@ -60,4 +74,35 @@ spec fn House.has_relayed(self, members: [Member], story: [u8], news: [u8], nigh
         and @replay.story() == whole
         and identical(round.night, night.without_entries())
     }
+}
+
+// A new night for just these members has been relayed, with a replay that starts empty.
+spec fn House.has_started(self, members: [Member], settings: Settings) -> Bool {
+  news = "night {settings.night_length.seconds()}\n".bytes
+  any seed: Int {
+    new_night(members, settings, seed) is some(night) and @has_relayed(members, [], news, night)
+  }
+}
+
+// These are the night's own rules, played on a copy, since a claim can't make a call that edits.
+fn new_night(members: [Member], settings: Settings, seed: Int) -> Night? {
+  Night(settings.plan, members.map(member => member.name), settings.night_length, seed)
+}
+
+fn after_acting(round: Round, name: Name, action: Action, now: MonotonicTime) -> Night? {
+  var night = copy round.night
+  night.act(name, action, now - round.began) catch _ { return none }
+  night
+}
+
+fn after_waiting(round: Round, now: MonotonicTime) -> Night {
+  var night = copy round.night
+  night.advance(now - round.began)
+  night
+}
+
+fn after_leaving(round: Round, name: Name, now: MonotonicTime) -> Night {
+  var night = copy round.night
+  night.leave(name, now - round.began)
+  night
 }
