@@ -149,6 +149,10 @@ pub fn House.has_output(self, name: Name) -> Bool {
   not find_member(@members, name).outbox.parts.is_empty()
 }
 
+pub spec fn House.has_outbox(self, name: Name, outbox: Outbox) -> Bool {
+  any member in @members { member.name == name and identical(member.outbox, outbox) }
+}
+
 pub fn House.take_output(edit self, name: Name) -> Outbox {
   claim identical(self, House { ..old self, members: @members })
   claim (old self).has_member(name) and @members.size == old @members.size

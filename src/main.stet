@@ -8,11 +8,18 @@ import net
 import tasks
 import server/config
 import server/listener
-import ./house { Settings }
+import ./house { House, Settings }
 import ./plan { Plan }
-import ./state { Shared }
+import ./replay { Replay }
+import ./state { Shared, State }
 import ./talk
 import ./timer
+
+// A replay's text comes out only as its night ends, and an outbox only to its own connection.
+claim never uses Replay.finish except [House.end_night]
+claim never uses House.take_output except [State.take_output]
+claim never uses State.take_output except [talk.handle_connection]
+claim never uses listener.Connection.send except [talk.handle_connection]
 
 type NightLength = Duration where it >= 1s
 

@@ -38,8 +38,19 @@ pub fn new(take settings: Settings) -> SharedState<State> {
 // This is woken whenever the house's members may have something new to be sent.
 pub fn output_added(house: Str) -> tasks.Notify { house_changed.derive_from_text(house) }
 
+// No other house has changed in any way.
+spec fn State.differs_only_in(self, earlier: State, house: Str) -> Bool {
+  every other: Text {
+    other == house or identical(@houses.get(other), earlier.houses.get(other))
+  }
+}
+
 // The first player to name a house opens it.
 pub fn State.join(edit self, edit tx: Tx, seat: Seat) fails Refusal {
+  claim @differs_only_in(old self, seat.house)
+  claim before House.join(_, name) { name == seat.player }
+  claim if succeeds { House.join returned _ }
+
   if @houses.size() >= max_houses and not @houses.has(seat.house) { fail Refusal.server_full }
   @houses.get_or_insert(seat.house, House()).join(seat.player)
   @seats.put((seat.house, seat.player), ())
@@ -48,6 +59,9 @@ pub fn State.join(edit self, edit tx: Tx, seat: Seat) fails Refusal {
 
 // The last player to leave a house closes it.
 pub fn State.leave(edit self, edit tx: Tx, seat: Seat, now: MonotonicTime) {
+  claim @differs_only_in(old self, seat.house)
+  claim before House.leave(_, name, _) { name == seat.player }
+
   edit house = @houses.at_to_edit(seat.house)
   house.leave(seat.player, now)
   if house.is_empty() { @houses.remove(seat.house) }
@@ -57,6 +71,11 @@ pub fn State.leave(edit self, edit tx: Tx, seat: Seat, now: MonotonicTime) {
 
 pub fn State.play(edit self, edit tx: Tx, seat: Seat, play: Play, now: MonotonicTime)
     fails Refusal {
+  claim @differs_only_in(old self, seat.house)
+  claim before House.play(house, name, asked, _, _) {
+    identical((old @houses).get(seat.house), some(house)) and name == seat.player and asked == play
+  }
+
   @houses.at_to_edit(seat.house).play(seat.player, play, @settings.value, now)
   if play is :start { tx.wake_all(night_started) }
   tx.wake_all(output_added(seat.house))
@@ -72,12 +91,16 @@ pub fn State.houses_due(self, now: MonotonicTime) -> List<Text> {
 
 // The house may have closed since it came due.
 pub fn State.advance(edit self, edit tx: Tx, name: Str, now: MonotonicTime) {
+  claim @differs_only_in(old self, name)
+
   edit house = @houses.get_to_edit(name) else return
   house.advance(now)
   tx.wake_all(output_added(name))
 }
 
 pub fn State.abandon_night(edit self, edit tx: Tx, name: Str) {
+  claim @differs_only_in(old self, name)
+
   edit house = @houses.get_to_edit(name) else return
   house.end_night(:relay_fault)
   tx.wake_all(output_added(name))
@@ -86,5 +109,8 @@ pub fn State.abandon_night(edit self, edit tx: Tx, name: Str) {
 pub fn State.has_output(self, seat: Seat) -> Bool { @houses.at(seat.house).has_output(seat.player) }
 
 pub fn State.take_output(edit self, seat: Seat) -> Outbox {
+  claim @differs_only_in(old self, seat.house)
+  claim (old @houses).get(seat.house) is some(house) and house.has_outbox(seat.player, result)
+
   @houses.at_to_edit(seat.house).take_output(seat.player)
 }

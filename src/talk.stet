@@ -7,8 +7,10 @@ import tasks
 import server/config
 import server/listener
 import ./command { Play }
+import ./outbox { Outbox }
+import ./plan { Plan }
 import ./refusal { Refusal }
-import ./state { Seat, Shared }
+import ./state { Seat, Shared, State }
 
 const max_line_size = 512
 
@@ -40,6 +42,30 @@ fn leave(seat: Seat) {
 }
 
 pub fn handle_connection(edit connection: listener.Connection) {
+  // A connection takes one seat, which is the one that it asked for, and does just what it's told.
+  claim join.calls.size <= 1
+  claim before State.join(_, _, seat) {
+    last command.parse returned :join(house, player) and seat == Seat { house, player }
+  }
+
+  claim before State.play(_, _, _, play, _) {
+    last command.parse returned :play(asked) and asked == play
+  }
+
+  // It plays in that seat, and is sent no other seat's outbox.
+  claim before State.play(_, _, seat, _, _) { State.join(seat: seat) returned _ }
+  claim before State.take_output(_, seat) { State.join(seat: seat) returned _ }
+  claim before send_outbox(_, outbox) {
+    last State.take_output returned taken and identical(taken, outbox)
+  }
+
+  // It's sent nothing else but refusals and the map.
+  claim before listener.Connection.send(_, bytes) {
+    (last Refusal.line returned line and line == bytes)
+      or (last Plan.map_lines returned map and map == bytes)
+      or (last State.take_output returned taken and any part in taken.parts { part.value == bytes })
+  }
+
   connection.mark_idle()
 
   // A bad first line closes the connection, since the client may be speaking some other protocol.
@@ -64,7 +90,7 @@ fn serve_player(edit connection: listener.Connection, seat: Seat) {
   var allowance = Bucket.full(pace, Clock.monotonic())
   loop {
     outbox = shared_state.change(Shared, (state, _) => state.take_output(seat))
-    for part in outbox.parts { connection.send(part.value) }
+    send_outbox(edit connection, outbox)
     if outbox.has_overflowed { return }
 
     connection.mark_idle()
@@ -87,6 +113,17 @@ fn serve_player(edit connection: listener.Connection, seat: Seat) {
       connection.send(refusal.line())
     }
   }
+}
+
+fn send_outbox(edit connection: listener.Connection, outbox: Outbox) {
+  // Each part is sent once, in order.
+  claim before listener.Connection.send(_, bytes) {
+    outbox.parts.get(listener.Connection.send.calls.size) is some(part) and part.value == bytes
+  }
+
+  claim if succeeds { listener.Connection.send.calls.size == outbox.parts.size }
+
+  for part in outbox.parts { connection.send(part.value) }
 }
 
 fn keep_pace(edit connection: listener.Connection, edit allowance: Bucket, tokens: Int) {
