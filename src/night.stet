@@ -39,6 +39,17 @@ pub type Night {
   // The creature repeats only words that it heard.
   claim every entry in @entries { is_honest(@memory.overheard, entry.event) }
 
+  // Every voice that a player hears is on record as a friend's or a fake, and stays on record.
+  claim every entry in @entries {
+    every letter in entry.letters {
+      if letter.notice is :hear(_) { entry.event is :spoke(_) | :faked(_) }
+    }
+  }
+  claim every method except [take_entries] { (old @entries).is_prefix_of(@entries) }
+
+spec fn fakes_in(entries: [Entry]) -> Int { entries.count(entry => entry.event is :faked(_)) }
+spec fn speeches_in(entries: [Entry]) -> Int { entries.count(entry => entry.event is :spoke(_)) }
+
 spec fn is_honest(overheard: [Hearing], event: Event) -> Bool {
   if event is :faked(fake) {
     memory.was_overheard(overheard, fake.voice, fake.speech.words.map(word => word.text))
@@ -48,6 +59,7 @@ spec fn is_honest(overheard: [Hearing], event: Event) -> Bool {
 // Players share a room only if there are too few to go around.
 pub fn Night.new(take plan: Plan, names: [Name], length: Duration, seed: Int) -> Night {
   claim result.memory.overheard.is_empty()
+  claim fakes_in(result.entries) == 0 and speeches_in(result.entries) == 0
 
   var rng = random.new(seed), rooms = List<RoomId>.filled_by(plan.rooms.size, room => room)
   rng.shuffle(edit rooms)
@@ -84,6 +96,9 @@ pub fn Night.next_due(self) -> Duration { min(@length, @creature.next_turn) }
 pub fn Night.advance(edit self, now: Duration) {
   claim @memory.overheard == old @memory.overheard
 
+  // Nothing that the creature does is put down to a player.
+  claim speeches_in(@entries) == speeches_in(old @entries)
+
   @now = now
   if @creature.next_turn <= now < @length { @take_creature_turn() }
 }
@@ -92,6 +107,16 @@ pub fn Night.look(self, name: Name) -> View fails Refusal { @view(@players[@find
 
 pub fn Night.act(edit self, name: Name, action: Action, now: Duration) fails Refusal {
   claim if action is not :speak(_, _) { @memory.overheard == old @memory.overheard }
+
+  // Nothing that a player does is put down to the creature, and they speak only when they ask to.
+  claim fakes_in(@entries) == fakes_in(old @entries)
+  claim speeches_in(@entries)
+    == speeches_in(old @entries) + if succeeds and action is :speak(_, _) { 1 } else { 0 }
+
+  // A player who is still in the house can always speak.
+  claim if action is :speak(_, _) {
+    succeeds == (old @players).any(player => player.name == name)
+  }
 
   // A player's words sound in their own name, from the room where they stand.
   claim if succeeds and action is :speak(volume, words) {
@@ -117,6 +142,8 @@ pub fn Night.act(edit self, name: Name, action: Action, now: Duration) fails Ref
 
 pub fn Night.leave(edit self, name: Name, now: Duration) {
   claim @memory.overheard == old @memory.overheard
+  claim fakes_in(@entries) == fakes_in(old @entries)
+    and speeches_in(@entries) == speeches_in(old @entries)
 
   @now = now
   @players.retain(player => player.name != name)
