@@ -1,6 +1,6 @@
 // The rules of one night. The players wake apart, and escape if they all gather at the lamp.
 // Nothing here waits or reads a clock: the caller passes the time, and collects what happened.
-part proofs/night
+part proofs/night, proofs/twins
 
 import random { Rng }
 import ./creature { Creature }
@@ -127,6 +127,10 @@ pub fn Night.act(edit self, name: Name, action: Action, now: Duration) fails Ref
       and said.speech.words.map(word => word.text) == words
   }
 
+  claim if succeeds and action is :speak(_, _) and (old @entries).is_empty() {
+    @has_only_spoken(old self)
+  }
+
   at = @find_player(name)
   room = @players[at].room
   @now = now
@@ -188,6 +192,9 @@ fn Night.swing(edit self, name: Name, doorway: DoorwayId, is_closed: Bool) fails
 }
 
 fn Night.speak(edit self, utterance: Utterance) {
+  claim if (old @entries).is_empty() { @has_sounded(old self, utterance, is_fake: false) }
+  claim identical(@rng, old @rng)
+
   // The creature hears just what a player in its room would.
   claim if earshot.is_in_earshot(@plan, utterance, @creature.room) {
     @memory.overheard.last() is some(heard)
@@ -206,6 +213,12 @@ fn Night.speak(edit self, utterance: Utterance) {
 
 // It stays with a player who is alone, and moves on from a group.
 fn Night.take_creature_turn(edit self) {
+  // It calls only from a room where nobody can see it.
+  claim if (old @entries).is_empty() and @entries.last()?.event is some(:faked(fake)) {
+    every player in @players { player.room != fake.room }
+  }
+
+  claim if (old @entries).is_empty() { @has_only_called(old self) }
   claim if (old @entries).is_empty() {
     every name: Name, word: Text {
       gets_word(@entries, name, word) == (old self).turn_brings(name, word)
@@ -267,6 +280,7 @@ fn Night.targets(self) -> List<Target> {
 
 fn Night.call(edit self, chosen: Lure) {
   claim @entries.last()?.event is some(:faked(fake)) and fake.room == @creature.room
+  claim if (old @entries).is_empty() { @has_only_called(old self) }
   claim if (old @entries).is_empty() {
     every name: Name, word: Text {
       gets_word(@entries, name, word) == (old self).brings((old self).fake_of(chosen), name, word)
@@ -324,12 +338,27 @@ fn Night.record(edit self, take event: Event) {
     }
   }
 
+  claim every player in @players {
+    if @is_only_one_named(player.name) {
+      notices_to(player.name, @entries)
+        == notices_to(player.name, old @entries) + listed(@perceive(player, event))
+    }
+  }
+
   claim if (old @entries).is_empty() and event is :faked(fake) {
     every name: Name, word: Text { gets_word(@entries, name, word) == @brings(fake, name, word) }
   }
 
   letters =
     @players.filter_map(player => Letter { to: player.name, notice: try @perceive(player, event) })
+  prove every player in @players {
+    if @is_only_one_named(player.name) {
+      notices_in(player.name, letters) == listed(@perceive(player, event))
+    }
+  } by {
+    gets_own_letter(self, @players, player, event)
+  }
+
   @entries.push(Entry { at: @now, event, letters })
 }
 
