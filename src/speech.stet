@@ -44,8 +44,6 @@ pub fn with_gaps(words: [Text?]) -> Text {
 
   var text = ""
   for at, word in words {
-    invariant text == protocol.gapped(words[..at])
-
     if word is none and at > 0 and words[at - 1] is none { continue }
     if at > 0 { text.add(" ") }
     text.add(word else "...")

@@ -40,7 +40,6 @@ proof fn shut_turn_brings_no_more(open: Night, shut: Night, doorway: DoorwayId) 
   )
   if open.choose_lure() returns _ and shut.choose_lure() is some(chosen) {
     fake = open.fake_of(chosen)
-    prove shut.fake_of(chosen) == fake
     prove every word: Text {
       every player in open.players {
         if earshot.carries_word(shut.plan, fake, player.room, word) {

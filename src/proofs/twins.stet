@@ -15,13 +15,11 @@ pub fn a_call_passes_for_speech(night: Night, at: Size, now: Duration) -> ProofO
   some(:faked(fake)) = faked.entries.last()?.event else return proof_only(true)
   if night.is_in(fake.voice, listener.room) { return proof_only(true) }
   prove faked.has_only_called(night)
-  prove notices_to(listener.name, faked.entries) == hearing_of(night.plan, fake, listener)
 
   var real = copy night
   real.players.retain(player => player.name != fake.voice)
   real.players.push(Player { name: fake.voice, room: fake.room })
   prove real.players.has(listener) and real.is_only_one_named(listener.name)
-  prove fake.room != listener.room
   proof same_company(night.players, Player { name: fake.voice, room: fake.room }, listener)
   prove real.view(listener) == night.view(listener)
   spec moved = real
@@ -35,7 +33,6 @@ pub fn a_call_passes_for_speech(night: Night, at: Size, now: Duration) -> ProofO
     and drawn(said.speech, night.rng) == drawn(fake.speech, night.rng)
   prove real.entries.first()?.event == Event.spoke(fake)
   prove real.has_sounded(moved, fake, is_fake: false)
-  prove identical(faked.rng, real.rng)
   prove notices_to(listener.name, real.entries) == hearing_of(night.plan, fake, listener)
   prove faked.view(listener) == real.view(listener)
   proof_only(
