@@ -72,6 +72,25 @@ test "a bad first line closes the connection, and a later one doesn't" with scen
   })
 }
 
+test "a client that hasn't joined is told nothing of a night" with scenarios {
+  with_server(() => {
+    _ = start_night()
+    reply = write_bytes("stranger", each("look\n", "map\n", "shout halo\n"), 1s)
+    expect reply.bytes() == "error not_joined begin with: join HOUSE NAME\n" and reply.is_closed()
+    expect receive("budi") == ""
+  })
+}
+
+test "a shutdown in the night sends no replay" with scenarios {
+  with_server(() => {
+    _ = start_night()
+    send_sigterm()
+    for name in ["ayu", "budi"] {
+      expect receive(name) == "error shutting_down the relay is shutting down\n"
+    }
+  })
+}
+
 test "a line over the limit closes the connection" with scenarios {
   with_server(() => {
     _ = send("ayu", "join rumah ayu\n")

@@ -145,6 +145,8 @@ fn send_to_house(seat: Seat, play: Play) fails Refusal {
 
 // The listener calls this whenever a connection ends, unless handle_connection returned normally.
 pub fn send_goodbye(socket: net.Conn, reason: listener.EndReason) {
+  claim before Net.write(_, bytes) { last Refusal.line returned line and line == bytes }
+
   refusal: Refusal = match reason {
     :full => :server_full
     :too_long => :line_too_long
