@@ -73,11 +73,30 @@ A name is 1 to 32 lower-case letters, digits or hyphens. A line is at most 512 b
 A replay's events are `lamp ROOM`, `woke NAME ROOM`, `moved NAME ROOM`, `door NAME DOORWAY STATE`, `left NAME` and `spoke NAME ROOM VOLUME WORDS`, which is followed by `heard LISTENER DOORWAY WORDS` for each listener. The creature's are `creature ROOM`, `forced DOORWAY`, `stole NAME WORDS`, `taken NAME ROOM` and `faked NAME ROOM VOLUME WORDS`, which is followed by `fooled LISTENER DOORWAY WORDS`.
 
 ## What's proved, and what's tested
-These are proved of the messages that the night's rules address to each player, on any floor plan:
+These are proved on any floor plan, for calls that return. A panic undoes the change that it's in.
+
+Sound and the creature:
 - A listener gets a word exactly when some path carries it to their room, and no player in earshot misses a friend's voice. The doorway that they're told is the end of a clearest path.
 - Of the same utterance, whatever is heard with more doors closed would have been heard without.
 - On any one turn of the creature's, closing a door brings no player a word that they wouldn't have had with it open. That covers its choice of phrase and volume, and whether it calls at all.
 - The creature hears just what a player in its room would. Each thing that it says is exactly the words that it heard of one utterance, in that speaker's name.
-- A fake that reaches a player is the same message that they'd get if their friend had said those words from the creature's room.
+- On a turn when it calls, a player is told just what they'd be told if their friend stood in the creature's room and said those words. They then see the same room, too. This leaves out the friend and anyone standing with them, who hear no fake. It stops at that turn: walking into the room, or asking the friend, can still give the creature away.
 
-Turning those messages into lines and sending each to the right connection is only tested. So are the share of words that each strength carries, the replay and that it's held back until the end, and the rules for walking, hunting and escaping, including when the creature calls and how loudly. src/audit.tests plays random nights and checks what each player heard against the replay and an independent model of sound. test/run.stet runs the built relay with 2,000 players.
+The replay:
+- Every voice that a player hears is recorded as either a friend's or a fake. Nothing that a player does is recorded as a fake, and nothing that the creature does as a player's speech.
+- The replay has every recorded event of that night in order, and no other. A fake is written as `faked`, with a `fooled` line for each player who got it, and no other event is.
+- It's sent only as the night ends, and then to everyone who is still connected to the house.
+
+Delivery:
+- Each change to a house adds just these to a player's outbox: the lines of their own messages in order, the `party` and `night` lines, and the ending with its replay. [src/protocol.stet](src/protocol.stet) gives the bytes. An outbox loses nothing unless it overflows.
+- A change to one house leaves every other as it was.
+- A connection plays as the player that it joined as. It's sent only that player's outbox, in order, and refusals and the map.
+
+The proofs stop where bytes are handed to the connection. These are only tested:
+- That a waiting connection is woken and sends what it has, that the timer moves each night along, and that a closed connection frees its seat.
+- Reading a client's line, including that no word can hold a line break, and so forge a line of the replay.
+- That refusals, replies to later commands and timing don't give a fake away. src/twins.tests plays one night twice, with a call that's fake and one that's real, and compares all that the listener is sent, second by second.
+- The share of words that each strength carries, what a player sees of their room, and the rules for walking, hunting and escaping, including when the creature calls and how loudly.
+- The refusals when memory is short, and `end relay_fault`, on a simulated shortage. If memory really runs out, connections are dropped, and a dropped player's name may stay taken until the relay restarts.
+
+src/audit.tests plays random nights on random plans, with two to eight players who may leave, both directly and over the wire in several houses at once. It holds each replay against what the players really did and an independent model of sound, and compares every line of the night that each player was sent. test/run.stet runs the built relay with 2,000 players.
