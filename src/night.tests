@@ -175,6 +175,25 @@ test "a player who walks in on it has time to flee" {
   expect night.ending() == Ending.nobody_left
 }
 
+test "so does a player whose friend runs off or leaves the game" {
+  var night = night_with([("ayu", 0), ("budi", 0)], lair: 1)
+  night.does("ayu", :speak(:say, ["halo"]))
+  night.run_turns(1)
+  expect night.look("budi").has_creature
+
+  last_moment = night.next_due() - 1ms
+  if each(false, true) {
+    night.leave("ayu", last_moment)
+  } else {
+    night.act("ayu", :go("d0"), last_moment)
+  }
+
+  night.run_turns(1)
+  expect night.told("budi").last() != Notice.taken
+  night.run_turns(1)
+  expect night.told("budi").last() == Notice.taken
+}
+
 test "players who stay together see it come and go, and last until dawn" {
   var night = night_with([("ayu", 2), ("budi", 2)])
   while night.ending() is none { night.run_turns(1) }
