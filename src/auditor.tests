@@ -28,7 +28,16 @@ type Audit {
   listeners: Set<Text> = Set(),  // who has yet to hear it
   stolen: List<Voice> = [],
   due: Map<Text, Text> = Map(),  // what each player should have been sent
+  now: Duration = 0s,
+  called_at: Duration? = none,  // if it has called, and nobody has walked in on it since
+  cornered: Cornered? = none,
 }
+
+// A player who is alone with the creature, and the soonest that it may take them.
+data Cornered { name: Text, safe_until: Duration }
+
+// The replay rounds its times to this.
+const tick = 100ms
 
 fn Way.joins(self, one: Str, other: Str) -> Bool {
   (@a == one and @b == other) or (@a == other and @b == one)
@@ -113,6 +122,7 @@ fn Audit.begin_voice(edit self, voice: Voice) {
   at = @stolen.find_where(phrase => phrase.name == voice.name and phrase.words == voice.words)
     else panic("the creature said what it never heard")
   expect @stolen.remove(at).room != voice.room
+  @called_at = @now
 }
 
 fn Audit.hear(edit self, listener: Str, via: Str, words: [Text], is_fake: Bool) {
@@ -184,6 +194,20 @@ fn Audit.leave(edit self, name: Text) {
   @tell(@party, "party {@party.join(" ")}")
 }
 
+// However a player comes to be alone with the creature, they have four seconds to leave, unless
+// they walked in while it lay in wait.
+fn Audit.watch_creature(edit self) {
+  with_it = @players_in(@creature else return)
+  is_ambush = @called_at is some(time) and @now - time <= 12s
+  if @cornered is some(one) and with_it == [one.name] { return }
+  @cornered = none
+  if with_it is [name] {
+    @cornered = Cornered { name, safe_until: if is_ambush { @now } else { @now + 4s - tick } }
+  }
+
+  if not with_it.is_empty() { @called_at = none }
+}
+
 // `fields` is a line of the replay, without `replay` and the time.
 fn Audit.read(edit self, fields: [Text]) {
   if fields[0] != "heard" and fields[0] != "fooled" { expect @listeners.is_empty() }
@@ -193,6 +217,7 @@ fn Audit.read(edit self, fields: [Text]) {
     ["moved", name, room] => @move(name, room)
     ["taken", name, room] => {
       expect room == @creature and @players_in(room) == [name]
+      expect @cornered is some(prey) and @now >= prey.safe_until
       @rooms.swap_remove(name)
       @tell([name], "taken")
     }
@@ -237,7 +262,10 @@ pub fn audit_night(transcript: Transcript, length: Duration) -> List<Text> {
   expect lines.last() == "replay done"
   for line in lines[1..lines.size - 1] {
     expect line.starts_with("replay ")
-    audit.read(line.words().map(word => Text(word))[2..])
+    fields = line.words().map(word => Text(word))
+    audit.now = tick * (fields[1].replace(".", "").to_int() else panic("not a time"))
+    audit.read(fields[2..])
+    audit.watch_creature()
   }
 
   expect audit.listeners.is_empty() and audit.deeds.is_empty() and lines[0] == audit.ending()
