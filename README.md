@@ -64,7 +64,7 @@ A name is 1 to 32 lower-case letters, digits or hyphens. A line is at most 512 b
 | `door DOORWAY STATE` | One of your room's doors is moved, from either side |
 | `said VOLUME WORDS` | You spoke |
 | `hear NAME DOORWAY WORDS` | A voice reaches you. DOORWAY is `here` if it's in your room |
-| `creature here`, `creature gone` | If you're alone with it, you have at least four seconds to leave, unless you followed its call |
+| `creature here`, `creature gone` | From the moment that you're alone with it, you have at least four seconds to leave. But if it's lying in wait after a call, even one that you didn't hear, it takes you as you walk in alone |
 | `taken` | It has you. You hear nothing more until the night ends |
 | `end escaped NAME…`, `end dawn`, `end nobody_left` | The night is over. Rarely, it's `end replay_full` or `end relay_fault` |
 | `replay SECONDS EVENT` | After `end`, for each event in order, and then `replay done` |

@@ -20,10 +20,14 @@ pub type Action =
   | close(doorway: Name)
   | speak(volume: Volume, words: List<Text>)
 
-// How long a player has to get away once they've seen the creature.
+// How long a player has to get away once they're alone with the creature.
 const time_to_flee = creature.shortest_pause
 
-type Player { name: Name, room: RoomId, arrived: Duration = 0s }
+type Player {
+  name: Name,
+  room: RoomId,
+  last_parting: Duration = 0s,  // when they last left a room, or a friend left theirs
+}
 
 pub type Night {
   pub readonly plan: Plan,
@@ -150,6 +154,7 @@ pub fn Night.leave(edit self, name: Name, now: Duration) {
     and speeches_in(@entries) == speeches_in(old @entries)
 
   @now = now
+  if @players.first_where(player => player.name == name) is some(leaver) { @part_in(leaver.room) }
   @players.retain(player => player.name != name)
   @memory.forget_voice(name)  // The party knows who has left, so that voice would fool nobody.
   @record(:left(name))
@@ -169,14 +174,21 @@ fn Night.go(edit self, at: Size, doorway: DoorwayId) fails Refusal {
   if way.door is :closed { fail Refusal.door_closed }
   was_alone = @players_in(@players[at].room).size == 1
   to = way.beyond(@players[at].room)
+  @part_in(@players[at].room)
   @players[at].room = to
-  @players[at].arrived = @now
   @record(:moved(@players[at].name, doorway, to))
 
   // A player who follows its call gets no time to flee, unless a friend is right behind them.
   if to == @creature.room and @creature.is_waiting(@now) {
     @creature.stop_waiting()
     if was_alone { @catch_player(copy @players[at]) }
+  }
+}
+
+// Someone is leaving this room, and either they or a friend who stays may now be alone.
+fn Night.part_in(edit self, room: RoomId) {
+  for edit player in @players {
+    if player.room == room { player.last_parting = @now }
   }
 }
 
@@ -229,7 +241,7 @@ fn Night.take_creature_turn(edit self) {
   @creature.begin_turn(@now)
   prove @choose_lure() == start.choose_lure()
   if @players_in(@creature.room) is [prey] {
-    if @now - prey.arrived >= time_to_flee { @catch_player(prey) }
+    if @now - prey.last_parting >= time_to_flee { @catch_player(prey) }
     return
   }
 
