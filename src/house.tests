@@ -54,6 +54,15 @@ test "everyone gets the whole story once the night is over, and not before" {
   expect house.receive("budi").ends_with(ending)
 }
 
+test "a step that's read after dawn is too late, even if the timer has yet to run" {
+  began = Clock.monotonic()
+  var house = started(corridor(), ["ayu", "budi"])
+  house.send("ayu", "go ab", began)
+  house.send("budi", "go bc", began)
+  house.send("budi", "go ab", began + 10m)
+  expect house.receive("ayu").contains("\nend dawn\n")
+}
+
 test "a replay has nothing from the night before" {
   now = Clock.monotonic()
   var house = started(corridor(), ["ayu", "budi"])

@@ -266,6 +266,13 @@ test "a player who follows the call alone is taken at once" {
   expect night.told("budi").last() == Notice.taken
 }
 
+test "nobody is taken once dawn has come" {
+  var night = night_with_stolen_phrase([("budi", 4)])
+  night.advance(10m - 1s)
+  night.act("budi", :go("d3"), 10m)
+  expect night.look("budi").has_creature
+}
+
 test "one who comes late, or with a friend behind them, can still flee" {
   is_late = each(false, true)
   var night = night_with_stolen_phrase([("budi", 4), ("citra", 5)])
