@@ -86,6 +86,11 @@ pub fn Night.take_entries(edit self) -> List<Entry> {
 pub spec fn Night.without_entries(self) -> Night { Night { ..self, entries: [] } }
 
 pub fn Night.ending(self) -> Ending? {
+  // The party escapes by being at the lamp before dawn, and no night outlasts its dawn.
+  claim (result is some(:escaped(_)))
+    == (@now < @length and not @players.is_empty() and every one in @players { one.room == @lamp })
+  claim if @now >= @length { result is not none }
+
   if @players.is_empty() { return :nobody_left }
   if @players.all(player => player.room == @lamp) {
     return :escaped(@players.map(player => player.name))
@@ -100,6 +105,9 @@ pub fn Night.next_due(self) -> Duration { min(@length, @creature.next_turn) }
 pub fn Night.advance(edit self, now: Duration) {
   claim @memory.overheard == old @memory.overheard
 
+  // Once dawn has come, the creature takes nobody.
+  claim if now >= @length { @players.size == old @players.size }
+
   // Nothing that the creature does is put down to a player.
   claim speeches_in(@entries) == speeches_in(old @entries)
 
@@ -111,6 +119,9 @@ pub fn Night.look(self, name: Name) -> View fails Refusal { @view(@players[@find
 
 pub fn Night.act(edit self, name: Name, action: Action, now: Duration) fails Refusal {
   claim if action is not :speak(_, _) { @memory.overheard == old @memory.overheard }
+
+  // Once dawn has come, the creature takes nobody.
+  claim if now >= @length { @players.size == old @players.size }
 
   // Nothing that a player does is put down to the creature, and they speak only when they ask to.
   claim fakes_in(@entries) == fakes_in(old @entries)
