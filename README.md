@@ -82,6 +82,9 @@ Sound and the creature:
 - The creature hears just what a player in its room would. Each thing that it says is exactly the words that it heard of one utterance, in that speaker's name.
 - On a turn when it calls, a player is told just what they'd be told if their friend stood in the creature's room and said those words. They then see the same room, too. This leaves out the friend and anyone standing with them, who hear no fake. It stops at that turn: walking into the room, or asking the friend, can still give the creature away.
 
+Dawn:
+- The party escapes exactly when everyone who is left is at the lamp before dawn. From dawn on, the creature takes nobody.
+
 The replay:
 - Every voice that a player hears is recorded as either a friend's or a fake. Nothing that a player does is recorded as a fake, and nothing that the creature does as a player's speech.
 - The replay has every recorded event of that night in order, and no other. A fake is written as `faked`, with a `fooled` line for each player who got it, and no other event is.
@@ -96,7 +99,7 @@ The proofs stop where bytes are handed to the connection. These are only tested:
 - That a waiting connection is woken and sends what it has, that the timer moves each night along, and that a closed connection frees its seat.
 - Reading a client's line, including that no word can hold a line break, and so forge a line of the replay.
 - That refusals, replies to later commands and timing don't give a fake away. src/twins.tests plays one night twice, with a call that's fake and one that's real, and compares all that the listener is sent, second by second.
-- The share of words that each strength carries, what a player sees of their room, and the rules for walking, hunting and escaping, including when the creature calls and how loudly.
+- The share of words that each strength carries, what a player sees of their room, and the rules for walking, doors and hunting, including when the creature calls and how loudly.
 - The refusals when memory is short, and `end relay_fault`, on a simulated shortage. If memory really runs out, connections are dropped, and a dropped player's name may stay taken until the relay restarts.
 
 src/audit.tests plays random nights on random plans, with two to eight players who may leave, both directly and over the wire in several houses at once. It holds each replay against what the players really did and an independent model of sound, and compares every line of the night that each player was sent. test/run.stet runs the built relay with 2,000 players.

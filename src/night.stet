@@ -92,11 +92,9 @@ pub fn Night.ending(self) -> Ending? {
   claim if @now >= @length { result is not none }
 
   if @players.is_empty() { return :nobody_left }
-  if @players.all(player => player.room == @lamp) {
-    return :escaped(@players.map(player => player.name))
-  }
-
-  if @now >= @length { :dawn } else { none }
+  if @now >= @length { return :dawn }
+  if @players.any(player => player.room != @lamp) { return none }
+  :escaped(@players.map(player => player.name))
 }
 
 // When something will next happen by itself.
@@ -189,8 +187,9 @@ fn Night.go(edit self, at: Size, doorway: DoorwayId) fails Refusal {
   @players[at].room = to
   @record(:moved(@players[at].name, doorway, to))
 
-  // A player who follows its call gets no time to flee, unless a friend is right behind them.
-  if to == @creature.room and @creature.is_waiting(@now) {
+  // A player who walks in while it waits gets no time to flee, unless a friend is right behind
+  // them.
+  if to == @creature.room and @creature.is_waiting(@now) and @now < @length {
     @creature.stop_waiting()
     if was_alone { @catch_player(copy @players[at]) }
   }
