@@ -264,6 +264,16 @@ test "a long line counts as several" with scenarios {
   })
 }
 
+test "a player who is being slowed still sees the creature come" with scenarios {
+  with_server(() => {
+    _ = start_night()
+    wait(4s)
+    _ = send("budi", "whisper {"a".repeat(504)}\n".repeat(3))
+    wait(1s)
+    expect receive("budi") == "creature here\n"
+  })
+}
+
 test "a shutdown doesn't wait for a slowed client's backlog" with scenarios {
   with_server(() => {
     _ = send("ayu", "join rumah ayu\n{"look\n".repeat(100)}")
