@@ -274,6 +274,25 @@ test "a player who is being slowed still sees the creature come" with scenarios 
   })
 }
 
+type Letters = Int where 0 <= it <= 504
+type Pause = Int where 0 <= it <= 3000
+
+// The listener has used up a burst, and then sent more lines, of which the last may be unfinished.
+test "a player hears at once, whatever they've been sending" (
+  lines: [Letters; 3],
+  is_finished: Bool,
+  pause_ms: Pause,
+) with scenarios {
+  with_server(() => {
+    _ = start_night()
+    backlog = lines.map(size => "whisper {"a".repeat(size)}").join("\n")
+    _ = send("budi", "look\n".repeat(20) + backlog + if is_finished { "\n" } else { "" })
+    wait(Duration.from_ms(pause_ms))
+    _ = write_bytes("ayu", "shout awas\n", 1ms)
+    expect write_bytes("budi", "", 1ms).bytes().contains("hear ayu bc awas\n")
+  })
+}
+
 test "a shutdown doesn't wait for a slowed client's backlog" with scenarios {
   with_server(() => {
     _ = send("ayu", "join rumah ayu\n{"look\n".repeat(100)}")
