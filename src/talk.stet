@@ -89,18 +89,22 @@ fn join(line: [u8]) -> Joined fails Refusal {
 fn serve_player(edit connection: listener.Connection, seat: Seat) {
   var allowance = Bucket.full(pace, Clock.monotonic())
   loop {
-    outbox = shared_state.change(Shared, (state, _) => state.take_output(seat))
-    send_outbox(edit connection, outbox)
-    if outbox.has_overflowed { return }
+    if not catch_up(edit connection, seat) { return }
 
     connection.mark_idle()
     line = connection.read_line_or(
       max_line_size,
       state.output_added(seat.house),
-      () => shared_state.read(Shared, state => state.has_output(seat)),
+      () => has_output(seat),
     ) else continue
 
-    keep_pace(edit connection, edit allowance, 1 + line.size / bytes_per_token)
+    for _ in 0..1 + line.size / bytes_per_token {
+      while allowance.try_take(pace, Clock.monotonic()) is :wait(delay) {
+        wait_for_output(edit connection, seat, delay)
+        if not catch_up(edit connection, seat) { return }
+      }
+    }
+
     if line.trim().is_empty() { continue }
     {
       match command.parse(line) {
@@ -115,6 +119,15 @@ fn serve_player(edit connection: listener.Connection, seat: Seat) {
   }
 }
 
+fn has_output(seat: Seat) -> Bool { shared_state.read(Shared, state => state.has_output(seat)) }
+
+// Sends what's in the player's outbox. Returns false if they had fallen too far behind.
+fn catch_up(edit connection: listener.Connection, seat: Seat) -> Bool {
+  outbox = shared_state.change(Shared, (state, _) => state.take_output(seat))
+  send_outbox(edit connection, outbox)
+  not outbox.has_overflowed
+}
+
 fn send_outbox(edit connection: listener.Connection, outbox: Outbox) {
   // Each part is sent once, in order.
   claim before listener.Connection.send(_, bytes) {
@@ -126,15 +139,11 @@ fn send_outbox(edit connection: listener.Connection, outbox: Outbox) {
   for part in outbox.parts { connection.send(part.value) }
 }
 
-fn keep_pace(edit connection: listener.Connection, edit allowance: Bucket, tokens: Int) {
-  for _ in 0..tokens {
-    while allowance.try_take(pace, Clock.monotonic()) is :wait(delay) {
-      connection.flush()
-      if listener.is_draining() or tasks.sleep(delay) is not :woke {
-        fail listener.EndReason.draining
-      }
-    }
-  }
+// Only a slowed player's own lines are held up, so this returns early if there's anything to send.
+fn wait_for_output(edit connection: listener.Connection, seat: Seat, timeout: Duration) {
+  connection.flush()
+  if listener.is_draining() or tasks.is_canceled() { fail listener.EndReason.draining }
+  _ = state.output_added(seat.house).wait_until(timeout, () => has_output(seat))
 }
 
 // All but a look add to the house's replay.
