@@ -26,6 +26,15 @@ test "it doesn't use a player's own voice, a fresh phrase, or one from the room 
   expect lure_for(next_door, [Phrase { ..call, spoken_in: 0 }]) is none
 }
 
+test "it doesn't shout a phrase that's too long for a player's shout" {
+  target = Target { name: "budi", room: 2 }
+  longest = Phrase { ..call, words: List.filled(168, Text("ab")) + ["cd"] }  // 506 bytes
+  too_long = Phrase { ..call, words: List.filled(169, Text("ab")) + ["c"] }  // 508, as `say` allows
+  expect lure_for(target, [too_long]) is none
+  expect lure_for(target, [too_long, longest]) == Lure { phrase: 1, volume: :shout }
+  expect lure_for(next_door, [too_long]) == Lure { phrase: 0, volume: :say }
+}
+
 test "it prefers the longest phrase" {
   longer = Phrase { ..call, words: ["ke", "sini"] }
   expect lure_for(next_door, [call, longer, call])?.phrase == 1
