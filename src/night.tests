@@ -1,3 +1,4 @@
+import ./command
 import ./plan as plans
 
 // Seven rooms in a row, numbered from 0. Doorway n, named "dn", leads from room n to the next.
@@ -224,6 +225,28 @@ test "the creature calls in a friend's voice, with just the words that reached i
   expect reached.size == 4 and fake.speech.text() == reached.join(" ")
   expect night.told("budi") is [:hear(heard)] and heard.voice == "ayu" and heard.via == :through(3)
   expect night.memory.phrases.is_empty()
+}
+
+// The proof that a call passes for speech takes for granted that the friend could have said it.
+test "each call is a line that a player could have sent" (seed: Int) {
+  var rng = random.new(seed), line = "{each(Volume.all).name} a"
+  size = 512 - each(0, 1, 2, 3, rng.below(500))
+  while line.size < size {
+    line += if line.size + 1 < size and rng.chance(0.3) { " a" } else { "b" }
+  }
+
+  :play(:act(action)) = command.parse(line) else panic("that's speech")
+  var night = night_with([("ayu", 1), ("budi", each(3..7))], lair: each(1, 2))
+  night.does("ayu", action)
+  night.players[0].room = 0
+  night.creature = Creature(2, seed)
+  night.advance(8s)
+  for fake in night.fakes() {
+    sent = "{fake.speech.volume.name} {fake.speech.text()}"
+    expect sent.size <= 512
+    expect command.parse(sent)
+      == :play(:act(:speak(fake.speech.volume, fake.speech.words.map(word => word.text))))
+  }
 }
 
 test "a fake isn't heard by the voice's owner, or by anyone who can see them" {
