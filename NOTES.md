@@ -22,7 +22,7 @@ Speech:
 The creature:
 - It acts every 4 to 7 seconds. It heads for the last voice that it heard, while that would still be in earshot, and otherwise wanders. Opening a door costs it a turn.
 - It never takes a player who has company, and the others aren't told when it takes one.
-- It keeps its last 16 phrases, with their gaps closed up, and uses each once. A phrase has to be 8 seconds old, and is never called from the room where it was spoken.
+- It keeps its last 16 phrases, with their gaps closed up, and uses each once. A phrase has to be 8 seconds old, and is never called from the room where it was spoken. It's never shouted if it's too long for a player's `shout` line.
 - It calls only from an empty room, and only when a player who is alone would hear most of the words. Others in earshot hear it too, apart from anyone in the same room as the voice's owner.
 - It picks a call's phrase and volume as if every door were open, even those that were closed at nightfall. If closed doors would keep that call from tempting anyone, it moves on, and tries no louder call or other phrase on that turn.
 - On any one turn, more closed doors bring nobody a new word of its call. They can still change what it overhears and where it walks, and so its later calls.

@@ -99,6 +99,7 @@ The proofs stop where bytes are handed to the connection. These are only tested:
 - That a waiting connection is woken and sends what it has, that the timer moves each night along, and that a closed connection frees its seat.
 - Reading a client's line, including that no word can hold a line break, and so forge a line of the replay.
 - That refusals, replies to later commands and timing don't give a fake away. src/twins.tests plays one night twice, with a call that's fake and one that's real, and compares all that the listener is sent, second by second.
+- That each call is a line that the friend could have sent.
 - The share of words that each strength carries, what a player sees of their room, and the rules for walking, doors and hunting, including when the creature calls and how loudly.
 - The refusals when memory is short, and `end relay_fault`, on a simulated shortage. If memory really runs out, connections are dropped, and a dropped player's name may stay taken until the relay restarts.
 

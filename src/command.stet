@@ -5,6 +5,8 @@ import ./night { Action }
 import ./refusal { Refusal }
 import ./sound { Volume }
 
+pub const max_line_size = 512
+
 pub type Command = join(house: Name, player: Name) | map | quit | play(Play)
 
 // The commands that go to the player's house.
@@ -27,6 +29,11 @@ pub fn parse(line: [u8]) -> Command fails Refusal {
     }
     else => fail Refusal.bad_command
   }
+}
+
+// Whether a player could say all these words at this volume, in one line.
+pub fn fits_in_a_line(volume: Volume, words: [Text]) -> Bool {
+  volume.name.size + words.sum(word => 1 + word.size) <= max_line_size
 }
 
 // Other players' screens show these, so they mustn't be able to move a cursor or begin a new line.

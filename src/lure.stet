@@ -1,4 +1,5 @@
 // Which stolen phrase the creature should call out, and how loudly.
+import ./command
 import ./memory { Phrase }
 import ./names { Name }
 import ./plan { DoorwayId, Plan, RoomId, closes_door }
@@ -33,7 +34,7 @@ pub fn choose(
 }
 
 // Picks the longest phrase that would tempt someone other than its speaker. It's never called from
-// the room where it was spoken.
+// the room where it was spoken, or at a volume at which a player couldn't have sent it.
 fn best_lure(
   plan: Plan,
   room: RoomId,
@@ -46,9 +47,10 @@ fn best_lure(
     volume = volume_to_tempt(plan, room, target) else continue
     for at, phrase in phrases {
       is_ripe = now - phrase.stolen_at >= ripening_time
-      if is_ripe and phrase.voice != target.name and phrase.spoken_in != room {
-        lures.push(Lure { phrase: at, volume })
-      }
+      is_believable = phrase.voice != target.name
+        and phrase.spoken_in != room
+        and command.fits_in_a_line(volume, phrase.words)
+      if is_ripe and is_believable { lures.push(Lure { phrase: at, volume }) }
     }
   }
 

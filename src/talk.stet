@@ -6,13 +6,11 @@ import shared_state
 import tasks
 import server/config
 import server/listener
-import ./command { Play }
+import ./command { Play, max_line_size }
 import ./outbox { Outbox }
 import ./plan { Plan }
 import ./refusal { Refusal }
 import ./state { Seat, Shared, State }
-
-const max_line_size = 512
 
 // A client that sends lines faster than this is slowed down, and none of them is lost. A long line
 // counts as several, since the work of relaying it grows with its words.
