@@ -36,6 +36,8 @@ pub fn House.visit_tables(edit self, edit visitor: Visitor) { @replay.visit_tabl
 
 pub fn House.is_empty(self) -> Bool { @members.is_empty() }
 
+pub fn House.replay_bytes(self) -> Size { @replay.bytes }
+
 pub fn House.join(edit self, name: Name) fails Refusal {
   claim succeeds
     == (old @round is none and old @members.size < 8 and not (old self).has_member(name))

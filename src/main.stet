@@ -5,6 +5,7 @@
 import cli
 import io
 import net
+import runtime
 import tasks
 import server/config
 import server/listener
@@ -33,7 +34,8 @@ data Options is cli.Cli {
 // The exit code is 2 for a bad option or a bad plan, and 1 for any other failure.
 fn main() {
   Options { listen: address, plan: plan_file, night, seed } = cli.read<Options>("voices")
-  with Shared = state.new(Settings { plan: load_plan(plan_file), night_length: night, seed }) {
+  settings = Settings { plan: load_plan(plan_file), night_length: night, seed }
+  with Shared = state.new(settings, replay_budget()) {
     has_listened = listener.serve(
       address.host,
       address.port,
@@ -46,6 +48,9 @@ fn main() {
     if not has_listened { tasks.quit(1) }
   }
 }
+
+// A replay takes up to twice its size to keep, and as much again while it's being sent.
+fn replay_budget() -> Int { (runtime.read(:memory_limit) else Int.max_value()) / 6 }
 
 fn load_plan(given: cli.File?) -> Plan {
   file = given else return plan.built_in()

@@ -11,7 +11,7 @@ pub const max_bytes = 4 << 20
 pub type Replay {
   entries: Table<Size, Text> = Table(),  // by position
   count: Size = 0,
-  bytes: Size = 0,
+  pub readonly bytes: Size = 0,
   added: ProofOnly<List<Text>> = proof_only([]),
 }
   claim @count == @added.size and every at, text in @added { @entries.get(at) == text }

@@ -16,6 +16,7 @@ pub shared port Shared = SharedState<State>
 
 pub type State {
   pub readonly settings: Frozen<Settings>,
+  replay_budget: Int,  // the most bytes that all the houses' replays may hold together
   houses: Table<Text, House> = Table(),
 
   // A row for each player. When memory is nearly gone, only a change that removes a row is allowed,
@@ -31,8 +32,8 @@ fn State.visit_tables(edit self, edit visitor: Visitor) {
   @seats.visit(edit visitor)
 }
 
-pub fn new(take settings: Settings) -> SharedState<State> {
-  shared_state.new(State { settings: Frozen.of(settings) }, State.visit_tables)
+pub fn new(take settings: Settings, replay_budget: Int) -> SharedState<State> {
+  shared_state.new(State { settings: Frozen.of(settings), replay_budget }, State.visit_tables)
 }
 
 // This is woken whenever the house's members may have something new to be sent.
@@ -104,6 +105,12 @@ pub fn State.abandon_night(edit self, edit tx: Tx, name: Str) {
   edit house = @houses.get_to_edit(name) else return
   house.end_night(:relay_fault)
   tx.wake_all(output_added(name))
+}
+
+pub fn State.replay_bytes(self) -> Int {
+  var total = 0
+  @houses.each((_, house) => { total += house.replay_bytes() })
+  total
 }
 
 pub fn State.has_output(self, seat: Seat) -> Bool { @houses.at(seat.house).has_output(seat.player) }

@@ -2,7 +2,7 @@ import ./plan
 
 test "a full relay refuses a new house, but not a new player, until a house closes" {
   settings = Settings { plan: plan.built_in(), night_length: 10m, seed: none }
-  var state = State { settings: Frozen.of(settings) }, tx = Tx.for_test()
+  var state = State { settings: Frozen.of(settings), replay_budget: 1 << 20 }, tx = Tx.for_test()
   for i in 0..max_houses { state.join(edit tx, Seat { house: "h{i}", player: "ayu" }) }
   expect state.join(edit tx, Seat { house: "new", player: "ayu" }) fails :server_full
   state.join(edit tx, Seat { house: "h0", player: "budi" })

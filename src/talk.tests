@@ -1,0 +1,53 @@
+import random
+import ./house { Settings }
+import ./plan as plans
+
+const budget = 20_000
+
+// Both players of a house wake in one room.
+fn small_relay() -> shared_state.SharedState<State> {
+  plan = plans.parse("doorway x a b archway\ndoorway y b c archway")
+  state.new(Settings { plan, night_length: 10m, seed: 1 }, budget)
+}
+
+fn receive(seat: Seat) -> Text {
+  outbox = shared_state.change(Shared, (state, _) => state.take_output(seat))
+  outbox.parts.map(part => part.value).join("")
+}
+
+// The first house says too little ever to have the largest replay of a relay that's over budget.
+test "loud houses pay for a shortage of room, with a whole replay, and a quiet one plays on" (
+  seed: Int,
+) with Shared = small_relay() {
+  var rng = random.new(seed), cut_short = 0
+  seats = List.filled_by(rng.between(2, 5), i => Seat { house: "h{i}", player: "ayu" })
+  for seat in seats {
+    for player in [seat, Seat { ..seat, player: "budi" }] {
+      shared_state.change(Shared, (state, tx) => state.join(edit tx, player))
+    }
+
+    send_to_house(seat, :start)
+  }
+
+  var shouts = List.filled(seats.size, 0)
+  for step in 0..100 {
+    at = if step % 10 == 0 { 0 } else { rng.between(1, seats.size - 1) }
+    word = "a".repeat(if at == 0 { 1 } else { rng.between(1, 506) })
+    before = shared_state.read(Shared, state => state.replay_bytes())
+    send_to_house(seats[at], :act(:speak(:shout, [word])))
+    shouts[at] += 1
+    expect shared_state.read(Shared, state => state.replay_bytes()) <= budget
+
+    for i, seat in seats {
+      received = receive(seat)
+      replay = received.cut_text("end replay_full\n").1 else continue
+      expect i != 0 and before > budget - 2_000
+      expect replay.count(" spoke ayu ") == shouts[i] and replay.ends_with("replay done\n")
+      shouts[i] = 0
+      cut_short += 1
+      send_to_house(seat, :start)
+    }
+  }
+
+  expect cut_short > 0
+}
