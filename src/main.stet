@@ -50,7 +50,7 @@ fn main() {
 }
 
 // A replay takes up to twice its size to keep, and as much again while it's being sent.
-fn replay_budget() -> Int { (runtime.read(:memory_limit) else Int.max_value()) / 6 }
+fn replay_budget() -> Size { (runtime.read(:memory_limit) else Size.largest()) / 6 }
 
 fn load_plan(given: cli.File?) -> Plan {
   file = given else return plan.built_in()

@@ -16,7 +16,7 @@ pub shared port Shared = SharedState<State>
 
 pub type State {
   pub readonly settings: Frozen<Settings>,
-  replay_budget: Int,  // the most bytes that all the houses' replays may hold together
+  replay_budget: Size,  // the most bytes that all the houses' replays may hold together
   houses: Table<Text, House> = Table(),
 
   // A row for each player. When memory is nearly gone, only a change that removes a row is allowed,
@@ -32,7 +32,7 @@ fn State.visit_tables(edit self, edit visitor: Visitor) {
   @seats.visit(edit visitor)
 }
 
-pub fn new(take settings: Settings, replay_budget: Int) -> SharedState<State> {
+pub fn new(take settings: Settings, replay_budget: Size) -> SharedState<State> {
   shared_state.new(State { settings: Frozen.of(settings), replay_budget }, State.visit_tables)
 }
 
@@ -105,6 +105,19 @@ pub fn State.abandon_night(edit self, edit tx: Tx, name: Str) {
   edit house = @houses.get_to_edit(name) else return
   house.end_night(:relay_fault)
   tx.wake_all(output_added(name))
+}
+
+// Ends the nights with the largest replays, until the rest fit the budget. Otherwise a few loud
+// houses could use up the memory that all of them need. Call this after adding to a replay.
+pub fn State.make_room(edit self, edit tx: Tx) {
+  claim if (old self).replay_bytes() <= old @replay_budget { identical(self, old self) }
+
+  while @replay_bytes() > @replay_budget {
+    largest = copy (@houses.keys().max_by(name => @houses.at(name).replay_bytes())
+      else panic("only houses have replays"))
+    @houses.at_to_edit(largest).end_night(:replay_full)
+    tx.wake_all(output_added(largest))
+  }
 }
 
 pub fn State.replay_bytes(self) -> Int {

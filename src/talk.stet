@@ -147,7 +147,10 @@ fn wait_for_output(edit connection: listener.Connection, seat: Seat, timeout: Du
 // All but a look add to the house's replay.
 fn send_to_house(seat: Seat, play: Play) fails Refusal {
   if play is not :look and not config.has_memory_for_growth() { fail Refusal.server_full }
-  shared_state.change(Shared, (state, tx) => state.play(edit tx, seat, play, Clock.monotonic()))
+  shared_state.change(Shared, (state, tx) => {
+    state.play(edit tx, seat, play, Clock.monotonic())
+    state.make_room(edit tx)
+  })
 }
 
 // The listener calls this whenever a connection ends, unless handle_connection returned normally.

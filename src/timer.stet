@@ -21,7 +21,10 @@ fn next_due() -> MonotonicTime? { shared_state.read(Shared, state => state.next_
 // A bug here costs one house its night, and the other houses carry on.
 fn advance(house: Str) {
   tasks.isolated(() => {
-    shared_state.change(Shared, (state, tx) => state.advance(edit tx, house, Clock.monotonic()))
+    shared_state.change(Shared, (state, tx) => {
+      state.advance(edit tx, house, Clock.monotonic())
+      state.make_room(edit tx)
+    })
   }) catch why {
     Log.line("abandoned a night: {why}")
     shared_state.change(Shared, (state, tx) => state.abandon_night(edit tx, house))
