@@ -38,6 +38,8 @@ The second call was clearer, as if she had come closer. When ayu sends `quit`, h
     replay 16.0 taken budi ruang-makan
     replay done
 
+Give the relay 1 GiB to hold all 2,000 players. It goes by `STET_MEMORY`, as in `STET_MEMORY=1G`, or else by the container's or the machine's memory. It lets in about 170 players for each 64 MiB, and keeps a sixth for replays.
+
 ## How sound travels
 A whisper starts with a strength of 4, speech with 10 and a shout with 18. A sound loses 3 through an archway or an open door, and 7 through a closed one. It takes the path that loses least, and a room that it reaches with nothing left is out of earshot. Each point of strength carries a tenth of the words, or a quarter of a whisper's. Lost words become `...`.
 

@@ -23,6 +23,7 @@ const state_memory_percent = 75
 pub const options: listener.Options = listener.Options {
   shutdown_timeout: 4s,
   files_per_connection: 0,
+  memory_per_connection: 192 << 10,  // measured in full houses that shout the most words
   limits: tasks.Limits { cpu: :per_slice(10s), memory: 32 << 20 },
 }
 

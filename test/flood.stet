@@ -1,5 +1,5 @@
-// Runs the built relay with little memory, while a hundred houses shout as fast as they're allowed.
-// Everyone has to get their replay, and a quiet house has to play its night as usual.
+// Runs the built relay with little memory, while as many houses as it lets in shout as fast as
+// they're allowed. Everyone has to get their replay, and a quiet house has to play as usual.
 import exec
 import io
 import net
@@ -7,12 +7,13 @@ import settings
 import tasks
 
 const loud_houses = 100
-const night_seconds = 20
+const promised_players = 170  // what README.md says will fit in 64 MB
+const night_seconds = 35
 
 // The players all wake in one room, where everyone hears everyone and nobody is taken.
 const three_rooms = "doorway x a b archway\ndoorway y b c archway\n"
 
-unique type Client { socket: net.Conn, unread: Text = "" }
+unique type Client { socket: net.Conn, unread: Text = "", ending: Text = "" }
 
 // Skips to the next line that begins this way, and returns it.
 fn Client.next_line(edit self, start: Str) -> Text {
@@ -25,17 +26,20 @@ fn Client.next_line(edit self, start: Str) -> Text {
 
     found = Text(line)
     @unread = Text(rest else "")
-    if found.starts_with("error ") and not found.starts_with("error no_night ") { panic("{found}") }
     if found.starts_with(start) { return found }
+    if found.starts_with("error ") and not found.starts_with("error no_night ") { panic("{found}") }
   }
 }
 
+// Returns those who were let in.
 fn join_party(port: net.Port, house: Str, size: Int) -> List<Client> {
   var party = List<Client>()
   for player in 0..size {
     var client = Client { socket: net.connect("127.0.0.1", port) }
     client.socket.add("join {house} {"p".repeat(31)}{player}\n")
-    _ = client.next_line("party ")
+    reply = client.next_line("")
+    if reply.starts_with("error server_full ") { break }
+    if not reply.starts_with("party ") { panic("{reply}") }
     party.push(client)
   }
 
@@ -46,9 +50,8 @@ fn play_loudly(edit party: [Client]) {
   party[0].socket.add("start\n")
   tasks.each(edit party, (_, client) => {
     _ = client.next_line("night ")
-    client.socket.add("shout {"a".repeat(440)}\n".repeat(night_seconds))
-    ending = client.next_line("end ")
-    if ending is not "end dawn" | "end replay_full" { panic("a loud house got `{ending}`") }
+    client.socket.add("shout {"a ".repeat(252)}zz\n".repeat(night_seconds))
+    client.ending = client.next_line("end ")
     _ = client.next_line("replay done")
   })
 }
@@ -82,9 +85,17 @@ fn main() {
   var parties = List<List<Client>>()
   parties.push(join_party(port, "quiet", 2))
   for house in 0..loud_houses { parties.push(join_party(port, "h{house}", 8)) }
+  if parties.sum(party => party.size) < promised_players { panic("too few players were let in") }
+
+  parties.retain(party => party.size >= 2)
   tasks.each(edit parties, (at, party) => {
     if at == 0 { play_quietly(edit party) } else { play_loudly(edit party) }
   })
+
+  endings = Set.of(parties[1..].flat_map(party => party.map(client => client.ending)))
+  if endings.keys().sorted() != ["end dawn", "end replay_full"] {
+    panic("some loud nights should end early and the rest at dawn, but they got {endings.keys()}")
+  }
 
   if exec.stop(server, :term, 10s) is not :exited(0) { panic("the relay didn't stop cleanly") }
 }
