@@ -35,6 +35,6 @@ Houses and connections:
 - A player who leaves or is taken doesn't have to reach the lamp for the others to escape. After a night, the party can `start` another.
 - The relay holds 250 houses, and a house closes when its last player leaves. If memory runs short, joining, starting and acting are refused with `server_full`. If it runs shorter still, a night ends with `relay_fault` at the next thing that happens in it, such as a player leaving.
 - After a burst of 20 lines, a client is slowed to 4 a second. A line counts once more for each 64 bytes in it. What it's sent isn't held up.
-- A night ends early once its replay reaches 4 MiB, so that no replay leaves anything out.
+- A night ends early with `replay_full` once its replay reaches 4 MiB, so that no replay leaves anything out. So does the night with the largest replay, whenever all of them together pass a sixth of the relay's memory.
 - A night that's cut short by a shutdown has no replay.
 - A connection is closed if its first line isn't a `join` that succeeds, if a line is too long, if it's silent for a minute before joining or partway through a line, or if it falls 2,000 messages or 16 MiB behind.

@@ -3,6 +3,7 @@
 import shared_state { SharedState, Table, Tx, Visitor }
 import tasks
 import ./command { Play }
+import ./event { Ending }
 import ./house { House, Settings }
 import ./names { Name }
 import ./outbox { Outbox }
@@ -10,7 +11,7 @@ import ./refusal { Refusal }
 
 const max_houses = 250
 const house_changed = tasks.Notify.new()
-pub const night_started = tasks.Notify.new()
+pub const timer_needed = tasks.Notify.new()
 
 pub shared port Shared = SharedState<State>
 
@@ -78,7 +79,7 @@ pub fn State.play(edit self, edit tx: Tx, seat: Seat, play: Play, now: Monotonic
   }
 
   @houses.at_to_edit(seat.house).play(seat.player, play, @settings.value, now)
-  if play is :start { tx.wake_all(night_started) }
+  if play is :start or @replay_bytes() > @replay_budget { tx.wake_all(timer_needed) }
   tx.wake_all(output_added(seat.house))
 }
 
@@ -99,25 +100,19 @@ pub fn State.advance(edit self, edit tx: Tx, name: Str, now: MonotonicTime) {
   tx.wake_all(output_added(name))
 }
 
-pub fn State.abandon_night(edit self, edit tx: Tx, name: Str) {
+pub fn State.end_night(edit self, edit tx: Tx, name: Str, ending: Ending) {
   claim @differs_only_in(old self, name)
 
   edit house = @houses.get_to_edit(name) else return
-  house.end_night(:relay_fault)
+  house.end_night(ending)
   tx.wake_all(output_added(name))
 }
 
-// Ends the nights with the largest replays, until the rest fit the budget. Otherwise a few loud
-// houses could use up the memory that all of them need. Call this after adding to a replay.
-pub fn State.make_room(edit self, edit tx: Tx) {
-  claim if (old self).replay_bytes() <= old @replay_budget { identical(self, old self) }
-
-  while @replay_bytes() > @replay_budget {
-    largest = copy (@houses.keys().max_by(name => @houses.at(name).replay_bytes())
-      else panic("only houses have replays"))
-    @houses.at_to_edit(largest).end_night(:replay_full)
-    tx.wake_all(output_added(largest))
-  }
+// If the replays are over budget, the largest has to go. Otherwise a few loud houses could use up
+// the memory that all of them need.
+pub fn State.house_over_budget(self) -> Text? {
+  if @replay_bytes() <= @replay_budget { return none }
+  @houses.keys().max_by(name => @houses.at(name).replay_bytes())
 }
 
 pub fn State.replay_bytes(self) -> Int {

@@ -35,7 +35,7 @@ unique type Joined { seat: Seat } cleanup leave(seat)
 fn leave(seat: Seat) {
   is_out_of_memory = serving.lasts_past(state_memory_percent, 0)
   shared_state.change(Shared, (state, tx) => {
-    if is_out_of_memory { state.abandon_night(edit tx, seat.house) }
+    if is_out_of_memory { state.end_night(edit tx, seat.house, :relay_fault) }
     state.leave(edit tx, seat, Clock.monotonic())
   })
 }
@@ -148,10 +148,7 @@ fn wait_for_output(edit connection: listener.Connection, seat: Seat, timeout: Du
 // All but a look add to the house's replay.
 fn send_to_house(seat: Seat, play: Play) fails Refusal {
   if play is not :look and not config.has_memory_for_growth() { fail Refusal.server_full }
-  shared_state.change(Shared, (state, tx) => {
-    state.play(edit tx, seat, play, Clock.monotonic())
-    state.make_room(edit tx)
-  })
+  shared_state.change(Shared, (state, tx) => state.play(edit tx, seat, play, Clock.monotonic()))
 }
 
 // The listener calls this whenever a connection ends, unless handle_connection returned normally.

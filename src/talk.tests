@@ -1,6 +1,7 @@
 import random
 import ./house { Settings }
 import ./plan as plans
+import ./timer
 
 const budget = 20_000
 
@@ -16,9 +17,7 @@ fn receive(seat: Seat) -> Text {
 }
 
 // The first house says too little ever to have the largest replay of a relay that's over budget.
-test "loud houses pay for a shortage of room, with a whole replay, and a quiet one plays on" (
-  seed: Int,
-) with Shared = small_relay() {
+fn shout_in_several_houses(seed: Int) {
   var rng = random.new(seed), cut_short = 0
   seats = List.filled_by(rng.between(2, 5), i => Seat { house: "h{i}", player: "ayu" })
   for seat in seats {
@@ -36,6 +35,7 @@ test "loud houses pay for a shortage of room, with a whole replay, and a quiet o
     before = shared_state.read(Shared, state => state.replay_bytes())
     send_to_house(seats[at], :act(:speak(:shout, [word])))
     shouts[at] += 1
+    _ = tasks.sleep(1ms)
     expect shared_state.read(Shared, state => state.replay_bytes()) <= budget
 
     for i, seat in seats {
@@ -50,4 +50,10 @@ test "loud houses pay for a shortage of room, with a whole replay, and a quiet o
   }
 
   expect cut_short > 0
+}
+
+test "loud houses pay for a shortage of room, with a whole replay, and a quiet one plays on" (
+  seed: Int,
+) with Shared = small_relay() {
+  tasks.cancel_when(() => shout_in_several_houses(seed), timer.run)
 }

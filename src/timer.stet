@@ -1,32 +1,47 @@
-// Moves each house's night along when its time comes.
+// Moves each house's night along when its time comes, and ends one early if the replays need room.
 import shared_state
 import tasks
+import ./event { Ending }
 import ./state { Shared }
 
 // It sleeps until the exact time and has no regular tick, whose beat a client could pick out.
 pub fn run() {
   while not tasks.is_canceled() {
     for house in shared_state.read(Shared, state => state.houses_due(Clock.monotonic())) {
-      advance(house)
+      contain_fault(house, () => advance(house))
+    }
+
+    while house_over_budget() is some(house) {
+      contain_fault(house, () => end_night(house, :replay_full))
     }
 
     due = next_due()
     timeout = due.map(time => time - Clock.monotonic()) else forever
-    _ = state.night_started.wait_until(timeout, () => next_due() != due)
+    _ = state.timer_needed.wait_until(
+      timeout,
+      () => next_due() != due or house_over_budget() is not none,
+    )
   }
 }
 
 fn next_due() -> MonotonicTime? { shared_state.read(Shared, state => state.next_due()) }
 
-// A bug here costs one house its night, and the other houses carry on.
+fn house_over_budget() -> Text? {
+  shared_state.read(Shared, state => state.house_over_budget())
+}
+
 fn advance(house: Str) {
-  tasks.isolated(() => {
-    shared_state.change(Shared, (state, tx) => {
-      state.advance(edit tx, house, Clock.monotonic())
-      state.make_room(edit tx)
-    })
-  }) catch why {
+  shared_state.change(Shared, (state, tx) => state.advance(edit tx, house, Clock.monotonic()))
+}
+
+fn end_night(house: Str, ending: Ending) {
+  shared_state.change(Shared, (state, tx) => state.end_night(edit tx, house, ending))
+}
+
+// A bug here costs one house its night, and the other houses carry on.
+fn contain_fault(house: Str, work: concurrent fn()) {
+  tasks.isolated(work) catch why {
     Log.line("abandoned a night: {why}")
-    shared_state.change(Shared, (state, tx) => state.abandon_night(edit tx, house))
+    end_night(house, :relay_fault)
   }
 }
