@@ -60,6 +60,17 @@ spec fn is_honest(overheard: [Hearing], event: Event) -> Bool {
   }
 }
 
+// The creature has heard just what a player in its room would of this utterance, and nothing else.
+spec fn Night.has_overheard(self, before: Night, utterance: Utterance) -> Bool {
+  if earshot.is_in_earshot(before.plan, utterance, before.creature.room) {
+    @memory.overheard.last() is some(heard)
+      and @memory.overheard == before.memory.overheard + [heard]
+      and earshot.is_true_to(before.plan, utterance, before.creature.room, heard)
+  } else {
+    @memory.overheard == before.memory.overheard
+  }
+}
+
 // Players share a room only if there are too few to go around.
 pub fn Night.new(take plan: Plan, names: [Name], length: Duration, seed: Int) -> Night {
   claim result.memory.overheard.is_empty()
@@ -116,7 +127,11 @@ pub fn Night.advance(edit self, now: Duration) {
 pub fn Night.look(self, name: Name) -> View fails Refusal { @view(@players[@find_player(name)]) }
 
 pub fn Night.act(edit self, name: Name, action: Action, now: Duration) fails Refusal {
-  claim if action is not :speak(_, _) { @memory.overheard == old @memory.overheard }
+  claim if succeeds and action is :speak(_, _) {
+    @entries.get(old @entries.size)?.event is some(:spoke(said)) and @has_overheard(old self, said)
+  } else {
+    @memory.overheard == old @memory.overheard
+  }
 
   // Once dawn has come, the creature takes nobody.
   claim if now >= @length { @players.size == old @players.size }
@@ -216,15 +231,7 @@ fn Night.swing(edit self, name: Name, doorway: DoorwayId, is_closed: Bool) fails
 fn Night.speak(edit self, utterance: Utterance) {
   claim if (old @entries).is_empty() { @has_sounded(old self, utterance, is_fake: false) }
   claim identical(@rng, old @rng)
-
-  // The creature hears just what a player in its room would.
-  claim if earshot.is_in_earshot(@plan, utterance, @creature.room) {
-    @memory.overheard.last() is some(heard)
-      and @memory.overheard == old @memory.overheard + [heard]
-      and earshot.is_true_to(@plan, utterance, @creature.room, heard)
-  } else {
-    @memory.overheard == old @memory.overheard
-  }
+  claim @has_overheard(old self, utterance)
 
   @record(:spoke(utterance))
   overheard = earshot.hear(@plan, utterance, @creature.room) else return
