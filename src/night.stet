@@ -268,16 +268,20 @@ fn Night.take_creature_turn(edit self) {
 
 // Plays any turn of the creature's twice, the second time with one more door closed. Every word
 // that a player gets the second time, they got the first time too.
-pub fn closing_a_door_never_helps_a_call(night: Night, doorway: DoorwayId) -> ProofOnly<Bool> {
+pub fn closing_a_door_never_helps_a_call(
+  night: Night,
+  doorway: DoorwayId,
+  now: Duration,
+) -> ProofOnly<Bool> {
   require night.entries.is_empty()
   require night.plan.doorways.get(doorway)?.door == Door.open
   claim result
 
   var open = copy night, shut = copy night
   shut.plan.swing(doorway, is_closed: true)
-  proof shut_turn_brings_no_more(night, shut, doorway)
-  open.take_creature_turn()
-  shut.take_creature_turn()
+  proof shut_turn_brings_no_more(Night { ..night, now }, Night { ..shut, now }, doorway)
+  open.advance(now)
+  shut.advance(now)
   proof_only(has_no_new_word(open.entries, shut.entries))
 }
 
