@@ -126,6 +126,7 @@ pub fn State.has_output(self, seat: Seat) -> Bool { @houses.at(seat.house).has_o
 pub fn State.take_output(edit self, seat: Seat) -> Outbox {
   claim @differs_only_in(old self, seat.house)
   claim (old @houses).get(seat.house) is some(house) and house.has_outbox(seat.player, result)
+  claim House.take_output.calls.size == 1  // No other outbox is emptied.
 
   @houses.at_to_edit(seat.house).take_output(seat.player)
 }
