@@ -63,6 +63,20 @@ test "a step that's read after dawn is too late, even if the timer has yet to ru
   expect house.receive("ayu").contains("\nend dawn\n")
 }
 
+test "without a seed, nights start in different ways" {
+  settings = Settings { plan: plans.built_in(), night_length: 10m, seed: none }
+  var house = House(), openings = Set<Text>()
+  for name in ["ayu", "budi"] { house.join(name) }
+  _ = house.receive("ayu")
+  for _ in 0..20 {
+    house.play("ayu", :start, settings, Clock.monotonic())
+    house.end_night(:dawn)
+    openings.add(house.receive("ayu"))
+  }
+
+  expect openings.size >= 15
+}
+
 test "a replay has nothing from the night before" {
   now = Clock.monotonic()
   var house = started(corridor(), ["ayu", "budi"])

@@ -99,6 +99,15 @@ test "a line over the limit closes the connection" with scenarios {
   })
 }
 
+test "a minute's silence closes a connection before a join, or partway through a line"
+    with scenarios {
+  with_server(() => {
+    _ = send("ayu", each("", "join rumah", "join rumah ayu\nsay ha"))
+    expect not write_bytes("ayu", "", 58s).is_closed()
+    expect write_bytes("ayu", "", 5s).is_closed()
+  })
+}
+
 test "of the clients that ask for one name at once, one gets it" with scenarios {
   with_server(() => {
     replies = simulate(only: [], () => tasks.map_index(3, i => send("c{i}", "join rumah ayu\n")))
