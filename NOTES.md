@@ -1,10 +1,14 @@
 # Notes
 
 ## Open questions
-None.
+- Should the replay keep private words private? It gives everyone all that was said, including a whisper that nobody overheard, though the brief says that nobody receives words that are out of earshot. It could show each player just what they heard, and which of that was fake.
+- Should a client have a deadline for reading what it's sent? One that reads a trickle keeps its unread replays in memory, and enough of those get every house refused with `server_full`. A player who is refused can't flee, and the creature keeps hunting. A deadline would stop that, but would also drop players on very poor links.
+- Should one address be limited to a few houses, or an idle party be closed? For now, 250 silent connections can hold every house for good. A limit by address would also catch a venue whose players share one.
+- Should the creature's ambush spare a player who never heard its call, such as the voice's owner? For now it takes them at once, with no warning. They could have the usual four seconds.
+- Should a shutdown end each night with its replay? For now it sends none, so those players never learn which voices were fake. Sending them would make a shutdown slower.
 
 ## Rules that must always hold
-1. I never receive a word that was spoken out of my earshot.
+1. While the night lasts, I never receive a word from a voice that's out of my earshot.
 2. Closing a door never makes speech clearer for anyone, whether the voice is a friend's or the creature's.
 3. I hear a voice by its clearest path, and I'm told only which doorway it came through.
 4. The creature repeats only words that it actually heard.

@@ -102,8 +102,8 @@ The proofs stop where bytes are handed to the connection. These are only tested:
 - Reading a client's line, including that no word can hold a line break, and so forge a line of the replay.
 - That refusals, replies to later commands and timing don't give a fake away. src/twins.tests plays one night twice, with a call that's fake and one that's real, and compares all that the listener is sent, second by second.
 - That each call is a line that the friend could have sent.
-- The share of words that each strength carries, what a player sees of their room, and the rules for walking, doors and hunting, including when the creature calls and how loudly.
+- The share of words that each strength carries, what a player sees of their room, that a slowed player still hears at once, and the rules for walking, doors and hunting, including when the creature calls and how loudly.
 - That the largest replay is the one to end when they need room, and that a quiet house plays on beside loud ones. test/flood.stet runs that on the built relay, in 64 MiB.
 - The refusals when memory is short, and `end relay_fault`, on a simulated shortage. Clients that read very slowly can still cause a real one (see NOTES.md). If memory runs out altogether, connections are dropped, and a dropped player's name may stay taken until the relay restarts.
 
-src/audit.tests plays random nights on random plans, with two to eight players who may leave, both directly and over the wire in several houses at once. It holds each replay against what the players really did and an independent model of sound, and compares every line of the night that each player was sent. test/run.stet runs the built relay with 2,000 players.
+src/audit.tests plays random nights on random plans, with two to eight players who may leave, both directly and over the wire in several houses at once. It holds each replay against what the players really did and an independent model of sound, checks how long each player had to flee, and compares every line of the night that each was sent. test/run.stet runs the built relay with 2,000 players.
