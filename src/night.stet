@@ -112,6 +112,7 @@ pub fn Night.ending(self) -> Ending? {
 pub fn Night.next_due(self) -> Duration { min(@length, @creature.next_turn) }
 
 pub fn Night.advance(edit self, now: Duration) {
+  claim @now == now
   claim @memory.overheard == old @memory.overheard
 
   // Once dawn has come, the creature takes nobody.
@@ -127,6 +128,7 @@ pub fn Night.advance(edit self, now: Duration) {
 pub fn Night.look(self, name: Name) -> View fails Refusal { @view(@players[@find_player(name)]) }
 
 pub fn Night.act(edit self, name: Name, action: Action, now: Duration) fails Refusal {
+  claim if succeeds { @now == now }
   claim if succeeds and action is :speak(_, _) {
     @entries.get(old @entries.size)?.event is some(:spoke(said)) and @has_overheard(old self, said)
   } else {
@@ -173,6 +175,7 @@ pub fn Night.act(edit self, name: Name, action: Action, now: Duration) fails Ref
 }
 
 pub fn Night.leave(edit self, name: Name, now: Duration) {
+  claim @now == now
   claim @memory.overheard == old @memory.overheard
   claim fakes_in(@entries) == fakes_in(old @entries)
     and speeches_in(@entries) == speeches_in(old @entries)
