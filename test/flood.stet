@@ -57,8 +57,10 @@ fn play_loudly(edit party: [Client]) {
 }
 
 fn play_quietly(edit party: [Client]) {
+  last_word = Clock.monotonic() + Duration.from_seconds(night_seconds - 4)
   party[0].socket.add("start\n")
-  for second in 0..night_seconds - 4 {
+  for second in 0..night_seconds {
+    if Clock.monotonic() > last_word { break }
     party[0].socket.add("say {second}\n")
     if not party[1].next_line("hear ").ends_with(" here {second}") { panic("speech was lost") }
     _ = party[0].next_line("said ")
