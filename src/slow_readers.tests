@@ -1,0 +1,63 @@
+// Runs the real relay with players who don't keep up. In these tests, a connection's sends wait
+// once 64 KB is unread.
+import runtime
+import server/scenarios { wait, write_bytes }
+import ./main
+
+// Everyone wakes in one room, so nobody is taken. The doorways are there to make the map long.
+fn with_server(scenario: fn()) {
+  plan = List.filled_by(200, i => "doorway {i.zero_pad(32)} a b archway\n").join("")
+  scenarios.run(
+    main.main,
+    settings: ["--listen", "127.0.0.1:8090", "--plan", "test.plan", "--night", "5m"],
+    files: [("test.plan", plan + "doorway y b c archway\n")],
+    scenario,
+  )
+}
+
+fn send(name: Str, text: Str) -> Text { write_bytes(name, text, 100ms).bytes().utf8_lossy() }
+
+const shout = "shout {"a".repeat(500)}\n"
+
+// When a player stops reading.
+type Stall = never_stalls | in_the_night | in_the_replay | in_replies
+
+test "when memory is short, those who are behind are closed, and nobody else" (stalls: [Stall; 3])
+    with scenarios {
+  with_server(() => {
+    _ = send("ayu", "join rumah ayu\n")
+    for at in 0..3 { _ = send("p{at}", "join rumah p{at}\n") }
+    _ = send("ayu", "start\n")
+    for _ in 0..5 {
+      _ = send("ayu", shout.repeat(28))
+      wait(55s)
+      for at, stall in stalls {
+        if stall is not :in_the_night { _ = send("p{at}", "") }
+      }
+    }
+
+    wait(25s)
+    expect send("ayu", "").ends_with("replay done\n")
+    for at, stall in stalls {
+      if stall is :never_stalls | :in_replies {
+        expect send("p{at}", "").ends_with("replay done\n")
+      }
+
+      if stall is :in_replies { _ = send("p{at}", "map\n".repeat(40)) }
+    }
+
+    // They can take their time while there's room.
+    wait(10s)
+    expect send("ayu", "") == ""
+
+    runtime.simulate_memory_shortage(true)
+    wait(1s)
+    runtime.simulate_memory_shortage(false)
+    for at, stall in stalls {
+      reply = send("again{at}", "join rumah p{at}\n")
+      expect reply.starts_with(if stall is :never_stalls { "error name_taken " } else { "party " })
+    }
+
+    expect send("ayu", "start\n").contains("night 300\n")
+  })
+}
