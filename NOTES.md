@@ -2,7 +2,6 @@
 
 ## Open questions
 - Should the replay keep private words private? It gives everyone all that was said, including a whisper that nobody overheard, though the brief says that nobody receives words that are out of earshot. It could show each player just what they heard, and which of that was fake.
-- Should a client have a deadline for reading what it's sent? One that reads a trickle keeps its unread replays in memory, and enough of those get every house refused with `server_full`. A player who is refused can't flee, and the creature keeps hunting. A deadline would stop that, but would also drop players on very poor links.
 - Should one address be limited to a few houses, or an idle party be closed? For now, 250 silent connections can hold every house for good. A limit by address would also catch a venue whose players share one.
 - Should the creature's ambush spare a player who never heard its call, such as the voice's owner? For now it takes them at once, with no warning. They could have the usual four seconds.
 - Should a shutdown end each night with its replay? For now it sends none, so those players never learn which voices were fake. Sending them would make a shutdown slower.
@@ -14,6 +13,7 @@
 4. The creature repeats only words that it actually heard.
 5. While the night lasts, I can't tell the creature's messages from my friends'.
 6. The final replay shows every message that was the creature's, and blames it for no other.
+7. However slowly other people read, my commands aren't refused and my night isn't cut short for it.
 
 ## Other rules
 Speech:
@@ -41,4 +41,6 @@ Houses and connections:
 - After a burst of 20 lines, a client is slowed to 4 a second. A line counts once more for each 64 bytes in it. What it's sent isn't held up.
 - A night ends early with `replay_full` once its replay reaches 4 MiB, so that no replay leaves anything out. So does the night with the largest replay, whenever all of them together pass a sixth of the relay's memory.
 - A night that's cut short by a shutdown has no replay.
-- A connection is closed if its first line isn't a `join` that succeeds, if a line is too long, if it's silent for a minute before joining or partway through a line, or if it falls 2,000 messages or 16 MiB behind.
+- A connection is closed if its first line isn't a `join` that succeeds, if a line is too long, if it's silent for a minute before joining or partway through a line, if it falls 2,000 messages or 16 MiB behind, or if it reads nothing for a minute while the relay waits to send.
+- There's no deadline for reading while there's room. Room runs out at 65% of memory, counting what it would take to end the largest night. Then the connections that are furthest behind are reset, with no `error` line, until there's room again. Those players leave as if they had quit.
+- How far behind a connection is goes by the bytes that wait for it, times how long its current write has taken. One whose write has taken under two seconds isn't behind.

@@ -38,7 +38,7 @@ The second call was clearer, as if she had come closer. When ayu sends `quit`, h
     replay 16.0 taken budi ruang-makan
     replay done
 
-Give the relay 1 GiB to hold all 2,000 players. It goes by `STET_MEMORY`, as in `STET_MEMORY=1G`, or else by the container's or the machine's memory. It lets in about 170 players for each 64 MiB, and keeps a sixth for replays.
+Give the relay 1 GiB to hold all 2,000 players. It goes by `STET_MEMORY`, as in `STET_MEMORY=1G`, or else by the container's or the machine's memory. It lets in about 170 players for each 64 MiB, and keeps a sixth for replays. A player on a poor link can take their time while there's room. When there isn't, those who are furthest behind are disconnected, so that nobody else is refused or loses a night.
 
 ## How sound travels
 A whisper starts with a strength of 4, speech with 10 and a shout with 18. A sound loses 3 through an archway or an open door, and 7 through a closed one. It takes the path that loses least, and a room that it reaches with nothing left is out of earshot. Each point of strength carries a tenth of the words, or a quarter of a whisper's. Lost words become `...`.
@@ -104,6 +104,7 @@ The proofs stop where bytes are handed to the connection. These are only tested:
 - That each call is a line that the friend could have sent.
 - The share of words that each strength carries, what a player sees of their room, that a slowed player still hears at once, and the rules for walking, doors and hunting, including when the creature calls and how loudly.
 - That the largest replay is the one to end when they need room, and that a quiet house plays on beside loud ones. test/flood.stet runs that on the built relay, in 64 MiB.
-- The refusals when memory is short, and `end relay_fault`, on a simulated shortage. Clients that read very slowly can still cause a real one (see NOTES.md). If memory runs out altogether, connections are dropped, and a dropped player's name may stay taken until the relay restarts.
+- That slow readers are closed before anyone else pays for them, and in what order. test/slow_readers.stet runs that on the built relay, in 64 MiB, and slow/poor_link.stet reads a 1 MB replay at 10,000 bytes a second.
+- The refusals when memory is short, and `end relay_fault`, on a simulated shortage. If memory runs out altogether, connections are dropped, and a dropped player's name may stay taken until the relay restarts.
 
 src/audit.tests plays random nights on random plans, with two to eight players who may leave, both directly and over the wire in several houses at once. It holds each replay against what the players really did and an independent model of sound, checks how long each player had to flee, and compares every line of the night that each was sent. test/run.stet runs the built relay with 2,000 players.

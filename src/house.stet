@@ -151,6 +151,8 @@ pub fn House.has_output(self, name: Name) -> Bool {
   not find_member(@members, name).outbox.parts.is_empty()
 }
 
+pub fn House.output_bytes(self, name: Name) -> Size { find_member(@members, name).outbox.bytes }
+
 pub spec fn House.has_outbox(self, name: Name, outbox: Outbox) -> Bool {
   any member in @members { member.name == name and identical(member.outbox, outbox) }
 }

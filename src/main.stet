@@ -9,6 +9,7 @@ import runtime
 import tasks
 import server/config
 import server/listener
+import ./backlog { Writes }
 import ./house { House, Settings }
 import ./plan { Plan }
 import ./replay { Replay }
@@ -35,7 +36,7 @@ data Options is cli.Cli {
 fn main() {
   Options { listen: address, plan: plan_file, night, seed } = cli.read<Options>("voices")
   settings = Settings { plan: load_plan(plan_file), night_length: night, seed }
-  with Shared = state.new(settings, replay_budget()) {
+  with Shared = state.new(settings, replay_budget()), Writes = backlog.new() {
     has_listened = listener.serve(
       address.host,
       address.port,
@@ -43,7 +44,7 @@ fn main() {
       port => Console.line("listening on {address.line_with_port(port)}"),
       talk.handle_connection,
       talk.send_goodbye,
-      background: timer.run,
+      background: () => { _ = tasks.all(timer.run, backlog.run) },
     )
     if not has_listened { tasks.quit(1) }
   }

@@ -10,7 +10,7 @@ const max_bytes = 16 << 20
 pub type Outbox {
   pub readonly parts: List<Frozen<Text>> = [],
   pub readonly has_overflowed: Bool = false,
-  bytes: Size = 0,
+  pub readonly bytes: Size = 0,
   added: ProofOnly<List<Text>> = proof_only([]),  // all that it has been given
 }
   // It holds what it was given, in order. If it overflows, it holds the start of that and a

@@ -121,6 +121,14 @@ pub fn State.replay_bytes(self) -> Int {
   total
 }
 
+pub fn State.largest_replay_bytes(self) -> Size {
+  @houses.keys().map(name => @houses.at(name).replay_bytes()).max() else 0
+}
+
+pub fn State.output_bytes(self, seat: Seat) -> Size {
+  @houses.at(seat.house).output_bytes(seat.player)
+}
+
 pub fn State.has_output(self, seat: Seat) -> Bool { @houses.at(seat.house).has_output(seat.player) }
 
 pub fn State.take_output(edit self, seat: Seat) -> Outbox {

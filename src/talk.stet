@@ -6,6 +6,7 @@ import shared_state
 import tasks
 import server/config
 import server/listener
+import ./backlog
 import ./command { Play, max_line_size }
 import ./outbox { Outbox }
 import ./plan { Plan }
@@ -54,7 +55,7 @@ pub fn handle_connection(edit connection: listener.Connection) {
   // It plays in that seat, and is sent no other seat's outbox.
   claim before State.play(_, _, seat, _, _) { State.join(seat: seat) returned _ }
   claim before State.take_output(_, seat) { State.join(seat: seat) returned _ }
-  claim before send_outbox(_, outbox) {
+  claim before send_outbox(_, _, outbox) {
     last State.take_output returned taken and identical(taken, outbox)
   }
 
@@ -99,7 +100,7 @@ fn serve_player(edit connection: listener.Connection, seat: Seat) {
 
     for _ in 0..1 + line.size / bytes_per_token {
       while allowance.try_take(pace, Clock.monotonic()) is :wait(delay) {
-        wait_for_output(edit connection, seat, delay)
+        wait_for_output(seat, delay)
         if not catch_up(edit connection, seat) { return }
       }
     }
@@ -108,14 +109,26 @@ fn serve_player(edit connection: listener.Connection, seat: Seat) {
     {
       match command.parse(line) {
         :join(_, _) => fail Refusal.already_joined
-        :map => connection.send(shared_state.read(Shared, state => state.settings.plan.map_lines()))
+        :map => reply(
+          edit connection,
+          seat,
+          shared_state.read(Shared, state => state.settings.plan.map_lines()),
+        )
         :play(play) => send_to_house(seat, play)
         :quit => return
       }
     } catch Refusal(refusal) {
-      connection.send(refusal.line())
+      reply(edit connection, seat, refusal.line())
     }
   }
+}
+
+// This and send_outbox hold nothing back, so any wait for a player to read is one that the backlog
+// knows of.
+fn reply(edit connection: listener.Connection, seat: Seat, text: Str) {
+  _sending = backlog.begin_sending(seat, connection.socket, text.size)
+  connection.send(text)
+  connection.flush()
 }
 
 fn has_output(seat: Seat) -> Bool { shared_state.read(Shared, state => state.has_output(seat)) }
@@ -123,11 +136,11 @@ fn has_output(seat: Seat) -> Bool { shared_state.read(Shared, state => state.has
 // Sends what's in the player's outbox. Returns false if they had fallen too far behind.
 fn catch_up(edit connection: listener.Connection, seat: Seat) -> Bool {
   outbox = shared_state.change(Shared, (state, _) => state.take_output(seat))
-  send_outbox(edit connection, outbox)
+  send_outbox(edit connection, seat, outbox)
   not outbox.has_overflowed
 }
 
-fn send_outbox(edit connection: listener.Connection, outbox: Outbox) {
+fn send_outbox(edit connection: listener.Connection, seat: Seat, outbox: Outbox) {
   // Each part is sent once, in order.
   claim before listener.Connection.send(_, bytes) {
     outbox.parts.get(listener.Connection.send.calls.size) is some(part) and part.value == bytes
@@ -135,12 +148,14 @@ fn send_outbox(edit connection: listener.Connection, outbox: Outbox) {
 
   claim if succeeds { listener.Connection.send.calls.size == outbox.parts.size }
 
+  if outbox.parts.is_empty() { return }
+  _sending = backlog.begin_sending(seat, connection.socket, outbox.bytes)
   for part in outbox.parts { connection.send(part.value) }
+  connection.flush()
 }
 
 // Only a slowed player's own lines are held up, so this returns early if there's anything to send.
-fn wait_for_output(edit connection: listener.Connection, seat: Seat, timeout: Duration) {
-  connection.flush()
+fn wait_for_output(seat: Seat, timeout: Duration) {
   if listener.is_draining() or tasks.is_canceled() { fail listener.EndReason.draining }
   _ = state.output_added(seat.house).wait_until(timeout, () => has_output(seat))
 }
