@@ -464,3 +464,15 @@ test "a player who leaves while memory is short still frees their name" with sce
     expect send("ayu", "join rumah ayu\n") == "party budi ayu\n"
   })
 }
+
+test "a player who flees while memory is short isn't refused" with scenarios {
+  sim.allow_panics(1)
+  with_server(() => {
+    _ = start_night()
+    runtime.simulate_memory_shortage(true)
+    ending = send("ayu", "go ab\n")
+    expect ending.starts_with("end relay_fault\nreplay 0.0 lamp a\n")
+    expect ending.ends_with("replay 0.0 woke budi c\nreplay done\n")
+    expect receive("budi") == ending
+  })
+}
