@@ -476,3 +476,38 @@ test "a player who flees while memory is short isn't refused" with scenarios {
     expect receive("budi") == ending
   })
 }
+
+type Step = go_ab | go_bc | go_cd | open_ab | open_bc | open_cd
+
+// ayu has closed a door, and then tries these steps. Returns the replies.
+fn try_steps(steps: [Step], short_from: Int) -> List<Text> {
+  var replies = List<Text>()
+  with_server(() => {
+    _ = start_night()
+    _ = send("ayu", "close ab\n")
+    for at, step in steps {
+      runtime.simulate_memory_shortage(at >= short_from)
+      replies.push(send("ayu", "{step.name.replace("_", " ")}\n"))
+    }
+
+    runtime.simulate_memory_shortage(false)
+    if replies.first_where(reply => reply.starts_with("end ")) is some(ending) {
+      expect receive("budi").ends_with(ending)
+    }
+  })
+
+  replies
+}
+
+test "whenever memory runs short, a step is handled as usual or the night ends" (steps: [Step; 4])
+    with scenarios {
+  sim.allow_panics(1)
+  usual = try_steps(steps, short_from: steps.size)
+  replies = try_steps(steps, short_from: each(0..4))
+  ended_at = replies.find_where(reply => reply.starts_with("end relay_fault\n")) else steps.size
+  expect replies[..ended_at] == usual[..ended_at]
+  if ended_at < steps.size {
+    expect replies[ended_at].ends_with("replay done\n")
+    expect replies[ended_at + 1..].all(reply => reply.starts_with("error no_night "))
+  }
+}

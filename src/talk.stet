@@ -162,6 +162,9 @@ fn wait_for_output(seat: Seat, timeout: Duration) {
 
 // All but a look add to the house's replay.
 fn send_to_house(seat: Seat, play: Play) fails Refusal {
+  // A player is never kept from fleeing for want of memory.
+  claim if play is :act(:go(_) | :open(_)) { never fails :server_full }
+
   if play is not :look and not config.has_memory_for_growth() { fail Refusal.server_full }
   shared_state.change(Shared, (state, tx) => state.play(edit tx, seat, play, Clock.monotonic()))
 }
