@@ -37,7 +37,7 @@ Houses and connections:
 - There are no accounts. Anyone who knows a house's name may join it between nights, and a player whose connection drops waits for the next night.
 - Players wake in the same room only if the plan has too few. A plan needs three rooms, all joined up.
 - A player who leaves or is taken doesn't have to reach the lamp for the others to escape. After a night, the party can `start` another.
-- The relay holds 250 houses, and a house closes when its last player leaves. If memory runs short, joining, starting and acting are refused with `server_full`. If it runs shorter still, a night ends with `relay_fault` at the next thing that happens in it, such as a player leaving.
+- The relay holds 250 houses, and a house closes when its last player leaves. If memory runs short, joining, starting, speaking and closing a door are refused with `server_full`, but `go` and `open` never are. If it runs shorter still, a night ends with `relay_fault` at the next thing that happens in it, such as a step or a player leaving.
 - After a burst of 20 lines, a client is slowed to 4 a second. A line counts once more for each 64 bytes in it. What it's sent isn't held up.
 - A night ends early with `replay_full` once its replay reaches 4 MiB, so that no replay leaves anything out. So does the night with the largest replay, whenever all of them together pass a sixth of the relay's memory.
 - A night that's cut short by a shutdown has no replay.

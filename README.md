@@ -95,6 +95,7 @@ The replay:
 Delivery:
 - Each change to a house adds just these to a player's outbox: the lines of their own messages in order, the `party` and `night` lines, and the ending with its replay. [src/protocol.stet](src/protocol.stet) gives the bytes. An outbox loses nothing unless it overflows.
 - A change to one house leaves every other as it was. They do share memory, so a night can end early to make room for the rest.
+- A `go` or an `open` is never refused with `server_full`. That it's then handled, or ends the night, is only tested.
 - A connection plays as the player that it joined as. It's sent only that player's outbox, in order, and refusals and the map.
 
 The proofs stop where bytes are handed to the connection. These are only tested:

@@ -36,6 +36,8 @@ pub fn House.visit_tables(edit self, edit visitor: Visitor) { @replay.visit_tabl
 
 pub fn House.is_empty(self) -> Bool { @members.is_empty() }
 
+pub fn House.has_night(self) -> Bool { @round is not none }
+
 pub fn House.replay_bytes(self) -> Size { @replay.bytes }
 
 pub fn House.join(edit self, name: Name) fails Refusal {
@@ -75,6 +77,8 @@ pub fn House.leave(edit self, name: Name, now: MonotonicTime) {
 
 pub fn House.play(edit self, name: Name, play: Play, settings: Settings, now: MonotonicTime)
     fails Refusal {
+  claim never fails :server_full
+
   // A refusal sends nobody anything, and leaves nothing to be sent later.
   claim if fails {
     identical(self, House { ..old self, round: @round })

@@ -398,7 +398,8 @@ test "closing the forced door again lets no more of the call through" with scena
 
 const server_full = "error server_full the relay is full, so try again later\n"
 
-test "while memory is short, joining, starting and acting are refused" with scenarios {
+test "while memory is short, joining, starting, speaking and closing doors are refused"
+    with scenarios {
   with_server(() => {
     for name in ["citra", "dewi"] { _ = send(name, "join villa {name}\n") }
     _ = start_night()
@@ -406,9 +407,7 @@ test "while memory is short, joining, starting and acting are refused" with scen
     reply = write_bytes("eko", "join villa eko\n", 1s)
     expect reply.bytes() == server_full and reply.is_closed()
     expect send("dewi", "start\n") == server_full
-    for line in ["shout halo", "go ab", "close ab"] {
-      expect send("ayu", "{line}\n") == server_full
-    }
+    for line in ["shout halo", "close ab"] { expect send("ayu", "{line}\n") == server_full }
 
     expect send("ayu", "look\n") == "room b\ndoorway ab open a\ndoorway bc archway c\n"
     expect send("ayu", "map\n").starts_with("map ab ")
@@ -466,7 +465,6 @@ test "a player who leaves while memory is short still frees their name" with sce
 }
 
 test "a player who flees while memory is short isn't refused" with scenarios {
-  sim.allow_panics(1)
   with_server(() => {
     _ = start_night()
     runtime.simulate_memory_shortage(true)
@@ -501,7 +499,6 @@ fn try_steps(steps: [Step], short_from: Int) -> List<Text> {
 
 test "whenever memory runs short, a step is handled as usual or the night ends" (steps: [Step; 4])
     with scenarios {
-  sim.allow_panics(1)
   usual = try_steps(steps, short_from: steps.size)
   replies = try_steps(steps, short_from: each(0..4))
   ended_at = replies.find_where(reply => reply.starts_with("end relay_fault\n")) else steps.size

@@ -19,6 +19,7 @@ pub type State {
   pub readonly settings: Frozen<Settings>,
   replay_budget: Size,  // the most bytes that all the houses' replays may hold together
   houses: Table<Text, House> = Table(),
+  abandoned: List<Text> = [],  // houses whose night the timer has yet to end
 
   // A row for each player. When memory is nearly gone, only a change that removes a row is allowed,
   // and leaving has to be one.
@@ -74,6 +75,7 @@ pub fn State.leave(edit self, edit tx: Tx, seat: Seat, now: MonotonicTime) {
 pub fn State.play(edit self, edit tx: Tx, seat: Seat, play: Play, now: MonotonicTime)
     fails Refusal {
   claim @differs_only_in(old self, seat.house)
+  claim never fails :server_full
   claim before House.play(house, name, asked, _, _) {
     identical((old @houses).get(seat.house), some(house)) and name == seat.player and asked == play
   }
@@ -103,16 +105,25 @@ pub fn State.advance(edit self, edit tx: Tx, name: Str, now: MonotonicTime) {
 pub fn State.end_night(edit self, edit tx: Tx, name: Str, ending: Ending) {
   claim @differs_only_in(old self, name)
 
+  @abandoned.retain(other => other != name)
   edit house = @houses.get_to_edit(name) else return
   house.end_night(ending)
   tx.wake_all(output_added(name))
 }
 
+// The timer ends it, since a connection that built a replay with so little memory could be dropped.
+pub fn State.abandon_night(edit self, edit tx: Tx, name: Str) fails Refusal {
+  if not @houses.at(name).has_night() { fail Refusal.no_night }
+  @abandoned.push_unique(name)
+  tx.wake_all(timer_needed)
+}
+
 // If the replays are over budget, the largest has to go. Otherwise a few loud houses could use up
 // the memory that all of them need.
-pub fn State.house_over_budget(self) -> Text? {
+pub fn State.night_to_cut_short(self) -> (Text, Ending)? {
+  if @abandoned.first() is some(name) { return (name, :relay_fault) }
   if @replay_bytes() <= @replay_budget { return none }
-  @houses.keys().max_by(name => @houses.at(name).replay_bytes())
+  (try @houses.keys().max_by(name => @houses.at(name).replay_bytes()), :replay_full)
 }
 
 pub fn State.replay_bytes(self) -> Int {

@@ -20,6 +20,7 @@ const bytes_per_token = 64
 
 // Past this share of the process's memory, shared_state refuses a change that adds a row.
 const state_memory_percent = 75
+const spare_pages = 256  // 1 MiB, so that a step doesn't take memory past that itself
 
 pub const options: listener.Options = listener.Options {
   shutdown_timeout: 4s,
@@ -165,7 +166,15 @@ fn send_to_house(seat: Seat, play: Play) fails Refusal {
   // A player is never kept from fleeing for want of memory.
   claim if play is :act(:go(_) | :open(_)) { never fails :server_full }
 
-  if play is not :look and not config.has_memory_for_growth() { fail Refusal.server_full }
+  if play is not :look and not config.has_memory_for_growth() {
+    if play is not :act(:go(_) | :open(_)) { fail Refusal.server_full }
+
+    // The creature is still hunting, so if there's no room for this step, the night can't go on.
+    if serving.lasts_past(state_memory_percent, spare_pages) {
+      return shared_state.change(Shared, (state, tx) => state.abandon_night(edit tx, seat.house))
+    }
+  }
+
   shared_state.change(Shared, (state, tx) => state.play(edit tx, seat, play, Clock.monotonic()))
 }
 

@@ -1,4 +1,5 @@
-// Moves each house's night along when its time comes, and ends one early if the replays need room.
+// Moves each house's night along when its time comes, and ends one early if it has no room to go
+// on.
 import shared_state
 import tasks
 import ./event { Ending }
@@ -11,23 +12,23 @@ pub fn run() {
       contain_fault(house, () => advance(house))
     }
 
-    while house_over_budget() is some(house) {
-      contain_fault(house, () => end_night(house, :replay_full))
+    while night_to_cut_short() is some((house, ending)) {
+      contain_fault(house, () => end_night(house, ending))
     }
 
     due = next_due()
     timeout = due.map(time => time - Clock.monotonic()) else forever
     _ = state.timer_needed.wait_until(
       timeout,
-      () => next_due() != due or house_over_budget() is not none,
+      () => next_due() != due or night_to_cut_short() is not none,
     )
   }
 }
 
 fn next_due() -> MonotonicTime? { shared_state.read(Shared, state => state.next_due()) }
 
-fn house_over_budget() -> Text? {
-  shared_state.read(Shared, state => state.house_over_budget())
+fn night_to_cut_short() -> (Text, Ending)? {
+  shared_state.read(Shared, state => state.night_to_cut_short())
 }
 
 fn advance(house: Str) {
