@@ -1,10 +1,7 @@
 # Notes
 
 ## Open questions
-- Should the replay keep private words private? It gives everyone all that was said, including a whisper that nobody overheard, though the brief says that nobody receives words that are out of earshot. It could show each player just what they heard, and which of that was fake.
-- Should one address be limited to a few houses, or an idle party be closed? For now, 250 silent connections can hold every house for good. A limit by address would also catch a venue whose players share one.
-- Should the creature's ambush spare a player who never heard its call, such as the voice's owner? For now it takes them at once, with no warning. They could have the usual four seconds.
-- Should a shutdown end each night with its replay? For now it sends none, so those players never learn which voices were fake. Sending them would make a shutdown slower.
+None.
 
 ## Rules that must always hold
 1. While the night lasts, I never receive a word from a voice that's out of my earshot.
@@ -12,8 +9,9 @@
 3. I hear a voice by its clearest path, and I'm told only which doorway it came through.
 4. The creature repeats only words that it actually heard.
 5. While the night lasts, I can't tell the creature's messages from my friends'.
-6. The final replay shows every message that was the creature's, and blames it for no other.
+6. The final replay shows every message that was the creature's, and blames it for no other, however the night ends.
 7. However slowly other people read, my commands aren't refused and my night isn't cut short for it.
+8. Unless I was sent the call that it's waiting on, I have four seconds to flee from the moment that I'm alone with the creature.
 
 ## Other rules
 Speech:
@@ -30,7 +28,7 @@ The creature:
 - It calls only from an empty room, and only when a player who is alone would hear most of the words. Others in earshot hear it too, apart from anyone in the same room as the voice's owner.
 - It picks a call's phrase and volume as if every door were open, even those that were closed at nightfall. If closed doors would keep that call from tempting anyone, it moves on, and tries no louder call or other phrase on that turn.
 - On any one turn, more closed doors bring nobody a new word of its call. They can still change what it overhears and where it walks, and so its later calls.
-- After a call it waits for 12 seconds. A player who walks in during that time is taken at once, unless they left a friend in the room behind them.
+- After a call it waits for 12 seconds. A player who walks in during that time is taken at once if they were sent a `hear` line for that call, even one of just `...`, unless they left a friend in the room behind them. Anyone's walking in ends the wait.
 - It keeps the voices of the players that it has taken, and forgets those who leave.
 
 Houses and connections:
@@ -40,7 +38,9 @@ Houses and connections:
 - The relay holds 250 houses, and a house closes when its last player leaves. If memory runs short, joining, starting, speaking and closing a door are refused with `server_full`, but `go` and `open` never are. If it runs shorter still, a night ends with `relay_fault` at the next thing that happens in it, such as a step or a player leaving.
 - After a burst of 20 lines, a client is slowed to 4 a second. A line counts once more for each 64 bytes in it. What it's sent isn't held up.
 - A night ends early with `replay_full` once its replay reaches 4 MiB, so that no replay leaves anything out. So does the night with the largest replay, whenever all of them together pass a sixth of the relay's memory.
-- A night that's cut short by a shutdown has no replay.
+- A shutdown ends each running night with `end shutdown` and its replay, and then everyone gets `error shutting_down`. Nobody is shown as leaving because of it. The relay exits within ten seconds, so a slow reader may lose the rest of theirs.
+- A house with no night running closes 15 minutes after the later of its last join and its last night's end. Nothing else restarts that count. Its members get `error idle` and are disconnected.
+- An idle house is free at once. A member who is still reading a replay gets the rest of it, and then the error.
 - A connection is closed if its first line isn't a `join` that succeeds, if a line is too long, if it's silent for a minute before joining or partway through a line, if it falls 2,000 messages or 16 MiB behind, or if it reads nothing for a minute while the relay waits to send.
 - There's no deadline for reading while there's room. Room runs out at 65% of memory, counting what it would take to end the largest night. Then the connections that are furthest behind are reset, with no `error` line, until there's room again. Those players leave as if they had quit.
 - How far behind a connection is goes by the bytes that wait for it, times how long its current write has taken. One whose write has taken under two seconds isn't behind.

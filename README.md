@@ -2,6 +2,8 @@
 
 A relay for a haunted house game in which talking is the risky part. Two to eight players wake in different rooms, and escape if they all gather at the lamp before dawn. Their speech loses words in every room and door that it passes. A creature listens too. It follows sounds, takes players who are alone, and calls out the words that it has stolen in a friend's name. Only the replay at the end says which voices were real.
 
+**A whisper is private only while the night lasts.** The whole party gets the same replay, and reads every whisper in it, even one that nobody overheard.
+
 ## Running it
 
     stet build
@@ -39,6 +41,8 @@ The second call was clearer, as if she had come closer. When ayu sends `quit`, h
     replay done
 
 Give the relay 1 GiB to hold all 2,000 players. It goes by `STET_MEMORY`, as in `STET_MEMORY=1G`, or else by the container's or the machine's memory. It lets in about 170 players for each 64 MiB, and keeps a sixth for replays. A player on a poor link can take their time while there's room. When there isn't, those who are furthest behind are disconnected, so that nobody else is refused or loses a night.
+
+There are no accounts, and no limit by address, since a venue's players share one. An idle house closes after 15 minutes, but anyone can keep one open by playing in it. So a relay that's open to strangers needs its own guard against someone who holds houses on purpose.
 
 ## How sound travels
 A whisper starts with a strength of 4, speech with 10 and a shout with 18. A sound loses 3 through an archway or an open door, and 7 through a closed one. It takes the path that loses least, and a room that it reaches with nothing left is out of earshot. Each point of strength carries a tenth of the words, or a quarter of a whisper's. Lost words become `...`.
