@@ -70,7 +70,7 @@ A name is 1 to 32 lower-case letters, digits or hyphens. A line is at most 512 b
 | `door DOORWAY STATE` | One of your room's doors is moved, from either side |
 | `said VOLUME WORDS` | You spoke |
 | `hear NAME DOORWAY WORDS` | A voice reaches you. DOORWAY is `here` if it's in your room |
-| `creature here`, `creature gone` | From the moment that you're alone with it, you have at least four seconds to leave. But if it's lying in wait after a call, even one that you didn't hear, it takes you as you walk in alone |
+| `creature here`, `creature gone` | From the moment that you're alone with it, you have at least four seconds to leave. But if it's lying in wait after a call that you were sent, it takes you as you walk in alone |
 | `taken` | It has you. You hear nothing more until the night ends |
 | `end escaped NAME…`, `end dawn`, `end nobody_left` | The night is over. Rarely, it's `end replay_full` or `end relay_fault` |
 | `replay SECONDS EVENT` | After `end`, for each event in order, and then `replay done` |
@@ -87,6 +87,7 @@ Sound and the creature:
 - On any one turn of the creature's, closing a door brings no player a word that they wouldn't have had with it open. That covers its choice of phrase and volume, and whether it calls at all.
 - The creature hears just what a player in its room would. Each thing that it says is exactly the words that it heard of one utterance, in that speaker's name.
 - On a turn when it calls, a player is told just what they'd be told if their friend stood in the creature's room and said those words. They then see the same room, too. This leaves out the friend and anyone standing with them, who hear no fake. It stops at that turn: walking into the room, or asking the friend, can still give the creature away.
+- A step gets a player taken at once only if the creature is still waiting, and they were sent a `hear` line for its latest call. The four seconds that anyone else has are only tested.
 
 Dawn:
 - The party escapes exactly when everyone who is left is at the lamp before dawn. From dawn on, the creature takes nobody.

@@ -30,6 +30,7 @@ type Audit {
   due: Map<Text, Text> = Map(),  // what each player should have been sent
   now: Duration = 0s,
   called_at: Duration? = none,  // if it has called, and nobody has walked in on it since
+  fooled: Set<Text> = Set(),    // who was sent its latest call
   cornered: Cornered? = none,
 }
 
@@ -123,6 +124,7 @@ fn Audit.begin_voice(edit self, voice: Voice) {
     else panic("the creature said what it never heard")
   expect @stolen.remove(at).room != voice.room
   @called_at = @now
+  @fooled = Set()
 }
 
 fn Audit.hear(edit self, listener: Str, via: Str, words: [Text], is_fake: Bool) {
@@ -137,6 +139,7 @@ fn Audit.hear(edit self, listener: Str, via: Str, words: [Text], is_fake: Bool) 
     expect @strength_in(if way.a == room { way.b } else { way.a }) - loss(way) == @strength_in(room)
   }
 
+  if is_fake { @fooled.add(listener) }
   @tell([listener], "hear {voice.name} {via} {words.join(" ")}")
 }
 
@@ -195,13 +198,14 @@ fn Audit.leave(edit self, name: Text) {
 }
 
 // However a player comes to be alone with the creature, they have four seconds to leave, unless
-// they walked in while it lay in wait.
+// they were sent its call and walked in while it lay in wait.
 fn Audit.watch_creature(edit self) {
   with_it = @players_in(@creature else return)
-  is_ambush = @called_at is some(time) and @now - time <= 12s
+  is_waiting = @called_at is some(time) and @now - time <= 12s
   if @cornered is some(one) and with_it == [one.name] { return }
   @cornered = none
   if with_it is [name] {
+    is_ambush = is_waiting and @fooled.has(name)
     @cornered = Cornered { name, safe_until: if is_ambush { @now } else { @now + 4s - tick } }
   }
 

@@ -1,5 +1,6 @@
 // Where the creature is, and where it goes next.
 import random { Rng }
+import ./names { Name }
 import ./plan { DoorwayId, Plan, RoomId }
 import ./sound { Volume }
 
@@ -16,7 +17,8 @@ data Trail { origin: RoomId, volume: Volume }
 pub type Creature {
   pub readonly room: RoomId,
   pub readonly next_turn: Duration,
-  pub readonly may_call: Bool = true,  // It calls only once from a room, and then has to move on.
+  pub readonly may_call: Bool = true,   // It calls only once from a room, and then has to move on.
+  pub readonly lured: List<Name> = [],  // those who heard its latest call
   waits_until: Duration = 0s,
   came_by: DoorwayId? = none,
   trail: Trail? = none,
@@ -53,8 +55,9 @@ pub fn Creature.go(edit self, plan: Plan, doorway: DoorwayId) {
   @may_call = true
 }
 
-pub fn Creature.lie_in_wait(edit self, now: Duration) {
+pub fn Creature.lie_in_wait(edit self, now: Duration, take lured: List<Name>) {
   @may_call = false
+  @lured = lured
   @waits_until = now + patience
 }
 

@@ -335,6 +335,67 @@ test "a stolen shout lures a player, and only the replay shows that it was fake"
   })
 }
 
+const stolen = "budi aku di sini cepat ikuti suaraku jangan takut"
+
+// The same night, 12 seconds in. The creature has called from ruang-makan, and only budi heard it.
+// `play` gets the time when the night began.
+fn with_creature_waiting(play: fn(MonotonicTime)) {
+  scenarios.run(main, settings: ["--listen", "127.0.0.1:8090", "--seed", "4"], () => {
+    for name in ["ayu", "budi"] { _ = send(name, "join rumah {name}\n") }
+    nightfall = Clock.monotonic()
+    _ = send("budi", "start\n")
+    wait_until(nightfall + 2s)
+    _ = send("ayu", "shout {stolen}\n")
+    wait_until(nightfall + 11800ms)
+    expect receive("ayu") == "" and receive("budi").ends_with("hear ayu front-door {stolen}\n")
+    play(nightfall)
+  })
+}
+
+fn wait_until(time: MonotonicTime) { wait(time - Clock.monotonic()) }
+
+test "a player who never heard the call can walk in and flee" with scenarios {
+  with_creature_waiting(nightfall => {
+    view = send("ayu", "go dark-arch\n")
+    expect view.starts_with("room ruang-makan\n") and view.ends_with("creature here\n")
+    wait_until(nightfall + 14s)
+    expect send("ayu", "go dark-arch\n").starts_with("room lorong\n")
+    wait_until(nightfall + 20s)
+    expect send("ayu", "look\n").contains("room lorong\n")
+  })
+}
+
+test "if they stay, they're taken at its next turn" with scenarios {
+  with_creature_waiting(nightfall => {
+    _ = send("ayu", "go dark-arch\n")
+    wait_until(nightfall + 17s)
+    expect receive("ayu") == "taken\n"
+    expect replay_at_dawn().contains("replay 16.5 taken ayu ruang-makan\n")
+  })
+}
+
+test "a player who heard the call is taken at once" with scenarios {
+  with_creature_waiting(nightfall => {
+    _ = send("budi", "go front-door\n")
+    wait_until(nightfall + 13s)
+    expect send("budi", "go carved-arch\n").ends_with("creature here\ntaken\n")
+  })
+}
+
+test "a player who is spared still ends its wait" with scenarios {
+  with_creature_waiting(nightfall => {
+    _ = send("ayu", "go dark-arch\n")
+    wait_until(nightfall + 13s)
+    _ = send("ayu", "go dark-arch\n")
+    wait_until(nightfall + 13500ms)
+    _ = send("budi", "go front-door\n")
+    wait_until(nightfall + 14s)
+    expect send("budi", "go carved-arch\n").ends_with("creature here\n")
+    wait_until(nightfall + 17500ms)
+    expect receive("budi") == ""
+  })
+}
+
 const counting = "satu dua tiga empat lima enam tujuh delapan sembilan sepuluh"
 
 // In the built-in house, ayu shouts at half a second, and budi closes these doors at 8 seconds.

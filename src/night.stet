@@ -71,6 +71,15 @@ spec fn Night.has_overheard(self, before: Night, utterance: Utterance) -> Bool {
   }
 }
 
+spec fn Night.has_lured_its_hearers(self, before: Night) -> Bool {
+  if @entries.last() is some(entry) and entry.event is :faked(_) {
+    @creature.lured == entry.letters.map(letter => letter.to)
+      and every letter in entry.letters { letter.notice is :hear(_) }
+  } else {
+    @creature.lured == before.creature.lured
+  }
+}
+
 // Players share a room only if there are too few to go around.
 pub fn Night.new(take plan: Plan, names: [Name], length: Duration, seed: Int) -> Night {
   claim result.memory.overheard.is_empty()
@@ -118,6 +127,9 @@ pub fn Night.advance(edit self, now: Duration) {
   // Once dawn has come, the creature takes nobody.
   claim if now >= @length { @players.size == old @players.size }
 
+  // It has lured just those who were sent its latest call.
+  claim if (old @entries).is_empty() { @has_lured_its_hearers(old self) }
+
   // Nothing that the creature does is put down to a player.
   claim speeches_in(@entries) == speeches_in(old @entries)
 
@@ -137,6 +149,13 @@ pub fn Night.act(edit self, name: Name, action: Action, now: Duration) fails Ref
 
   // Once dawn has come, the creature takes nobody.
   claim if now >= @length { @players.size == old @players.size }
+
+  // Nobody is taken at once but a player who was lured, and only while the creature waits.
+  claim @creature.lured == old @creature.lured
+  claim every player in old @players {
+    (any later in @players { later.name == player.name })
+      or (player.name == name and @creature.lured.has(name) and (old @creature).is_waiting(now))
+  }
 
   // Nothing that a player does is put down to the creature, and they speak only when they ask to.
   claim fakes_in(@entries) == fakes_in(old @entries)
@@ -205,11 +224,11 @@ fn Night.go(edit self, at: Size, doorway: DoorwayId) fails Refusal {
   @players[at].room = to
   @record(:moved(@players[at].name, doorway, to))
 
-  // A player who walks in while it waits gets no time to flee, unless a friend is right behind
-  // them.
+  // A player who heard its call and walks in while it waits gets no time to flee, unless a friend
+  // is right behind them.
   if to == @creature.room and @creature.is_waiting(@now) and @now < @length {
     @creature.stop_waiting()
-    if was_alone { @catch_player(copy @players[at]) }
+    if was_alone and @creature.lured.has(@players[at].name) { @catch_player(copy @players[at]) }
   }
 }
 
@@ -251,6 +270,7 @@ fn Night.take_creature_turn(edit self) {
   }
 
   claim if (old @entries).is_empty() { @has_only_called(old self) }
+  claim if (old @entries).is_empty() { @has_lured_its_hearers(old self) }
   claim if (old @entries).is_empty() {
     every name: Name, word: Text {
       gets_word(@entries, name, word) == (old self).turn_brings(name, word)
@@ -317,6 +337,7 @@ fn Night.targets(self) -> List<Target> {
 fn Night.call(edit self, chosen: Lure) {
   claim @entries.last()?.event is some(:faked(fake)) and fake.room == @creature.room
   claim if (old @entries).is_empty() { @has_only_called(old self) }
+  claim if (old @entries).is_empty() { @has_lured_its_hearers(old self) }
   claim if (old @entries).is_empty() {
     every name: Name, word: Text {
       gets_word(@entries, name, word) == (old self).brings((old self).fake_of(chosen), name, word)
@@ -325,8 +346,8 @@ fn Night.call(edit self, chosen: Lure) {
 
   phrase = @memory.spend(chosen.phrase)
   speech = Speech(phrase.words, chosen.volume, edit @rng)
-  @creature.lie_in_wait(@now)
   @record(:faked(Utterance { voice: phrase.voice, room: @creature.room, speech }))
+  @creature.lie_in_wait(@now, @entries[@entries.size - 1].letters.map(letter => letter.to))
 }
 
 // A closed door takes a turn to open.

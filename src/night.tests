@@ -289,6 +289,29 @@ test "a player who follows the call alone is taken at once" {
   expect night.told("budi").last() == Notice.taken
 }
 
+test "so is one who heard nothing of it but a gap" {
+  var night = night_with([("ayu", 0), ("budi", 2), ("citra", 6)], lair: 3)
+  _ = night.memory.steal(Hearing { voice: "ayu", via: :here, words: ["sini"] }, 0, 0s)
+  night.advance(8s)
+  expect night.last_heard("citra") is some((_, []))
+  for doorway in ["d5", "d4", "d3"] { night.does("citra", :go(doorway)) }
+  expect night.told("citra").last() == Notice.taken
+}
+
+test "one who heard only an earlier call has time to flee" {
+  var night = night_with_stolen_phrase([("budi", 4)])
+  night.advance(8s)
+  expect night.last_heard("budi") is not none
+
+  // Its next call is in budi's own voice.
+  _ = night.memory.steal(Hearing { voice: "budi", via: :here, words: ["sini"] }, 4, 8s)
+  night.advance(20s)
+  night.advance(27s)
+  expect night.fakes().size == 2 and night.creature.room == 2
+  for doorway in ["d3", "d2"] { night.does("budi", :go(doorway)) }
+  expect night.look("budi").has_creature
+}
+
 test "nobody is taken once dawn has come" {
   var night = night_with_stolen_phrase([("budi", 4)])
   night.advance(10m - 1s)
