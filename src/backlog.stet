@@ -97,11 +97,8 @@ test "those who have kept the most waiting the longest go first, and no more tha
     ("nearly-there", 1_000, 55s),
     ("stalled", 2_000_000, 30s),
   ]
-  lags = readers.map(((player, bytes, waited)) => Lag {
-    seat: Seat { house: "rumah", player },
-    bytes,
-    waited,
-  })
+  lags =
+    readers.map(((player, bytes, waited)) => Lag { seat: Seat { house: 0, player }, bytes, waited })
 
   (shortfall, closed) = each(
     (0, ""),

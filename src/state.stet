@@ -18,19 +18,28 @@ pub shared port Shared = SharedState<State>
 pub type State {
   pub readonly settings: Frozen<Settings>,
   replay_budget: Size,  // the most bytes that all the houses' replays may hold together
-  houses: Table<Text, House> = Table(),
-  abandoned: List<Text> = [],  // houses whose night the timer has yet to end
+  houses: Table<HouseId, House> = Table(),
+  open: Table<Name, HouseId> = Table(),  // the house that each name leads to
+  next_id: HouseId = 0,
+  abandoned: List<HouseId> = [],  // houses whose night the timer has yet to end
 
   // A row for each player. When memory is nearly gone, only a change that removes a row is allowed,
   // and leaving has to be one.
-  seats: Table<(Name, Name), ()> = Table(),
+  seats: Table<Seat, ()> = Table(),
 }
+  claim every id: HouseId {
+    if @houses.has(id) { id < @next_id }
+  }
+
+// A name can be used again once its house has closed, but an id never is.
+pub type HouseId = Size
 
 // One player's place in one house.
-pub data Seat { house: Name, player: Name }
+pub data Seat { house: HouseId, player: Name }
 
 fn State.visit_tables(edit self, edit visitor: Visitor) {
   @houses.visit_with_rows(edit visitor, House.visit_tables)
+  @open.visit(edit visitor)
   @seats.visit(edit visitor)
 }
 
@@ -39,25 +48,36 @@ pub fn new(take settings: Settings, replay_budget: Size) -> SharedState<State> {
 }
 
 // This is woken whenever the house's members may have something new to be sent.
-pub fn output_added(house: Str) -> tasks.Notify { house_changed.derive_from_text(house) }
+pub fn output_added(house: HouseId) -> tasks.Notify { house_changed.derive(house) }
 
 // No other house has changed in any way.
-spec fn State.differs_only_in(self, earlier: State, house: Str) -> Bool {
-  every other: Text {
+spec fn State.differs_only_in(self, earlier: State, house: HouseId) -> Bool {
+  every other: HouseId {
     other == house or identical(@houses.get(other), earlier.houses.get(other))
   }
 }
 
 // The first player to name a house opens it.
-pub fn State.join(edit self, edit tx: Tx, seat: Seat) fails Refusal {
-  claim @differs_only_in(old self, seat.house)
-  claim before House.join(_, name) { name == seat.player }
-  claim if succeeds { House.join returned _ }
+pub fn State.join(edit self, edit tx: Tx, house: Name, player: Name) -> Seat fails Refusal {
+  spec named = (old @open).get(house) else old @next_id
+  claim @differs_only_in(old self, named)
+  claim before House.join(_, name) { name == player }
+  claim if succeeds {
+    House.join returned _ and result == Seat { house: named, player } and @open.get(house) == named
+  }
 
-  if @houses.size() >= max_houses and not @houses.has(seat.house) { fail Refusal.server_full }
-  @houses.get_or_insert(seat.house, House()).join(seat.player)
-  @seats.put((seat.house, seat.player), ())
+  if not @open.has(house) {
+    if @open.size() >= max_houses { fail Refusal.server_full }
+    @houses.put(@next_id, House())
+    @open.put(house, @next_id)
+    @next_id += 1
+  }
+
+  seat = Seat { house: @open.at(house), player }
+  @houses.at_to_edit(seat.house).join(player)
+  @seats.put(seat, ())
   tx.wake_all(output_added(seat.house))
+  seat
 }
 
 // The last player to leave a house closes it.
@@ -67,8 +87,12 @@ pub fn State.leave(edit self, edit tx: Tx, seat: Seat, now: MonotonicTime) {
 
   edit house = @houses.at_to_edit(seat.house)
   house.leave(seat.player, now)
-  if house.is_empty() { @houses.remove(seat.house) }
-  @seats.remove((seat.house, seat.player))
+  if house.is_empty() {
+    @houses.remove(seat.house)
+    @open.retain((_, id) => id != seat.house)
+  }
+
+  @seats.remove(seat)
   tx.wake_all(output_added(seat.house))
 }
 
@@ -86,44 +110,44 @@ pub fn State.play(edit self, edit tx: Tx, seat: Seat, play: Play, now: Monotonic
 }
 
 pub fn State.next_due(self) -> MonotonicTime? {
-  @houses.keys().filter_map(name => @houses.at(name).next_due()).min()
+  @houses.keys().filter_map(id => @houses.at(id).next_due()).min()
 }
 
-pub fn State.houses_due(self, now: MonotonicTime) -> List<Text> {
+pub fn State.houses_due(self, now: MonotonicTime) -> List<HouseId> {
   @houses.keys_where((_, house) => house.next_due() is some(due) and due <= now)
 }
 
 // The house may have closed since it came due.
-pub fn State.advance(edit self, edit tx: Tx, name: Str, now: MonotonicTime) {
-  claim @differs_only_in(old self, name)
+pub fn State.advance(edit self, edit tx: Tx, id: HouseId, now: MonotonicTime) {
+  claim @differs_only_in(old self, id)
 
-  edit house = @houses.get_to_edit(name) else return
+  edit house = @houses.get_to_edit(id) else return
   house.advance(now)
-  tx.wake_all(output_added(name))
+  tx.wake_all(output_added(id))
 }
 
-pub fn State.end_night(edit self, edit tx: Tx, name: Str, ending: Ending) {
-  claim @differs_only_in(old self, name)
+pub fn State.end_night(edit self, edit tx: Tx, id: HouseId, ending: Ending) {
+  claim @differs_only_in(old self, id)
 
-  @abandoned.retain(other => other != name)
-  edit house = @houses.get_to_edit(name) else return
+  @abandoned.retain(other => other != id)
+  edit house = @houses.get_to_edit(id) else return
   house.end_night(ending)
-  tx.wake_all(output_added(name))
+  tx.wake_all(output_added(id))
 }
 
 // The timer ends it, since a connection that built a replay with so little memory could be dropped.
-pub fn State.abandon_night(edit self, edit tx: Tx, name: Str) fails Refusal {
-  if not @houses.at(name).has_night() { fail Refusal.no_night }
-  @abandoned.push_unique(name)
+pub fn State.abandon_night(edit self, edit tx: Tx, id: HouseId) fails Refusal {
+  if not @houses.at(id).has_night() { fail Refusal.no_night }
+  @abandoned.push_unique(id)
   tx.wake_all(timer_needed)
 }
 
 // If the replays are over budget, the largest has to go. Otherwise a few loud houses could use up
 // the memory that all of them need.
-pub fn State.night_to_cut_short(self) -> (Text, Ending)? {
-  if @abandoned.first() is some(name) { return (name, :relay_fault) }
+pub fn State.night_to_cut_short(self) -> (HouseId, Ending)? {
+  if @abandoned.first() is some(id) { return (id, :relay_fault) }
   if @replay_bytes() <= @replay_budget { return none }
-  (try @houses.keys().max_by(name => @houses.at(name).replay_bytes()), :replay_full)
+  (try @houses.keys().max_by(id => @houses.at(id).replay_bytes()), :replay_full)
 }
 
 pub fn State.replay_bytes(self) -> Int {
@@ -133,7 +157,7 @@ pub fn State.replay_bytes(self) -> Int {
 }
 
 pub fn State.largest_replay_bytes(self) -> Size {
-  @houses.keys().map(name => @houses.at(name).replay_bytes()).max() else 0
+  @houses.keys().map(id => @houses.at(id).replay_bytes()).max() else 0
 }
 
 pub fn State.output_bytes(self, seat: Seat) -> Size {

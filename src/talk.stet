@@ -45,8 +45,8 @@ fn leave(seat: Seat) {
 pub fn handle_connection(edit connection: listener.Connection) {
   // A connection takes one seat, which is the one that it asked for, and does just what it's told.
   claim join.calls.size <= 1
-  claim before State.join(_, _, seat) {
-    last command.parse returned :join(house, player) and seat == Seat { house, player }
+  claim before State.join(_, _, house, player) {
+    last command.parse returned asked and asked == :join(house, player)
   }
 
   claim before State.play(_, _, _, play, _) {
@@ -54,8 +54,8 @@ pub fn handle_connection(edit connection: listener.Connection) {
   }
 
   // It plays in that seat, and is sent no other seat's outbox.
-  claim before State.play(_, _, seat, _, _) { State.join(seat: seat) returned _ }
-  claim before State.take_output(_, seat) { State.join(seat: seat) returned _ }
+  claim before State.play(_, _, seat, _, _) { last State.join returned joined and joined == seat }
+  claim before State.take_output(_, seat) { last State.join returned joined and joined == seat }
   claim before send_outbox(_, _, outbox) {
     last State.take_output returned taken and identical(taken, outbox)
   }
@@ -81,9 +81,8 @@ pub fn handle_connection(edit connection: listener.Connection) {
 
 fn join(line: [u8]) -> Joined fails Refusal {
   :join(house, player) = command.parse(line) else fail Refusal.not_joined
-  seat = Seat { house, player }
   if not config.has_memory_for_growth() { fail Refusal.server_full }
-  shared_state.change(Shared, (state, tx) => state.join(edit tx, seat))
+  seat = shared_state.change(Shared, (state, tx) => state.join(edit tx, house, player))
   Joined { seat }
 }
 

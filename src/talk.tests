@@ -1,5 +1,6 @@
 import random
 import ./house { Settings }
+import ./names { Name }
 import ./plan as plans
 import ./timer
 
@@ -11,6 +12,10 @@ fn small_relay() -> shared_state.SharedState<State> {
   state.new(Settings { plan, night_length: 10m, seed: 1 }, budget)
 }
 
+fn take_seat(house: Name, player: Name) -> Seat {
+  shared_state.change(Shared, (state, tx) => state.join(edit tx, house, player))
+}
+
 fn receive(seat: Seat) -> Text {
   outbox = shared_state.change(Shared, (state, _) => state.take_output(seat))
   outbox.parts.map(part => part.value).join("")
@@ -19,12 +24,9 @@ fn receive(seat: Seat) -> Text {
 // The first house says too little ever to have the largest replay of a relay that's over budget.
 fn shout_in_several_houses(seed: Int) {
   var rng = random.new(seed), cut_short = 0
-  seats = List.filled_by(rng.between(2, 5), i => Seat { house: "h{i}", player: "ayu" })
-  for seat in seats {
-    for player in [seat, Seat { ..seat, player: "budi" }] {
-      shared_state.change(Shared, (state, tx) => state.join(edit tx, player))
-    }
-
+  seats = List.filled_by(rng.between(2, 5), i => take_seat("h{i}", "ayu"))
+  for i, seat in seats {
+    _ = take_seat("h{i}", "budi")
     send_to_house(seat, :start)
   }
 

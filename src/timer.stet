@@ -3,7 +3,7 @@
 import shared_state
 import tasks
 import ./event { Ending }
-import ./state { Shared }
+import ./state { HouseId, Shared }
 
 // It sleeps until the exact time and has no regular tick, whose beat a client could pick out.
 pub fn run() {
@@ -27,20 +27,20 @@ pub fn run() {
 
 fn next_due() -> MonotonicTime? { shared_state.read(Shared, state => state.next_due()) }
 
-fn night_to_cut_short() -> (Text, Ending)? {
+fn night_to_cut_short() -> (HouseId, Ending)? {
   shared_state.read(Shared, state => state.night_to_cut_short())
 }
 
-fn advance(house: Str) {
+fn advance(house: HouseId) {
   shared_state.change(Shared, (state, tx) => state.advance(edit tx, house, Clock.monotonic()))
 }
 
-fn end_night(house: Str, ending: Ending) {
+fn end_night(house: HouseId, ending: Ending) {
   shared_state.change(Shared, (state, tx) => state.end_night(edit tx, house, ending))
 }
 
 // A bug here costs one house its night, and the other houses carry on.
-fn contain_fault(house: Str, work: concurrent fn()) {
+fn contain_fault(house: HouseId, work: concurrent fn()) {
   tasks.isolated(work) catch why {
     Log.line("abandoned a night: {why}")
     end_night(house, :relay_fault)
