@@ -74,7 +74,7 @@ A name is 1 to 32 lower-case letters, digits or hyphens. A line is at most 512 b
 | `taken` | It has you. You hear nothing more until the night ends |
 | `end escaped NAME…`, `end dawn`, `end nobody_left` | The night is over. Rarely, it's `end replay_full` or `end relay_fault` |
 | `replay SECONDS EVENT` | After `end`, for each event in order, and then `replay done` |
-| `error CODE REASON` | A line was refused. [src/refusal.stet](src/refusal.stet) has the codes |
+| `error CODE REASON` | A line was refused, or the relay is closing your connection, as with `error idle`. [src/refusal.stet](src/refusal.stet) has the codes |
 
 A replay's events are `lamp ROOM`, `woke NAME ROOM`, `moved NAME ROOM`, `door NAME DOORWAY STATE`, `left NAME` and `spoke NAME ROOM VOLUME WORDS`, which is followed by `heard LISTENER DOORWAY WORDS` for each listener. The creature's are `creature ROOM`, `forced DOORWAY`, `stole NAME WORDS`, `taken NAME ROOM` and `faked NAME ROOM VOLUME WORDS`, which is followed by `fooled LISTENER DOORWAY WORDS`.
 
@@ -98,13 +98,13 @@ The replay:
 - It's sent only as the night ends, and then to everyone who is still connected to the house.
 
 Delivery:
-- Each change to a house adds just these to a player's outbox: the lines of their own messages in order, the `party` and `night` lines, and the ending with its replay. [src/protocol.stet](src/protocol.stet) gives the bytes. An outbox loses nothing unless it overflows.
+- Each change to a house adds just these to a player's outbox: the lines of their own messages in order, the `party` and `night` lines, the ending with its replay, and the error that closes the house. [src/protocol.stet](src/protocol.stet) gives the bytes. An outbox loses nothing unless it overflows.
 - A change to one house leaves every other as it was. They do share memory, so a night can end early to make room for the rest.
 - A `go` or an `open` is never refused with `server_full`. That it's then handled, or ends the night, is only tested.
 - A connection plays as the player that it joined as. It's sent only that player's outbox, in order, and refusals and the map.
 
 The proofs stop where bytes are handed to the connection. These are only tested:
-- That a waiting connection is woken and sends what it has, that the timer moves each night along, and that a closed connection frees its seat.
+- That a waiting connection is woken and sends what it has, that the timer moves each night along and closes idle houses, and that a closed connection frees its seat.
 - Reading a client's line, including that no word can hold a line break, and so forge a line of the replay.
 - That refusals, replies to later commands and timing don't give a fake away. src/twins.tests plays one night twice, with a call that's fake and one that's real, and compares all that the listener is sent, second by second.
 - That each call is a line that the friend could have sent.

@@ -82,20 +82,25 @@ fn receive(edit house: House, name: Name) -> Text {
 // Four players in the built-in house. Returns the replay.
 fn audit_built_in_night(seed: Int) -> List<Text> {
   settings = Settings { plan: plan.built_in(), night_length: 2m, seed }
-  var house = House(), rng = random.new(seed), party: List<Name> = ["ayu", "budi", "citra", "dewi"]
-  for name in party { house.join(name) }
+  var house = House(Clock.monotonic())
+  var rng = random.new(seed)
+  var party: List<Name> = ["ayu", "budi", "citra", "dewi"]
+  for name in party { house.join(name, Clock.monotonic()) }
   play_night(edit house, edit party, settings, leaving: 0.0, edit rng)
 }
 
 // Two nights on a random plan. Some players leave, and their names may be taken up for the second
 // night. Returns both replays.
 fn audit_random_house(seed: Int) -> List<Text> {
-  var house = House(), rng = random.new(seed), party = List<Name>(), replays = List<Text>()
+  var house = House(Clock.monotonic())
+  var rng = random.new(seed)
+  var party = List<Name>()
+  var replays = List<Text>()
   floor = plan.parse(random_plan(edit rng))
   for _ in 0..2 {
     for i in 0..rng.between(2, 8) {
       if party.has("p{i}") { continue }
-      house.join("p{i}")
+      house.join("p{i}", Clock.monotonic())
       party.push("p{i}")
     }
 

@@ -15,6 +15,7 @@ import ./replay { Replay }
 
 const min_players = 2
 const max_members = 8
+const idle_limit = 15m
 
 // What every night is played with. With a seed, each night starts the same way.
 pub data Settings { plan: Plan, night_length: Duration, seed: Int? }
@@ -23,14 +24,20 @@ type Round { night: Night, began: MonotonicTime }
 
 type Member { name: Name, outbox: Outbox = Outbox() }
 
-pub type House { members: List<Member> = [], round: Round? = none, replay: Replay = Replay() }
+pub type House {
+  members: List<Member> = [],
+  round: Round? = none,
+  replay: Replay = Replay(),
+  idle_since: MonotonicTime,             // the later of its last join and its last night's end
+  pub readonly is_closed: Bool = false,  // Its members are only waiting for their last lines.
+}
   // A name belongs to one member, and so to one connection.
   claim has_distinct_names(@members)
 
   // No night begins with anything left over in its replay.
   claim if @round is none { @replay.story().is_empty() }
 
-pub fn House.new() -> House { House {} }
+pub fn House.new(now: MonotonicTime) -> House { House { idle_since: now } }
 
 pub fn House.visit_tables(edit self, edit visitor: Visitor) { @replay.visit_tables(edit visitor) }
 
@@ -40,7 +47,8 @@ pub fn House.has_night(self) -> Bool { @round is not none }
 
 pub fn House.replay_bytes(self) -> Size { @replay.bytes }
 
-pub fn House.join(edit self, name: Name) fails Refusal {
+pub fn House.join(edit self, name: Name, now: MonotonicTime) fails Refusal {
+  claim @idle_since == if succeeds { now } else { old @idle_since }
   claim succeeds
     == (old @round is none and old @members.size < 8 and not (old self).has_member(name))
 
@@ -57,22 +65,24 @@ pub fn House.join(edit self, name: Name) fails Refusal {
   if @members.any(member => member.name == name) { fail Refusal.name_taken }
   if @members.size >= max_members { fail Refusal.house_full }
   @members.push(Member { name })
+  @idle_since = now
   @announce_party()
 }
 
 pub fn House.leave(edit self, name: Name, now: MonotonicTime) {
   spec staying = (old @members).filter(member => member.name != name)
+  spec news = if old @is_closed { [] } else { party(staying) }
   claim if old @round is some(was) {
-    @has_relayed(staying, (old @replay).story(), party(staying), after_leaving(was, name, now))
+    @has_relayed(staying, (old @replay).story(), news, after_leaving(was, name, now))
   } else {
-    @round is none and all_get(staying, @members, party(staying))
+    @round is none and all_get(staying, @members, news) and @idle_since == old @idle_since
   }
 
   @members.retain(member => member.name != name)
-  @announce_party()
+  if not @is_closed { @announce_party() }
   edit round = @round else return
   round.night.leave(name, now - round.began)
-  @deliver()
+  @deliver(now)
 }
 
 pub fn House.play(edit self, name: Name, play: Play, settings: Settings, now: MonotonicTime)
@@ -117,7 +127,7 @@ pub fn House.play(edit self, name: Name, play: Play, settings: Settings, now: Mo
     :act(action) => {
       edit round = @round else fail Refusal.no_night
       round.night.act(name, action, now - round.began)
-      @deliver()
+      @deliver(now)
     }
   }
 }
@@ -125,6 +135,21 @@ pub fn House.play(edit self, name: Name, play: Play, settings: Settings, now: Mo
 pub fn House.next_due(self) -> MonotonicTime? {
   round = try @round
   round.began + round.night.next_due()
+}
+
+// When it will have been idle for too long.
+pub fn House.closing_time(self) -> MonotonicTime? {
+  claim result == if @round is none and not @is_closed { some(@idle_since + 15m) } else { none }
+
+  if @has_night() or @is_closed { none } else { @idle_since + idle_limit }
+}
+
+pub fn House.close(edit self, reason: Refusal) {
+  proved require not @has_night()
+  claim @is_closed and all_get(old @members, @members, reason.line().bytes)
+
+  @tell_everyone(reason.line())
+  @is_closed = true
 }
 
 pub fn House.advance(edit self, now: MonotonicTime) {
@@ -136,18 +161,19 @@ pub fn House.advance(edit self, now: MonotonicTime) {
 
   edit round = @round else return
   round.night.advance(now - round.began)
-  @deliver()
+  @deliver(now)
 }
 
-pub fn House.end_night(edit self, ending: Ending) {
+pub fn House.end_night(edit self, ending: Ending, now: MonotonicTime) {
   claim @round is none
   claim if old @round is none {
     identical(self, old self)
   } else {
-    all_get(old @members, @members, farewell(ending, (old @replay).story()))
+    all_get(old @members, @members, farewell(ending, (old @replay).story())) and @idle_since == now
   }
 
   if @round.take() is none { return }
+  @idle_since = now
   @tell_everyone(lines.of_ending(ending) + @replay.finish())
 }
 
@@ -184,11 +210,11 @@ fn House.start(edit self, settings: Settings, now: MonotonicTime) fails Refusal 
   night = Night(settings.plan, @members.map(member => member.name), settings.night_length, seed)
   @round = Round { night, began: now }
   @tell_everyone("night {settings.night_length.seconds()}\n")
-  @deliver()
+  @deliver(now)
 }
 
 // Sends each player what they were told of the latest events, and ends the night if it's over.
-fn House.deliver(edit self) {
+fn House.deliver(edit self, now: MonotonicTime) {
   claim if old @round is some(was) {
     @has_relayed(old @members, (old @replay).story(), [], was.night)
   }
@@ -204,9 +230,9 @@ fn House.deliver(edit self) {
   }
 
   if round.night.ending() is some(ending) {
-    @end_night(ending)
+    @end_night(ending, now)
   } else if @replay.is_full() {
-    @end_night(:replay_full)
+    @end_night(:replay_full, now)
   }
 }
 

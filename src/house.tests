@@ -7,8 +7,8 @@ fn corridor() -> Settings {
 }
 
 fn started(settings: Settings, names: [Name]) -> House {
-  var house = House()
-  for name in names { house.join(name) }
+  var house = House(Clock.monotonic())
+  for name in names { house.join(name, Clock.monotonic()) }
   house.play(names[0], :start, settings, Clock.monotonic())
   house
 }
@@ -65,12 +65,12 @@ test "a step that's read after dawn is too late, even if the timer has yet to ru
 
 test "without a seed, nights start in different ways" {
   settings = Settings { plan: plans.built_in(), night_length: 10m, seed: none }
-  var house = House(), openings = Set<Text>()
-  for name in ["ayu", "budi"] { house.join(name) }
+  var house = House(Clock.monotonic()), openings = Set<Text>()
+  for name in ["ayu", "budi"] { house.join(name, Clock.monotonic()) }
   _ = house.receive("ayu")
   for _ in 0..20 {
     house.play("ayu", :start, settings, Clock.monotonic())
-    house.end_night(:dawn)
+    house.end_night(:dawn, Clock.monotonic())
     openings.add(house.receive("ayu"))
   }
 
@@ -81,11 +81,11 @@ test "a replay has nothing from the night before" {
   now = Clock.monotonic()
   var house = started(corridor(), ["ayu", "budi"])
   house.send("ayu", "say kemarin", now)
-  house.end_night(:dawn)
+  house.end_night(:dawn, Clock.monotonic())
   expect house.receive("ayu").contains("spoke ayu b say kemarin")
 
   house.send("ayu", "start", now)
-  house.end_night(:dawn)
+  house.end_night(:dawn, Clock.monotonic())
   expect not house.receive("ayu").contains("kemarin")
 }
 

@@ -19,6 +19,7 @@ pub table Refusal | reason: Str {
   door_closed     | "that door is closed"
   server_full     | "the relay is full, so try again later"
   too_far_behind  | "you aren't reading what you're sent"
+  idle            | "nobody has played in this house for 15 minutes"
   shutting_down   | "the relay is shutting down"
 }
 

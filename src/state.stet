@@ -19,7 +19,8 @@ pub type State {
   pub readonly settings: Frozen<Settings>,
   replay_budget: Size,  // the most bytes that all the houses' replays may hold together
   houses: Table<HouseId, House> = Table(),
-  open: Table<Name, HouseId> = Table(),  // the house that each name leads to
+  // A closed house stays until its members have gone, but has no name.
+  open: Table<Name, HouseId> = Table(),
   next_id: HouseId = 0,
   abandoned: List<HouseId> = [],  // houses whose night the timer has yet to end
 
@@ -58,23 +59,25 @@ spec fn State.differs_only_in(self, earlier: State, house: HouseId) -> Bool {
 }
 
 // The first player to name a house opens it.
-pub fn State.join(edit self, edit tx: Tx, house: Name, player: Name) -> Seat fails Refusal {
+pub fn State.join(edit self, edit tx: Tx, house: Name, player: Name, now: MonotonicTime) -> Seat
+    fails Refusal {
   spec named = (old @open).get(house) else old @next_id
   claim @differs_only_in(old self, named)
-  claim before House.join(_, name) { name == player }
+  claim before House.join(_, name, _) { name == player }
   claim if succeeds {
     House.join returned _ and result == Seat { house: named, player } and @open.get(house) == named
   }
 
   if not @open.has(house) {
     if @open.size() >= max_houses { fail Refusal.server_full }
-    @houses.put(@next_id, House())
+    @houses.put(@next_id, House(now))
     @open.put(house, @next_id)
     @next_id += 1
+    tx.wake_all(timer_needed)
   }
 
   seat = Seat { house: @open.at(house), player }
-  @houses.at_to_edit(seat.house).join(player)
+  @houses.at_to_edit(seat.house).join(player, now)
   @seats.put(seat, ())
   tx.wake_all(output_added(seat.house))
   seat
@@ -89,12 +92,14 @@ pub fn State.leave(edit self, edit tx: Tx, seat: Seat, now: MonotonicTime) {
   house.leave(seat.player, now)
   if house.is_empty() {
     @houses.remove(seat.house)
-    @open.retain((_, id) => id != seat.house)
+    @free_name(seat.house)
   }
 
   @seats.remove(seat)
   tx.wake_all(output_added(seat.house))
 }
+
+fn State.free_name(edit self, id: HouseId) { @open.retain((_, named) => named != id) }
 
 pub fn State.play(edit self, edit tx: Tx, seat: Seat, play: Play, now: MonotonicTime)
     fails Refusal {
@@ -104,34 +109,48 @@ pub fn State.play(edit self, edit tx: Tx, seat: Seat, play: Play, now: Monotonic
     identical((old @houses).get(seat.house), some(house)) and name == seat.player and asked == play
   }
 
+  if @is_closed(seat.house) { return }
   @houses.at_to_edit(seat.house).play(seat.player, play, @settings.value, now)
   if play is :start or @replay_bytes() > @replay_budget { tx.wake_all(timer_needed) }
   tx.wake_all(output_added(seat.house))
 }
 
+pub fn State.is_closed(self, id: HouseId) -> Bool { @houses.at(id).is_closed }
+
+fn due_time(house: House) -> MonotonicTime? { house.next_due() else house.closing_time() }
+
 pub fn State.next_due(self) -> MonotonicTime? {
-  @houses.keys().filter_map(id => @houses.at(id).next_due()).min()
+  @houses.keys().filter_map(id => due_time(@houses.at(id))).min()
 }
 
 pub fn State.houses_due(self, now: MonotonicTime) -> List<HouseId> {
-  @houses.keys_where((_, house) => house.next_due() is some(due) and due <= now)
+  @houses.keys_where((_, house) => due_time(house) is some(due) and due <= now)
 }
 
 // The house may have closed since it came due.
 pub fn State.advance(edit self, edit tx: Tx, id: HouseId, now: MonotonicTime) {
   claim @differs_only_in(old self, id)
 
+  // A house is closed only once it has been idle for its whole time.
+  claim before House.close(house, _) { house.closing_time() is some(time) and time <= now }
+
   edit house = @houses.get_to_edit(id) else return
-  house.advance(now)
+  if house.closing_time() is some(time) and time <= now {
+    house.close(:idle)
+    @free_name(id)
+  } else {
+    house.advance(now)
+  }
+
   tx.wake_all(output_added(id))
 }
 
-pub fn State.end_night(edit self, edit tx: Tx, id: HouseId, ending: Ending) {
+pub fn State.end_night(edit self, edit tx: Tx, id: HouseId, ending: Ending, now: MonotonicTime) {
   claim @differs_only_in(old self, id)
 
   @abandoned.retain(other => other != id)
   edit house = @houses.get_to_edit(id) else return
-  house.end_night(ending)
+  house.end_night(ending, now)
   tx.wake_all(output_added(id))
 }
 

@@ -3,11 +3,35 @@ import ./plan
 test "a full relay refuses a new house, but not a new player, until a house closes" {
   settings = Settings { plan: plan.built_in(), night_length: 10m, seed: none }
   var state = State { settings: Frozen.of(settings), replay_budget: 1 << 20 }, tx = Tx.for_test()
-  for i in 0..max_houses { _ = state.join(edit tx, "h{i}", "ayu") }
-  expect state.join(edit tx, "new", "ayu") fails :server_full
-  _ = state.join(edit tx, "h0", "budi")
+  for i in 0..max_houses { _ = state.join(edit tx, "h{i}", "ayu", Clock.monotonic()) }
+  expect state.join(edit tx, "new", "ayu", Clock.monotonic()) fails :server_full
+  _ = state.join(edit tx, "h0", "budi", Clock.monotonic())
 
   state.leave(edit tx, Seat { house: state.open.at("h1"), player: "ayu" }, Clock.monotonic())
   expect state.seats.size() == max_houses  // There are two players in h0, and none in h1.
-  _ = state.join(edit tx, "new", "ayu")
+  _ = state.join(edit tx, "new", "ayu", Clock.monotonic())
+}
+
+test "an idle house makes way for a new one, while its members are still being sent their lines" {
+  settings = Settings { plan: plan.built_in(), night_length: 10m, seed: none }
+  var state = State { settings: Frozen.of(settings), replay_budget: 1 << 20 }, tx = Tx.for_test()
+  began = Clock.monotonic()
+  old_seats = ["ayu", "budi"].map(player => state.join(edit tx, "rumah", player, began))
+  for i in 1..max_houses { _ = state.join(edit tx, "h{i}", "ayu", began + 1m) }
+  later = began + 15m
+  state.advance(edit tx, old_seats[0].house, later)
+  new_seat = state.join(edit tx, "rumah", "ayu", later)
+
+  // Nothing that the old members do reaches anyone, or takes the name from the new house.
+  state.play(edit tx, old_seats[0], :start, later)
+  state.leave(edit tx, old_seats[0], later)
+  expect state.receive(old_seats[1]) == "party ayu budi\n" + Refusal.idle.line()
+  state.leave(edit tx, old_seats[1], later)
+  expect state.receive(new_seat) == "party ayu\n"
+  expect state.join(edit tx, "rumah", "budi", later).house == new_seat.house
+  expect state.houses.size() == max_houses
+}
+
+fn State.receive(edit self, seat: Seat) -> Text {
+  @take_output(seat).parts.map(part => part.value).join("")
 }

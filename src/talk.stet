@@ -37,7 +37,10 @@ unique type Joined { seat: Seat } cleanup leave(seat)
 fn leave(seat: Seat) {
   is_out_of_memory = serving.lasts_past(state_memory_percent, 0)
   shared_state.change(Shared, (state, tx) => {
-    if is_out_of_memory { state.end_night(edit tx, seat.house, :relay_fault) }
+    if is_out_of_memory {
+      state.end_night(edit tx, seat.house, :relay_fault, Clock.monotonic())
+    }
+
     state.leave(edit tx, seat, Clock.monotonic())
   })
 }
@@ -45,7 +48,7 @@ fn leave(seat: Seat) {
 pub fn handle_connection(edit connection: listener.Connection) {
   // A connection takes one seat, which is the one that it asked for, and does just what it's told.
   claim join.calls.size <= 1
-  claim before State.join(_, _, house, player) {
+  claim before State.join(_, _, house, player, _) {
     last command.parse returned asked and asked == :join(house, player)
   }
 
@@ -82,7 +85,10 @@ pub fn handle_connection(edit connection: listener.Connection) {
 fn join(line: [u8]) -> Joined fails Refusal {
   :join(house, player) = command.parse(line) else fail Refusal.not_joined
   if not config.has_memory_for_growth() { fail Refusal.server_full }
-  seat = shared_state.change(Shared, (state, tx) => state.join(edit tx, house, player))
+  seat = shared_state.change(
+    Shared,
+    (state, tx) => state.join(edit tx, house, player, Clock.monotonic()),
+  )
   Joined { seat }
 }
 
@@ -133,11 +139,13 @@ fn reply(edit connection: listener.Connection, seat: Seat, text: Str) {
 
 fn has_output(seat: Seat) -> Bool { shared_state.read(Shared, state => state.has_output(seat)) }
 
-// Sends what's in the player's outbox. Returns false if they had fallen too far behind.
+// Sends what's in the player's outbox. Returns false if that was the last of it, because they had
+// fallen too far behind or their house has closed.
 fn catch_up(edit connection: listener.Connection, seat: Seat) -> Bool {
+  is_closed = shared_state.read(Shared, state => state.is_closed(seat.house))
   outbox = shared_state.change(Shared, (state, _) => state.take_output(seat))
   send_outbox(edit connection, seat, outbox)
-  not outbox.has_overflowed
+  not outbox.has_overflowed and not is_closed
 }
 
 fn send_outbox(edit connection: listener.Connection, seat: Seat, outbox: Outbox) {

@@ -13,7 +13,7 @@ fn small_relay() -> shared_state.SharedState<State> {
 }
 
 fn take_seat(house: Name, player: Name) -> Seat {
-  shared_state.change(Shared, (state, tx) => state.join(edit tx, house, player))
+  shared_state.change(Shared, (state, tx) => state.join(edit tx, house, player, Clock.monotonic()))
 }
 
 fn receive(seat: Seat) -> Text {

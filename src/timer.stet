@@ -1,5 +1,5 @@
-// Moves each house's night along when its time comes, and ends one early if it has no room to go
-// on.
+// Moves each house's night along when its time comes, ends one early if it has no room to go on,
+// and closes idle houses.
 import shared_state
 import tasks
 import ./event { Ending }
@@ -36,7 +36,10 @@ fn advance(house: HouseId) {
 }
 
 fn end_night(house: HouseId, ending: Ending) {
-  shared_state.change(Shared, (state, tx) => state.end_night(edit tx, house, ending))
+  shared_state.change(
+    Shared,
+    (state, tx) => state.end_night(edit tx, house, ending, Clock.monotonic()),
+  )
 }
 
 // A bug here costs one house its night, and the other houses carry on.
