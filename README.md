@@ -42,6 +42,8 @@ The second call was clearer, as if she had come closer. When ayu sends `quit`, h
 
 Give the relay 1 GiB to hold all 2,000 players. It goes by `STET_MEMORY`, as in `STET_MEMORY=1G`, or else by the container's or the machine's memory. It lets in about 170 players for each 64 MiB, and keeps a sixth for replays. A player on a poor link can take their time while there's room. When there isn't, those who are furthest behind are disconnected, so that nobody else is refused or loses a night.
 
+On SIGTERM, each running night ends with `end shutdown` and its replay, and then everyone gets `error shutting_down`. The relay exits with 0 within ten seconds, so a client that isn't reading may lose the rest of its replay.
+
 There are no accounts, and no limit by address, since a venue's players share one. An idle house closes after 15 minutes, but anyone can keep one open by playing in it. So a relay that's open to strangers needs its own guard against someone who holds houses on purpose.
 
 ## How sound travels
@@ -72,7 +74,7 @@ A name is 1 to 32 lower-case letters, digits or hyphens. A line is at most 512 b
 | `hear NAME DOORWAY WORDS` | A voice reaches you. DOORWAY is `here` if it's in your room |
 | `creature here`, `creature gone` | From the moment that you're alone with it, you have at least four seconds to leave. But if it's lying in wait after a call that you were sent, it takes you as you walk in alone |
 | `taken` | It has you. You hear nothing more until the night ends |
-| `end escaped NAME…`, `end dawn`, `end nobody_left` | The night is over. Rarely, it's `end replay_full` or `end relay_fault` |
+| `end escaped NAME…`, `end dawn`, `end nobody_left` | The night is over. Rarely, it's `end replay_full`, `end relay_fault` or `end shutdown` |
 | `replay SECONDS EVENT` | After `end`, for each event in order, and then `replay done` |
 | `error CODE REASON` | A line was refused, or the relay is closing your connection, as with `error idle`. [src/refusal.stet](src/refusal.stet) has the codes |
 
@@ -104,7 +106,7 @@ Delivery:
 - A connection plays as the player that it joined as. It's sent only that player's outbox, in order, and refusals and the map.
 
 The proofs stop where bytes are handed to the connection. These are only tested:
-- That a waiting connection is woken and sends what it has, that the timer moves each night along and closes idle houses, and that a closed connection frees its seat.
+- That a waiting connection is woken and sends what it has, that the timer moves each night along and closes idle houses, that SIGTERM closes them all, and that a closed connection frees its seat.
 - Reading a client's line, including that no word can hold a line break, and so forge a line of the replay.
 - That refusals, replies to later commands and timing don't give a fake away. src/twins.tests plays one night twice, with a call that's fake and one that's real, and compares all that the listener is sent, second by second.
 - That each call is a line that the friend could have sent.

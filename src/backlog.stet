@@ -4,6 +4,7 @@ import net
 import runtime
 import shared_state
 import tasks
+import server/listener
 import ./state { Seat, Shared }
 
 // Others begin to pay at 70% of memory, so slow readers have to pay before that.
@@ -37,8 +38,9 @@ pub fn begin_sending(seat: Seat, socket: net.ConnId, bytes: Size) -> Sending {
 // `bytes` is all that the relay holds for a player, and `waited` is how long their write has taken.
 data Lag { seat: Seat, bytes: Size, waited: Duration }
 
+// A shutdown sends every replay at once, and leaves nothing to make room for.
 pub fn run() {
-  while tasks.sleep(check_interval) is :woke { make_room() }
+  while tasks.sleep(check_interval) is :woke and not listener.is_stopping() { make_room() }
 }
 
 fn make_room() {

@@ -50,4 +50,4 @@ pub data Letter { to: Name, notice: Notice }
 // An event, its time since the night began, and what each player was told of it.
 pub data Entry { at: Duration, event: Event, letters: List<Letter> }
 
-pub type Ending = escaped(List<Name>) | dawn | nobody_left | replay_full | relay_fault
+pub type Ending = escaped(List<Name>) | dawn | nobody_left | replay_full | relay_fault | shutdown

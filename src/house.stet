@@ -152,6 +152,15 @@ pub fn House.close(edit self, reason: Refusal) {
   @is_closed = true
 }
 
+pub fn House.shut_down(edit self, now: MonotonicTime) {
+  // Everyone gets the same replay, of just what had happened, and then the error.
+  spec ending = if old @round is none { [] } else { farewell(:shutdown, (old @replay).story()) }
+  claim @is_closed and all_get(old @members, @members, ending + Refusal.shutting_down.line())
+
+  @end_night(:shutdown, now)
+  @close(:shutting_down)
+}
+
 pub fn House.advance(edit self, now: MonotonicTime) {
   claim if old @round is some(was) {
     @has_relayed(old @members, (old @replay).story(), [], after_waiting(was, now))

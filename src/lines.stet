@@ -60,5 +60,6 @@ pub fn of_ending(ending: Ending) -> Text {
     :nobody_left => "end nobody_left\n"
     :replay_full => "end replay_full\n"
     :relay_fault => "end relay_fault\n"
+    :shutdown => "end shutdown\n"
   }
 }

@@ -13,6 +13,7 @@ import ./backlog { Writes }
 import ./house { House, Settings }
 import ./plan { Plan }
 import ./replay { Replay }
+import ./shutdown
 import ./state { Shared, State }
 import ./talk
 import ./timer
@@ -44,7 +45,7 @@ fn main() {
       port => Console.line("listening on {address.line_with_port(port)}"),
       talk.handle_connection,
       talk.send_goodbye,
-      background: () => { _ = tasks.all(timer.run, backlog.run) },
+      background: () => { _ = tasks.all(timer.run, backlog.run, shutdown.run) },
     )
     if not has_listened { tasks.quit(1) }
   }

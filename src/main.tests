@@ -81,13 +81,29 @@ test "a client that hasn't joined is told nothing of a night" with scenarios {
   })
 }
 
-test "a shutdown in the night sends no replay" with scenarios {
+const shutting_down = "error shutting_down the relay is shutting down\n"
+
+test "a shutdown between nights sends only the error" with scenarios {
+  with_server(() => {
+    for name in ["ayu", "budi"] { _ = send(name, "join rumah {name}\n") }
+    _ = receive("ayu")
+    send_sigterm()
+    for name in ["ayu", "budi"] { expect receive(name) == shutting_down }
+  })
+}
+
+test "a shutdown sends the replay to a player who was taken, whatever they've been sending"
+    with scenarios {
   with_server(() => {
     _ = start_night()
-    send_sigterm()
-    for name in ["ayu", "budi"] {
-      expect receive(name) == "error shutting_down the relay is shutting down\n"
-    }
+    wait(15s)
+    expect receive("budi").ends_with("taken\n")
+    _ = send("budi", each("", "say ha", "look\n".repeat(100), "start\n".repeat(100)))
+    simulate(only: [], send_sigterm)
+    ending = receive("ayu")
+    expect ending.starts_with("end shutdown\nreplay 0.0 lamp a\n")
+    expect ending.ends_with(" taken budi c\nreplay done\n{shutting_down}")
+    expect receive("budi").ends_with(ending)
   })
 }
 
@@ -393,6 +409,23 @@ test "a player who is spared still ends its wait" with scenarios {
     expect send("budi", "go carved-arch\n").ends_with("creature here\n")
     wait_until(nightfall + 17500ms)
     expect receive("budi") == ""
+  })
+}
+
+test "a shutdown sends everyone the replay, with its fakes" with scenarios {
+  with_creature_waiting(_ => {
+    since = checkpoint()
+    send_sigterm()
+    expect since.exit_codes() == [0]
+    ending = receive("ayu")
+    expect receive("budi") == ending
+    expect ending.starts_with("end shutdown\nreplay 0.0 lamp ") and not ending.contains(" left ")
+    expect ending.ends_with("""
+      replay 10.7 faked ayu ruang-makan shout {stolen}
+      replay 10.7 fooled budi front-door {stolen}
+      replay done
+      {shutting_down}
+      """)
   })
 }
 

@@ -47,6 +47,7 @@ pub spec fn ending(how: Ending) -> [u8] {
     :nobody_left => "end nobody_left\n".bytes
     :replay_full => "end replay_full\n".bytes
     :relay_fault => "end relay_fault\n".bytes
+    :shutdown => "end shutdown\n".bytes
   }
 }
 

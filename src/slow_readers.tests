@@ -1,7 +1,7 @@
 // Runs the real relay with players who don't keep up. In these tests, a connection's sends wait
 // once 64 KB is unread.
 import runtime
-import server/scenarios { wait, write_bytes }
+import server/scenarios { checkpoint, send_sigterm, wait, write_bytes }
 import ./main
 
 // Everyone wakes in one room, so nobody is taken. The doorways are there to make the map long.
@@ -59,5 +59,21 @@ test "when memory is short, those who are behind are closed, and nobody else" (s
     }
 
     expect send("ayu", "start\n").contains("night 300\n")
+  })
+}
+
+test "a player who isn't reading costs the others nothing at a shutdown" with scenarios {
+  with_server(() => {
+    for name in ["ayu", "budi"] { _ = send(name, "join rumah {name}\n") }
+    _ = send("ayu", "start\n")
+    _ = send("budi", "map\n".repeat(40))
+    wait(10s)
+    since = checkpoint()
+    send_sigterm()
+    elapsed_ms = checkpoint().at - since.at
+    expect since.exit_codes() == [0] and elapsed_ms < 10_000
+    ending = send("ayu", "")
+    expect ending.contains("end shutdown\n") and not ending.contains(" left ")
+    expect ending.ends_with("replay done\nerror shutting_down the relay is shutting down\n")
   })
 }

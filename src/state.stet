@@ -154,6 +154,18 @@ pub fn State.end_night(edit self, edit tx: Tx, id: HouseId, ending: Ending, now:
   tx.wake_all(output_added(id))
 }
 
+pub fn State.open_houses(self) -> List<HouseId> {
+  @houses.keys_where((_, house) => not house.is_closed)
+}
+
+pub fn State.shut_down(edit self, edit tx: Tx, id: HouseId, now: MonotonicTime) {
+  claim @differs_only_in(old self, id)
+
+  @houses.at_to_edit(id).shut_down(now)
+  @free_name(id)
+  tx.wake_all(output_added(id))
+}
+
 // The timer ends it, since a connection that built a replay with so little memory could be dropped.
 pub fn State.abandon_night(edit self, edit tx: Tx, id: HouseId) fails Refusal {
   if not @houses.at(id).has_night() { fail Refusal.no_night }

@@ -23,7 +23,7 @@ const state_memory_percent = 75
 const spare_pages = 256  // 1 MiB, so that a step doesn't take memory past that itself
 
 pub const options: listener.Options = listener.Options {
-  shutdown_timeout: 4s,
+  shutdown_timeout: 8s,
   files_per_connection: 0,
   memory_per_connection: 192 << 10,  // measured in full houses that shout the most words
   limits: tasks.Limits { cpu: :per_slice(10s), memory: 32 << 20 },
@@ -84,6 +84,7 @@ pub fn handle_connection(edit connection: listener.Connection) {
 
 fn join(line: [u8]) -> Joined fails Refusal {
   :join(house, player) = command.parse(line) else fail Refusal.not_joined
+  if listener.is_stopping() { fail Refusal.shutting_down }
   if not config.has_memory_for_growth() { fail Refusal.server_full }
   seat = shared_state.change(
     Shared,
@@ -97,7 +98,7 @@ fn serve_player(edit connection: listener.Connection, seat: Seat) {
   loop {
     if not catch_up(edit connection, seat) { return }
 
-    connection.mark_idle()
+    // It isn't marked idle, or a shutdown could end it before it has sent the replay.
     line = connection.read_line_or(
       max_line_size,
       state.output_added(seat.house),
@@ -164,7 +165,7 @@ fn send_outbox(edit connection: listener.Connection, seat: Seat, outbox: Outbox)
 
 // Only a slowed player's own lines are held up, so this returns early if there's anything to send.
 fn wait_for_output(seat: Seat, timeout: Duration) {
-  if listener.is_draining() or tasks.is_canceled() { fail listener.EndReason.draining }
+  if tasks.is_canceled() { fail listener.EndReason.draining }
   _ = state.output_added(seat.house).wait_until(timeout, () => has_output(seat))
 }
 
