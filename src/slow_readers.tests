@@ -77,3 +77,20 @@ test "a player who isn't reading costs the others nothing at a shutdown" with sc
     expect ending.ends_with("replay done\nerror shutting_down the relay is shutting down\n")
   })
 }
+
+test "a player who is behind doesn't hold an idle house, and still gets their last lines"
+    with scenarios {
+  with_server(() => {
+    _ = send("ayu", "join rumah ayu\n")
+    for _ in 0..2 { wait(440s) }
+    _ = send("ayu", "map\n".repeat(40))
+    wait(30s)
+    expect send("again", "join rumah ayu\n") == "party ayu\n"
+
+    reply = write_bytes("ayu", "", 1s)
+    expect reply.is_closed()
+    expect reply.bytes()
+      .ends_with("map y b c archway\nerror idle nobody has played in this house for 15 minutes\n")
+    expect send("budi", "join rumah budi\n") == "party ayu budi\n"
+  })
+}
