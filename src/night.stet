@@ -82,7 +82,7 @@ spec fn Night.has_lured_its_hearers(self, before: Night) -> Bool {
 
 // Players share a room only if there are too few to go around.
 pub fn Night.new(take plan: Plan, names: [Name], length: Duration, seed: Int) -> Night {
-  claim result.memory.overheard.is_empty()
+  claim result.memory.overheard.is_empty() and result.creature.lured.is_empty()
   claim fakes_in(result.entries) == 0 and speeches_in(result.entries) == 0
 
   var rng = random.new(seed), rooms = List<RoomId>.filled_by(plan.rooms.size, room => room)
@@ -195,6 +195,7 @@ pub fn Night.act(edit self, name: Name, action: Action, now: Duration) fails Ref
 
 pub fn Night.leave(edit self, name: Name, now: Duration) {
   claim @now == now
+  claim @creature.lured == old @creature.lured
   claim @memory.overheard == old @memory.overheard
   claim fakes_in(@entries) == fakes_in(old @entries)
     and speeches_in(@entries) == speeches_in(old @entries)
