@@ -1,7 +1,7 @@
 # Notes
 
 ## Open questions
-None.
+- Should a client still be dropped once it has taken nothing for a minute, even while there's room? The relay has always done that, so it stays as one of the limits on falling behind. But a client's system takes data in large steps, so a link of about 1,000 bytes a second can meet it. One of 10,000 doesn't.
 
 ## Rules that must always hold
 1. While the night lasts, I never receive a word from a voice that's out of my earshot.
