@@ -28,6 +28,9 @@ test "when memory is short, those who are behind are closed, and nobody else" (s
     _ = send("ayu", "join rumah ayu\n")
     for at in 0..3 { _ = send("p{at}", "join rumah p{at}\n") }
     _ = send("ayu", "start\n")
+
+    // Starting late keeps a stall in the night under a minute, which is a limit of its own.
+    wait(20s)
     for _ in 0..5 {
       _ = send("ayu", shout.repeat(28))
       wait(55s)
@@ -36,7 +39,7 @@ test "when memory is short, those who are behind are closed, and nobody else" (s
       }
     }
 
-    wait(25s)
+    wait(5s)
     expect send("ayu", "").ends_with("replay done\n")
     for at, stall in stalls {
       if stall is :never_stalls | :in_replies {
@@ -59,6 +62,18 @@ test "when memory is short, those who are behind are closed, and nobody else" (s
     }
 
     expect send("ayu", "start\n").contains("night 300\n")
+  })
+}
+
+test "a player who takes nothing for a minute is closed, even while there's room" with scenarios {
+  with_server(() => {
+    for name in ["ayu", "budi"] { _ = send(name, "join rumah {name}\n") }
+    _ = send("ayu", "")
+    _ = send("budi", "map\n".repeat(40))
+    wait(58s)
+    expect send("ayu", "") == ""
+    wait(5s)
+    expect send("ayu", "") == "party ayu\n"
   })
 }
 
