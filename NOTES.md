@@ -1,7 +1,7 @@
 # Notes
 
 ## Open questions
-- Should a client still be dropped once it has taken nothing for a minute, even while there's room? The relay has always done that, so it stays as one of the limits on falling behind. But a client's system takes data in large steps, so a link of about 1,000 bytes a second can meet it. One of 10,000 doesn't.
+- Is it all right that a charm's fate hints at who is real? A call still looks just like a friend's speech, which is how I read rule 5. But a shout that's followed by `faded` or `mirror gone` was a real chant. And a reader who walks out with no `faded` learns that they're the last one left, so that any voice from then on is the creature's. Both follow from the ticket, so they stay.
 
 ## Rules that must always hold
 1. While the night lasts, I never receive a word from a voice that's out of my earshot.
@@ -12,6 +12,9 @@
 6. The final replay shows every message that was the creature's, and blames it for no other, however the night ends.
 7. However slowly other people read, my commands aren't refused and my night isn't cut short for it.
 8. Unless I was sent the call that it's waiting on, I have four seconds to flee from the moment that I'm alone with the creature.
+9. Nobody escapes while a seal remains, and a seal breaks only when a player at the lamp chants the live charm, once for each charm.
+10. While the night lasts, a charm's words reach other players, or the creature, only through a voice in their earshot.
+11. While two or more of us are in the night, a charm is alive only as long as its reader stays alone with the mirror.
 
 ## Other rules
 Speech:
@@ -31,16 +34,25 @@ The creature:
 - After a call it waits for 12 seconds. A player who walks in during that time is taken at once if they were sent a `hear` line for that call, even one of just `...`, unless they left a friend in the room behind them. Anyone's walking in ends the wait.
 - It keeps the voices of the players that it has taken, and forgets those who leave.
 
+Seals and charms:
+- Seals don't change a seed's starting rooms, creature or lost words. With `--seed`, every night has the same charms in the same order.
+- A player who has been taken or has quit is no longer in the night. The creature doesn't count as company at the mirror.
+- An ambush is part of the step into it. So a reader who walks out into one gets `taken` and no `faded`, and the replay has `moved`, `taken` and then `faded`.
+- Only `look` repeats a charm. The rooms that the last player carries one through don't, and coming back to the mirror brings no new one.
+- A charm that's spent, or still alive when the night ends, has no `faded` in the replay.
+- The last seal takes the mirror away, with `mirror gone` for anyone in its room and no `mirror` line in the replay.
+- A chant away from the lamp is refused with `not_at_lamp` even if no seal remains, as with `--seals 0`.
+
 Houses and connections:
 - There are no accounts. Anyone who knows a house's name may join it between nights, and a player whose connection drops waits for the next night.
 - Players wake in the same room only if the plan has too few. A plan needs three rooms, all joined up.
 - A player who leaves or is taken doesn't have to reach the lamp for the others to escape. After a night, the party can `start` another.
-- The relay holds 250 houses, and a house closes when its last player leaves. If memory runs short, joining, starting, speaking and closing a door are refused with `server_full`, but `go` and `open` never are. If it runs shorter still, a night ends with `relay_fault` at the next thing that happens in it, such as a step or a player leaving.
+- The relay holds 250 houses, and a house closes when its last player leaves. If memory runs short, joining, starting, speaking, chanting and closing a door are refused with `server_full`, but `go` and `open` never are. If it runs shorter still, a night ends with `relay_fault` at the next thing that happens in it, such as a step or a player leaving.
 - After a burst of 20 lines, a client is slowed to 4 a second. A line counts once more for each 64 bytes in it. What it's sent isn't held up.
 - A night ends early with `replay_full` once its replay reaches 4 MiB, so that no replay leaves anything out. So does the night with the largest replay, whenever all of them together pass a sixth of the relay's memory.
 - A shutdown ends each running night with `end shutdown` and its replay, and then everyone gets `error shutting_down`. Nobody is shown as leaving because of it. The relay exits within ten seconds, so a slow reader may lose the rest of theirs.
 - A house with no night running closes 15 minutes after the later of its last join and its last night's end. Nothing else restarts that count. Its members get `error idle` and are disconnected.
 - An idle house is free at once. A member who is still reading a replay gets the rest of it, and then the error.
 - A connection is closed if its first line isn't a `join` that succeeds, if a line is too long, if it's silent for a minute before joining or partway through a line, if it falls 2,000 messages or 16 MiB behind, or if it reads nothing for a minute while the relay waits to send.
-- There's no deadline for reading while there's room. Room runs out at 65% of memory, counting what it would take to end the largest night. Then the connections that are furthest behind are reset, with no `error` line, until there's room again. Those players leave as if they had quit.
+- Apart from that minute, there's no deadline for reading while there's room. Room runs out at 65% of memory, counting what it would take to end the largest night. Then the connections that are furthest behind are reset, with no `error` line, until there's room again. Those players leave as if they had quit.
 - How far behind a connection is goes by the bytes that wait for it, times how long its current write has taken. One whose write has taken under two seconds isn't behind.
