@@ -6,6 +6,7 @@ import ./auditor { Deed, Transcript, audit_night }
 import ./command
 import ./house { House, Settings }
 import ./main
+import ./mirror { SealCount }
 import ./names { Name }
 import ./plan { Plan }
 
@@ -61,7 +62,7 @@ fn play_night(
   }
 
   for name in party { transcript.received[name] = receive(edit house, name) }
-  audit_night(transcript, settings.night_length)
+  audit_night(transcript, settings.night_length, settings.seals)
 }
 
 fn random_line(floor: Plan, edit spoken: Int, edit rng: Rng) -> Text {
@@ -81,7 +82,7 @@ fn receive(edit house: House, name: Name) -> Text {
 
 // Four players in the built-in house. Returns the replay.
 fn audit_built_in_night(seed: Int) -> List<Text> {
-  settings = Settings { plan: plan.built_in(), night_length: 2m, seed }
+  settings = Settings { plan: plan.built_in(), night_length: 2m, seals: 0, seed }
   var house = House(Clock.monotonic())
   var rng = random.new(seed)
   var party: List<Name> = ["ayu", "budi", "citra", "dewi"]
@@ -91,7 +92,7 @@ fn audit_built_in_night(seed: Int) -> List<Text> {
 
 // Two nights on a random plan. Some players leave, and their names may be taken up for the second
 // night. Returns both replays.
-fn audit_random_house(seed: Int) -> List<Text> {
+fn audit_random_house(seed: Int, seals: SealCount) -> List<Text> {
   var house = House(Clock.monotonic())
   var rng = random.new(seed)
   var party = List<Name>()
@@ -104,7 +105,7 @@ fn audit_random_house(seed: Int) -> List<Text> {
       party.push("p{i}")
     }
 
-    settings = Settings { plan: floor, night_length: 1m, seed: rng.below(1 << 32) }
+    settings = Settings { plan: floor, night_length: 1m, seals, seed: rng.below(1 << 32) }
     replays += play_night(edit house, edit party, settings, leaving: 0.02, edit rng)
   }
 
@@ -122,14 +123,18 @@ test "the random nights do have fakes in them" {
 }
 
 test "so do nights on any plan, with any party, and with players who leave" (seed: Int) {
-  _ = audit_random_house(seed)
+  _ = audit_random_house(seed, seals: 0)
 }
 
 test "those nights have every kind of event and ending" {
-  replays = List.filled_by(40, seed => audit_random_house(seed))
+  replays = List.filled_by(40, seed => audit_random_house(seed, seals: 0))
   for wanted in [" fooled ", " left ", " taken ", " forced ", "escaped", "dawn", "nobody_left"] {
     expect count_with(replays, wanted) >= 5
   }
+}
+
+test "so do nights with any number of seals" (seed: Int, seals: SealCount) {
+  _ = audit_random_house(seed, seals)
 }
 
 // Sends text on a player's connection, and returns what arrives at once.
@@ -176,7 +181,7 @@ fn play_over_the_wire(house: Int, floor: Plan, seed: Int) -> List<Text> {
   }
 
   for name in party { _ = transcript.send(house, name, "") }
-  audit_night(transcript, wire_night)
+  audit_night(transcript, wire_night, seals: 0)
 }
 
 test "with several houses at once, each connection gets just its own player's lines"

@@ -32,6 +32,8 @@ type Audit {
   called_at: Duration? = none,  // if it has called, and nobody has walked in on it since
   fooled: Set<Text> = Set(),    // who was sent its latest call
   cornered: Cornered? = none,
+  seals: Int,  // how many are left
+  mirror: Text? = none,
 }
 
 // A player who is alone with the creature, and the soonest that it may take them.
@@ -143,6 +145,24 @@ fn Audit.hear(edit self, listener: Str, via: Str, words: [Text], is_fake: Bool) 
   @tell([listener], "hear {voice.name} {via} {words.join(" ")}")
 }
 
+// The rooms one to four doorways from the lamp, with the furthest first.
+fn Audit.mirror_rooms(self) -> List<Text> {
+  named = Set.of(@ways.flat_map(way => [way.a, way.b])).keys()
+  [4, 3, 2, 1].flat_map(
+    steps => named.filter(room => @is_near_lamp(room, steps) and not @is_near_lamp(room, steps - 1))
+  )
+}
+
+fn Audit.is_near_lamp(self, room: Str, steps: Int) -> Bool {
+  if room == @lamp or steps == 0 { return room == @lamp }
+  @ways.any(way => way.a == room and @is_near_lamp(way.b, steps - 1))
+    or @ways.any(way => way.b == room and @is_near_lamp(way.a, steps - 1))
+}
+
+fn Audit.place_mirror(edit self) {
+  @mirror = if @seals == 0 { none } else { some(@mirror_rooms()[0]) }
+}
+
 fn Audit.show_room(edit self, name: Text) {
   room = copy @rooms[name]
   @tell([name], "room {room}")
@@ -153,6 +173,8 @@ fn Audit.show_room(edit self, name: Text) {
 
   others = @players_in(room).filter(other => other != name)
   if room == @lamp { @tell([name], "lamp") }
+  if room == @lamp and @mirror is some(there) { @tell([name], "seals {@seals} {there}") }
+  if room == @mirror { @tell([name], "mirror") }
   if not others.is_empty() { @tell([name], "with {others.join(" ")}") }
   if room == @creature { @tell([name], "creature here") }
 }
@@ -216,7 +238,11 @@ fn Audit.watch_creature(edit self) {
 fn Audit.read(edit self, fields: [Text]) {
   if fields[0] != "heard" and fields[0] != "fooled" { expect @listeners.is_empty() }
   match fields {
-    ["lamp", room] => @lamp = room
+    ["lamp", room] => {
+      @lamp = room
+      @place_mirror()
+    }
+    ["mirror", room] => expect room == @mirror
     ["woke", name, room] => @wake(name, room)
     ["moved", name, room] => @move(name, room)
     ["taken", name, room] => {
@@ -249,17 +275,17 @@ fn Audit.read(edit self, fields: [Text]) {
 fn Audit.ending(self) -> Text {
   if @rooms.is_empty() { return "nobody_left" }
   at_lamp = @players_in(@lamp)
-  if at_lamp.size == @rooms.size { "escaped {at_lamp.join(" ")}" } else { "dawn" }
+  if @seals == 0 and at_lamp.size == @rooms.size { "escaped {at_lamp.join(" ")}" } else { "dawn" }
 }
 
 // Returns the lines of the replay, once they've passed.
-pub fn audit_night(transcript: Transcript, length: Duration) -> List<Text> {
+pub fn audit_night(transcript: Transcript, length: Duration, seals: Int) -> List<Text> {
   ways = transcript.map.lines().map(line => {
     ["map", name, a, b, door] = line.words().list() else panic("not a line of the map")
     Way { name, a, b, door }
   })
 
-  var audit = Audit { ways, party: transcript.party, deeds: transcript.deeds }
+  var audit = Audit { ways, party: transcript.party, deeds: transcript.deeds, seals }
   audit.tell(transcript.party, "night {length.seconds()}")
   endings = transcript.received.values().filter_map(text => Text(try text.cut_text("\nend ").1))
   lines = (endings.first() else panic("the night didn't end")).lines().map(line => Text(line))

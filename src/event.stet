@@ -21,11 +21,17 @@ pub type Event =
   | stole(voice: Name, words: List<Text>)
   | faked(Utterance)
   | taken(player: Name, room: RoomId)
+  | mirror_hung(room: RoomId)
+
+// How many seals a lamp has left, and where the mirror is.
+pub data Seals { left: Size, mirror: RoomId }
 
 // What a player sees in their room.
 pub data View {
   room: RoomId,
   has_lamp: Bool,
+  seals: Seals?,  // only at a lamp that's still sealed
+  has_mirror: Bool,
   has_creature: Bool,
   others: List<Name>,
   doors: List<(DoorwayId, Door)>,

@@ -5,6 +5,7 @@ import shared_state { Visitor }
 import ./command { Play }
 import ./event { Ending, Entry, Letter }
 import ./lines
+import ./mirror { SealCount }
 import ./names { Name }
 import ./night { Action, Night }
 import ./outbox { Outbox }
@@ -18,7 +19,7 @@ const max_members = 8
 const idle_limit = 15m
 
 // What every night is played with. With a seed, each night starts the same way.
-pub data Settings { plan: Plan, night_length: Duration, seed: Int? }
+pub data Settings { plan: Plan, night_length: Duration, seals: SealCount, seed: Int? }
 
 type Round { night: Night, began: MonotonicTime }
 
@@ -216,7 +217,8 @@ fn House.start(edit self, settings: Settings, now: MonotonicTime) fails Refusal 
   if @round is not none { fail Refusal.night_under_way }
   if @members.size < min_players { fail Refusal.too_few_players }
   seed = settings.seed else Random.below(Int.max_value())
-  night = Night(settings.plan, @members.map(member => member.name), settings.night_length, seed)
+  names = @members.map(member => member.name)
+  night = Night(settings.plan, names, settings.night_length, settings.seals, seed)
   @round = Round { night, began: now }
   @tell_everyone("night {settings.night_length.seconds()}\n")
   @deliver(now)

@@ -3,7 +3,7 @@ import ./plan as plans
 // With this seed, ayu wakes in b and budi in c, the lamp is in a and the creature in d.
 fn corridor() -> Settings {
   plan = plans.parse("doorway ab a b open\ndoorway bc b c archway\ndoorway cd c d open")
-  Settings { plan, night_length: 10m, seed: 1 }
+  Settings { plan, night_length: 10m, seals: 0, seed: 1 }
 }
 
 fn started(settings: Settings, names: [Name]) -> House {
@@ -64,7 +64,7 @@ test "a step that's read after dawn is too late, even if the timer has yet to ru
 }
 
 test "without a seed, nights start in different ways" {
-  settings = Settings { plan: plans.built_in(), night_length: 10m, seed: none }
+  settings = Settings { plan: plans.built_in(), night_length: 10m, seals: 0, seed: none }
   var house = House(Clock.monotonic()), openings = Set<Text>()
   for name in ["ayu", "budi"] { house.join(name, Clock.monotonic()) }
   _ = house.receive("ayu")

@@ -1,6 +1,6 @@
 // The lines that a player is sent while the night lasts. They're made from a Notice and the plan's
 // names alone, so they can't give away anything that the Notice doesn't hold.
-import ./event { Ending, Hearing, Notice, View }
+import ./event { Ending, Hearing, Notice, Seals, View }
 import ./plan { Plan }
 import ./protocol
 import ./speech
@@ -46,10 +46,14 @@ fn of_view(plan: Plan, view: View) -> Text {
   }
 
   if view.has_lamp { text.add("lamp\n") }
+  if view.seals is some(seals) { text.add(of_seals(plan, seals)) }
+  if view.has_mirror { text.add("mirror\n") }
   if not view.others.is_empty() { text.add("with {view.others.join(" ")}\n") }
   if view.has_creature { text.add("creature here\n") }
   text
 }
+
+fn of_seals(plan: Plan, seals: Seals) -> Text { "seals {seals.left} {plan.rooms[seals.mirror]}\n" }
 
 pub fn of_ending(ending: Ending) -> Text {
   claim result == protocol.ending(ending)

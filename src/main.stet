@@ -1,4 +1,4 @@
-// voices --listen HOST:PORT [--plan FILE] [--night 10m] [--seed N]
+// voices --listen HOST:PORT [--plan FILE] [--night 10m] [--seals N] [--seed N]
 //
 // A relay for a haunted house game. README.md describes its protocol.
 
@@ -11,6 +11,7 @@ import server/config
 import server/listener
 import ./backlog { Writes }
 import ./house { House, Settings }
+import ./mirror { SealCount }
 import ./plan { Plan }
 import ./replay { Replay }
 import ./shutdown
@@ -30,13 +31,14 @@ data Options is cli.Cli {
   listen: net.Address,       // where players connect
   plan: cli.File?,           // a floor plan to use in place of the built-in one
   night: NightLength = 10m,  // how long it is until dawn
+  seals: SealCount = 0,      // how many seals the lamp begins each night with
   seed: Int?,                // makes every night start the same way, for trying things out
 }
 
 // The exit code is 2 for a bad option or a bad plan, and 1 for any other failure.
 fn main() {
-  Options { listen: address, plan: plan_file, night, seed } = cli.read<Options>("voices")
-  settings = Settings { plan: load_plan(plan_file), night_length: night, seed }
+  Options { listen: address, plan: plan_file, night, seals, seed } = cli.read<Options>("voices")
+  settings = Settings { plan: load_plan(plan_file), night_length: night, seals, seed }
   with Shared = state.new(settings, replay_budget()), Writes = backlog.new() {
     has_listened = listener.serve(
       address.host,

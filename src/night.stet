@@ -1,13 +1,15 @@
-// The rules of one night. The players wake apart, and escape if they all gather at the lamp.
-// Nothing here waits or reads a clock: the caller passes the time, and collects what happened.
+// The rules of one night. The players wake apart, and escape if they break the lamp's seals and
+// all gather there. Nothing here waits or reads a clock: the caller passes the time, and collects
+// what happened.
 part proofs/night, proofs/twins
 
 import random { Rng }
 import ./creature { Creature }
 import ./earshot
-import ./event { Ending, Entry, Event, Hearing, Letter, Notice, Utterance, View }
+import ./event { Ending, Entry, Event, Hearing, Letter, Notice, Seals, Utterance, View }
 import ./lure { Lure, Target }
 import ./memory { Memory }
+import ./mirror { SealCount }
 import ./names { Name }
 import ./plan { Door, DoorwayId, Plan, RoomId }
 import ./refusal { Refusal }
@@ -32,6 +34,8 @@ type Player {
 pub type Night {
   pub readonly plan: Plan,
   lamp: RoomId,
+  // a room for each seal that's left, with the mirror in the first
+  mirror_route: List<RoomId> = [],
   players: List<Player>,  // those who are still in the house
   creature: Creature,
   memory: Memory = Memory(),
@@ -81,7 +85,13 @@ spec fn Night.has_lured_its_hearers(self, before: Night) -> Bool {
 }
 
 // Players share a room only if there are too few to go around.
-pub fn Night.new(take plan: Plan, names: [Name], length: Duration, seed: Int) -> Night {
+pub fn Night.new(
+  take plan: Plan,
+  names: [Name],
+  length: Duration,
+  seals: SealCount,
+  seed: Int,
+) -> Night {
   claim result.memory.overheard.is_empty() and result.creature.lured.is_empty()
   claim fakes_in(result.entries) == 0 and speeches_in(result.entries) == 0
 
@@ -89,11 +99,22 @@ pub fn Night.new(take plan: Plan, names: [Name], length: Duration, seed: Int) ->
   rng.shuffle(edit rooms)
   (lamp, lair, beds) = (rooms[0], rooms[1], rooms[2..])
   players = List.filled_by(names.size, i => Player { name: names[i], room: beds[i % beds.size] })
+  mirror_route = mirror.route(plan, lamp, seals)
 
-  var night = Night { plan, lamp, players, creature: Creature(lair, seed), rng, length }
+  var night = Night {
+    plan,
+    lamp,
+    mirror_route,
+    players,
+    creature: Creature(lair, seed),
+    rng,
+    length,
+  }
+
   night.record(:lit(lamp))
   night.record(:creature_woke(lair))
   for player in copy night.players { night.record(:woke(player.name, player.room)) }
+  if night.mirror_room() is some(room) { night.record(:mirror_hung(room)) }
   night
 }
 
@@ -106,14 +127,17 @@ pub fn Night.take_entries(edit self) -> List<Entry> {
 pub spec fn Night.without_entries(self) -> Night { Night { ..self, entries: [] } }
 
 pub fn Night.ending(self) -> Ending? {
-  // The party escapes by being at the lamp before dawn, and no night outlasts its dawn.
+  // The party escapes by being at an unsealed lamp before dawn, and no night outlasts its dawn.
   claim (result is some(:escaped(_)))
-    == (@now < @length and not @players.is_empty() and every one in @players { one.room == @lamp })
+    == (@now < @length
+      and @mirror_route.is_empty()
+      and not @players.is_empty()
+      and every one in @players { one.room == @lamp })
   claim if @now >= @length { result is not none }
 
   if @players.is_empty() { return :nobody_left }
   if @now >= @length { return :dawn }
-  if @players.any(player => player.room != @lamp) { return none }
+  if @seals() is not none or @players.any(player => player.room != @lamp) { return none }
   :escaped(@players.map(player => player.name))
 }
 
@@ -369,6 +393,13 @@ fn Night.catch_player(edit self, prey: Player) {
   @players.retain(player => player.name != prey.name)
 }
 
+fn Night.mirror_room(self) -> RoomId? { @mirror_route.first() }
+
+// Returns none if the lamp is unsealed.
+fn Night.seals(self) -> Seals? {
+  Seals { left: @mirror_route.size, mirror: try @mirror_room() }
+}
+
 fn Night.players_in(self, room: RoomId) -> List<Player> {
   @players.filter(player => player.room == room)
 }
@@ -452,7 +483,7 @@ fn Night.perceive(self, player: Player, event: Event) -> Notice? {
 
   match event {
     :woke(name, _) | :moved(name, _, _) if name == player.name => :view(@view(player))
-    :lit(_) | :woke(_, _) | :left(_) | :creature_woke(_) | :stole(_, _) => none
+    :lit(_) | :woke(_, _) | :left(_) | :creature_woke(_) | :stole(_, _) | :mirror_hung(_) => none
     :moved(name, doorway, to) => {
       if not @plan.doorways[doorway].touches(player.room) { return none }
       if player.room == to { :came(name, doorway) } else { :went(name, doorway) }
@@ -490,6 +521,8 @@ fn Night.view(self, player: Player) -> View {
   View {
     room: player.room,
     has_lamp: player.room == @lamp,
+    seals: if player.room == @lamp { @seals() } else { none },
+    has_mirror: player.room == @mirror_room(),
     has_creature: player.room == @creature.room,
     others: @players
       .filter(other => other.room == player.room and other.name != player.name)

@@ -34,7 +34,7 @@ test "players wake apart, away from the lamp and the creature, and see only thei
   seed: Int,
 ) {
   names: List<Name> = ["a", "b", "c", "d", "e", "f", "g", "h"]
-  night = Night(plans.built_in(), names, 10m, seed)
+  night = Night(plans.built_in(), names, 10m, seals: 0, seed)
   expect Set.of(night.players.map(player => player.room) + [night.lamp, night.creature.room]).size
     == 10
   for name in names { expect night.told(name) == [:view(night.look(name))] }
@@ -46,6 +46,8 @@ test "a move is seen in the two rooms, and nowhere else" {
   view = View {
     room: 2,
     has_lamp: false,
+    seals: none,
+    has_mirror: false,
     has_creature: false,
     others: ["citra"],
     doors: [(1, :open), (2, :archway)],
@@ -341,7 +343,7 @@ fn night_ready_to_call(seed: Int) -> Night {
     if way.door is not :archway { plan.swing(id, is_closed: rng.chance(0.25)) }
   }
 
-  var night = Night(plan, List<Name>.filled_by(rng.between(2, 8), i => "p{i}"), 10m, seed)
+  var night = Night(plan, List<Name>.filled_by(rng.between(2, 8), i => "p{i}"), 10m, seals: 0, seed)
   for edit player in night.players { player.room = rng.below(plan.rooms.size) }
   for phrase in 0..rng.between(1, 5) {
     voice = night.players[rng.below(night.players.size)].name
@@ -387,4 +389,17 @@ test "with more doors closed, nobody gets a new word of the creature's turn" (se
 
 test "those turns do have calls that get through" {
   expect List.filled_by(200, seed => shut_doors_one_by_one(seed)).count(calls => calls > 0) >= 80
+}
+
+// The same corridor, with two seals. The mirror is in room 2, and then in room 3.
+fn sealed_night_with(placed: [(Name, RoomId)], lair: RoomId = 0) -> Night {
+  Night { ..night_with(placed, lair), mirror_route: mirror.route(corridor(), 6, 2) }
+}
+
+test "a sealed lamp names the mirror's room, and lets nobody escape" {
+  var night = sealed_night_with([("ayu", 2), ("budi", 6)])
+  expect night.look("ayu").has_mirror and night.look("ayu").seals is none
+  expect night.look("budi").seals == Seals { left: 2, mirror: 2 }
+  night.leave("ayu", 1s)
+  expect night.ending() is none
 }

@@ -1,6 +1,6 @@
 // The bytes that README.md says a player is sent. Only claims use these, to check the code in
 // lines.stet and replay.stet, so keep them apart from that code.
-import ./event { Ending, Entry, Event, Hearing, Letter, Notice, Utterance, View }
+import ./event { Ending, Entry, Event, Hearing, Letter, Notice, Seals, Utterance, View }
 import ./plan { Door, DoorwayId, Plan, RoomId }
 import ./speech { Speech }
 
@@ -25,8 +25,14 @@ pub spec fn view(plan: Plan, seen: View) -> [u8] {
     + "\n"
     + ways_out(plan, seen.room, seen.doors)
     + (if seen.has_lamp { "lamp\n".bytes } else { [] })
+    + (if seen.seals is some(remaining) { seals(plan, remaining) } else { [] })
+    + (if seen.has_mirror { "mirror\n".bytes } else { [] })
     + (if seen.others.is_empty() { [] } else { "with {seen.others.join(" ")}\n".bytes })
     + (if seen.has_creature { "creature here\n".bytes } else { [] })
+}
+
+spec fn seals(plan: Plan, remaining: Seals) -> [u8] {
+  "seals {remaining.left} ".bytes + room(plan, remaining.mirror) + "\n"
 }
 
 pub spec fn ways_out(plan: Plan, from: RoomId, doors: [(DoorwayId, Door)]) -> [u8] {
@@ -84,6 +90,7 @@ pub spec fn event(plan: Plan, what: Event) -> [u8] {
     :stole(voice, words) => "stole {voice} {words.join(" ")}".bytes
     :faked(voiced) => "faked ".bytes + utterance(plan, voiced)
     :taken(player, at) => "taken {player} ".bytes + room(plan, at)
+    :mirror_hung(at) => "mirror ".bytes + room(plan, at)
   }
 }
 

@@ -99,6 +99,7 @@ fn describe(plan: Plan, event: Event) -> Text {
     :stole(voice, words) => "stole {voice} {words.join(" ")}"
     :faked(utterance) => "faked {describe_utterance(plan, utterance)}"
     :taken(player, room) => "taken {player} {plan.rooms[room]}"
+    :mirror_hung(room) => "mirror {plan.rooms[room]}"
   }
 }
 

@@ -1,7 +1,7 @@
 import ./plan
 
 test "a full relay refuses a new house, but not a new player, until a house closes" {
-  settings = Settings { plan: plan.built_in(), night_length: 10m, seed: none }
+  settings = Settings { plan: plan.built_in(), night_length: 10m, seals: 0, seed: none }
   var state = State { settings: Frozen.of(settings), replay_budget: 1 << 20 }, tx = Tx.for_test()
   for i in 0..max_houses { _ = state.join(edit tx, "h{i}", "ayu", Clock.monotonic()) }
   expect state.join(edit tx, "new", "ayu", Clock.monotonic()) fails :server_full
@@ -13,7 +13,7 @@ test "a full relay refuses a new house, but not a new player, until a house clos
 }
 
 test "an idle house makes way for a new one, while its members are still being sent their lines" {
-  settings = Settings { plan: plan.built_in(), night_length: 10m, seed: none }
+  settings = Settings { plan: plan.built_in(), night_length: 10m, seals: 0, seed: none }
   var state = State { settings: Frozen.of(settings), replay_budget: 1 << 20 }, tx = Tx.for_test()
   began = Clock.monotonic()
   old_seats = ["ayu", "budi"].map(player => state.join(edit tx, "rumah", player, began))

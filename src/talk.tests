@@ -9,7 +9,7 @@ const budget = 20_000
 // Both players of a house wake in one room.
 fn small_relay() -> shared_state.SharedState<State> {
   plan = plans.parse("doorway x a b archway\ndoorway y b c archway")
-  state.new(Settings { plan, night_length: 10m, seed: 1 }, budget)
+  state.new(Settings { plan, night_length: 10m, seals: 0, seed: 1 }, budget)
 }
 
 fn take_seat(house: Name, player: Name) -> Seat {

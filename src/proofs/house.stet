@@ -86,7 +86,8 @@ spec fn House.has_started(self, members: [Member], settings: Settings) -> Bool {
 
 // These are the night's own rules, played on a copy, since a claim can't make a call that edits.
 fn new_night(members: [Member], settings: Settings, seed: Int) -> Night? {
-  Night(settings.plan, members.map(member => member.name), settings.night_length, seed)
+  names = members.map(member => member.name)
+  Night(settings.plan, names, settings.night_length, settings.seals, seed)
 }
 
 fn after_acting(round: Round, name: Name, action: Action, now: MonotonicTime) -> Night? {
