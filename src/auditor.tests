@@ -15,6 +15,7 @@ pub data Transcript {
 
 data Way { name: Text, a: Text, b: Text, door: Text }
 data Voice { name: Text, room: Text, volume: Text, words: List<Text>, is_fake: Bool }
+data Charm { reader: Text, words: Text }
 
 // The house as the replay has described it so far.
 type Audit {
@@ -34,6 +35,8 @@ type Audit {
   cornered: Cornered? = none,
   seals: Int,  // how many are left
   mirror: Text? = none,
+  charm: Charm? = none,
+  owed: List<Text> = [],  // what the replay has to show before anything else happens
 }
 
 // A player who is alone with the creature, and the soonest that it may take them.
@@ -183,6 +186,7 @@ fn Audit.wake(edit self, name: Text, room: Text) {
   @rooms[name] = room
   if @rooms.size < @party.size { return }
   for each in copy @party { @show_room(each) }
+  if @mirror is some(there) { @owed.push("mirror {there}") }
 }
 
 fn Audit.move(edit self, name: Text, to: Text) {
@@ -194,6 +198,7 @@ fn Audit.move(edit self, name: Text, to: Text) {
   @tell(@players_in(to), "came {name} {doorway}")
   @rooms[name] = to
   @show_room(name)
+  if @rooms.size > 1 and (@charm?.reader == name or to == @mirror) { @kill_charm() }
 }
 
 fn Audit.move_creature(edit self, to: Text) {
@@ -217,7 +222,31 @@ fn Audit.leave(edit self, name: Text) {
   @stolen.retain(phrase => phrase.name != name)
   @party.retain(other => other != name)
   @tell(@party, "party {@party.join(" ")}")
+  if @charm?.reader == name { @kill_charm() }
 }
+
+fn Audit.kill_charm(edit self) {
+  if @charm.take() is some(dead) { @owed.push("faded {dead.reader}") }
+}
+
+fn Audit.expect_owed(edit self, fields: [Text]) {
+  expect @owed.first() == fields.join(" ")
+  @owed.remove(0)
+}
+
+fn Audit.due_a_charm(self) -> Text? {
+  if @charm is none and @players_in(try @mirror) is [name] { name } else { none }
+}
+
+fn Audit.give_charm(edit self, reader: Text, words: [Text]) {
+  expect @owed.is_empty() and @due_a_charm() == reader
+  expect words.size == 4 and Set.of(words).size == 4
+  @charm = Charm { reader, words: words.join(" ") }
+  @tell([reader], "charm {words.join(" ")}")
+}
+
+// All that should follow from the events so far has been shown.
+fn Audit.expect_settled(self) { expect @owed.is_empty() and @due_a_charm() is none }
 
 // However a player comes to be alone with the creature, they have four seconds to leave, unless
 // they were sent its call and walked in while it lay in wait.
@@ -237,12 +266,21 @@ fn Audit.watch_creature(edit self) {
 // `fields` is a line of the replay, without `replay` and the time.
 fn Audit.read(edit self, fields: [Text]) {
   if fields[0] != "heard" and fields[0] != "fooled" { expect @listeners.is_empty() }
+  if fields[0] is "moved" | "left" | "creature" | "door" | "forced" | "spoke" | "faked" {
+    @expect_settled()
+  }
+
   match fields {
     ["lamp", room] => {
       @lamp = room
       @place_mirror()
     }
-    ["mirror", room] => expect room == @mirror
+    ["mirror", _] => @expect_owed(fields)
+    ["charm", reader, ..] => @give_charm(reader, fields[2..])
+    ["faded", reader] => {
+      @expect_owed(fields)
+      if @rooms.has(reader) { @tell([reader], "faded") }
+    }
     ["woke", name, room] => @wake(name, room)
     ["moved", name, room] => @move(name, room)
     ["taken", name, room] => {
@@ -250,6 +288,7 @@ fn Audit.read(edit self, fields: [Text]) {
       expect @cornered is some(prey) and @now >= prey.safe_until
       @rooms.swap_remove(name)
       @tell([name], "taken")
+      if @charm?.reader == name { @kill_charm() }
     }
     ["left", name] => @leave(name)
     ["creature", room] => @move_creature(room)
@@ -298,6 +337,7 @@ pub fn audit_night(transcript: Transcript, length: Duration, seals: Int) -> List
     audit.watch_creature()
   }
 
+  audit.expect_settled()
   expect audit.listeners.is_empty() and audit.deeds.is_empty() and lines[0] == audit.ending()
 
   // Each player got just those lines, and then the replay if they stayed for it.

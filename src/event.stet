@@ -1,4 +1,5 @@
 // What happens in a night, and the part of it that a player is told.
+import ./charm { Charm }
 import ./names { Name }
 import ./plan { Door, DoorwayId, RoomId }
 import ./sound { Via }
@@ -22,6 +23,8 @@ pub type Event =
   | faked(Utterance)
   | taken(player: Name, room: RoomId)
   | mirror_hung(room: RoomId)
+  | charmed(Charm)
+  | faded(reader: Name)
 
 // How many seals a lamp has left, and where the mirror is.
 pub data Seals { left: Size, mirror: RoomId }
@@ -35,6 +38,7 @@ pub data View {
   has_creature: Bool,
   others: List<Name>,
   doors: List<(DoorwayId, Door)>,
+  charm: List<Text>? = none,  // only when its reader looks
 }
 
 // All that a listener gets of an utterance. A word that was lost on the way is none.
@@ -50,6 +54,8 @@ pub type Notice =
   | creature_came
   | creature_went
   | taken
+  | charm(words: List<Text>)
+  | faded
 
 pub data Letter { to: Name, notice: Notice }
 

@@ -18,6 +18,8 @@ pub fn of_notice(plan: Plan, notice: Notice) -> Text {
     :creature_came => "creature here\n"
     :creature_went => "creature gone\n"
     :taken => "taken\n"
+    :charm(words) => of_charm(words)
+    :faded => "faded\n"
   }
 }
 
@@ -50,10 +52,13 @@ fn of_view(plan: Plan, view: View) -> Text {
   if view.has_mirror { text.add("mirror\n") }
   if not view.others.is_empty() { text.add("with {view.others.join(" ")}\n") }
   if view.has_creature { text.add("creature here\n") }
+  if view.charm is some(words) { text.add(of_charm(words)) }
   text
 }
 
 fn of_seals(plan: Plan, seals: Seals) -> Text { "seals {seals.left} {plan.rooms[seals.mirror]}\n" }
+
+fn of_charm(words: [Text]) -> Text { "charm {words.join(" ")}\n" }
 
 pub fn of_ending(ending: Ending) -> Text {
   claim result == protocol.ending(ending)

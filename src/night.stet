@@ -4,6 +4,7 @@
 part proofs/night, proofs/twins
 
 import random { Rng }
+import ./charm { Charm }
 import ./creature { Creature }
 import ./earshot
 import ./event { Ending, Entry, Event, Hearing, Letter, Notice, Seals, Utterance, View }
@@ -39,7 +40,9 @@ pub type Night {
   players: List<Player>,  // those who are still in the house
   creature: Creature,
   memory: Memory = Memory(),
+  charm: Charm? = none,  // the one that's alive
   rng: Rng,
+  charm_rng: Rng,  // apart from rng, so that charms don't change which words are lost
   length: Duration,
   now: Duration = 0s,
   pub readonly entries: List<Entry> = [],  // what has happened since the last `take_entries`
@@ -108,6 +111,7 @@ pub fn Night.new(
     players,
     creature: Creature(lair, seed),
     rng,
+    charm_rng: random.stream(seed, 2),
     length,
   }
 
@@ -115,6 +119,7 @@ pub fn Night.new(
   night.record(:creature_woke(lair))
   for player in copy night.players { night.record(:woke(player.name, player.room)) }
   if night.mirror_room() is some(room) { night.record(:mirror_hung(room)) }
+  night.settle_charm()
   night
 }
 
@@ -161,7 +166,11 @@ pub fn Night.advance(edit self, now: Duration) {
   if @creature.next_turn <= now < @length { @take_creature_turn() }
 }
 
-pub fn Night.look(self, name: Name) -> View fails Refusal { @view(@players[@find_player(name)]) }
+pub fn Night.look(self, name: Name) -> View fails Refusal {
+  var view = @view(@players[@find_player(name)])
+  if @charm is some(alive) and alive.reader == name { view.charm = alive.words }
+  view
+}
 
 pub fn Night.act(edit self, name: Name, action: Action, now: Duration) fails Refusal {
   claim if succeeds { @now == now }
@@ -229,6 +238,7 @@ pub fn Night.leave(edit self, name: Name, now: Duration) {
   @players.retain(player => player.name != name)
   @memory.forget_voice(name)  // The party knows who has left, so that voice would fool nobody.
   @record(:left(name))
+  @settle_charm()
 }
 
 fn Night.find_player(self, name: Name) -> Size fails Refusal {
@@ -255,6 +265,8 @@ fn Night.go(edit self, at: Size, doorway: DoorwayId) fails Refusal {
     @creature.stop_waiting()
     if was_alone and @creature.lured.has(@players[at].name) { @catch_player(copy @players[at]) }
   }
+
+  @settle_charm()
 }
 
 // Someone is leaving this room, and either they or a friend who stays may now be alone.
@@ -306,7 +318,11 @@ fn Night.take_creature_turn(edit self) {
   @creature.begin_turn(@now)
   prove @choose_lure() == start.choose_lure()
   if @players_in(@creature.room) is [prey] {
-    if @now - prey.last_parting >= time_to_flee { @catch_player(prey) }
+    if @now - prey.last_parting >= time_to_flee {
+      @catch_player(prey)
+      @settle_charm()
+    }
+
     return
   }
 
@@ -391,6 +407,30 @@ fn Night.prowl(edit self) {
 fn Night.catch_player(edit self, prey: Player) {
   @record(:taken(prey.name, prey.room))
   @players.retain(player => player.name != prey.name)
+}
+
+// This has to follow any change to where the players or the mirror are.
+fn Night.settle_charm(edit self) {
+  if @charm is some(alive) and not @may_keep_charm(alive.reader) { @kill_charm() }
+  if @charm is none and @alone_with_mirror() is some(reader) {
+    fresh = Charm.draw(reader, edit @charm_rng)
+    @charm = fresh
+    @record(:charmed(fresh))
+  }
+}
+
+// The last player has nobody to call it out to, and so may carry it to the lamp.
+fn Night.may_keep_charm(self, reader: Name) -> Bool {
+  @alone_with_mirror() == reader or (@players is [last] and last.name == reader)
+}
+
+fn Night.kill_charm(edit self) {
+  if @charm.take() is some(dead) { @record(:faded(dead.reader)) }
+}
+
+fn Night.alone_with_mirror(self) -> Name? {
+  [only] = @players_in(try @mirror_room()) else return none
+  only.name
 }
 
 fn Night.mirror_room(self) -> RoomId? { @mirror_route.first() }
@@ -500,6 +540,8 @@ fn Night.perceive(self, player: Player, event: Event) -> Notice? {
     }
     :creature_opened(doorway) => @door_seen_from(player.room, doorway)
     :taken(name, _) => if name == player.name { :taken } else { none }
+    :charmed(fresh) => if fresh.reader == player.name { :charm(fresh.words) } else { none }
+    :faded(reader) => if reader == player.name { :faded } else { none }
   }
 }
 

@@ -16,6 +16,7 @@ fn night_with(placed: [(Name, RoomId)], lair: RoomId = 6) -> Night {
     players,
     creature: Creature(lair, 1),
     rng: random.new(1),
+    charm_rng: random.new(2),
     length: 10m,
   }
 }
@@ -402,4 +403,62 @@ test "a sealed lamp names the mirror's room, and lets nobody escape" {
   expect night.look("budi").seals == Seals { left: 2, mirror: 2 }
   night.leave("ayu", 1s)
   expect night.ending() is none
+}
+
+// ayu has walked in on the mirror. Returns the night, and the charm that she was sent.
+fn night_with_charm(others: [(Name, RoomId)], lair: RoomId = 0) -> (Night, List<Text>) {
+  var night = sealed_night_with([("ayu", 1)], lair)
+  for (name, room) in others { night.players.push(Player { name, room }) }
+  night.does("ayu", :go("d1"))
+  [:view(_), :charm(words)] = night.told("ayu") else panic("she should have a charm")
+  _ = night.take_entries()
+  (night, words)
+}
+
+fn Night.events(self) -> List<Event> { @entries.map(entry => entry.event) }
+
+test "a player who wakes alone with the mirror gets a charm" (seed: Int) {
+  names = List<Name>.filled_by(8, i => "p{i}")
+  night = Night(plans.built_in(), names, 10m, seals: 3, seed)
+  for name in names {
+    view = night.look(name)
+    if view.has_mirror {
+      expect night.told(name) is [:view(_), :charm(words)] and view.charm == words
+    } else {
+      expect night.told(name) is [:view(_)] and view.charm is none
+    }
+  }
+}
+
+test "a charm dies with a reader who is taken or quits, even the last, and nobody is told" {
+  var (night, _) = night_with_charm(if each(false, true) { [("budi", 6)] } else { [] }, lair: 2)
+  if each(false, true) { night.leave("ayu", 1s) } else { night.run_turns(1) }
+  expect night.events() is [:left(_) | :taken(_, _), :faded("ayu")]
+  expect night.entries[1].letters.is_empty() and night.charm is none
+}
+
+test "a player who is ambushed at the mirror gets no charm" {
+  var night = sealed_night_with([("ayu", 1), ("budi", 6)], lair: 2)
+  night.creature.lie_in_wait(0s, ["ayu"])
+  night.does("ayu", :go("d1"))
+  expect night.events() is [:moved(_, _, _), :taken(_, _)]
+}
+
+test "a reader who walks out into an ambush isn't sent `faded`" {
+  var (night, _) = night_with_charm([("budi", 6)], lair: 3)
+  night.creature.lie_in_wait(0s, ["ayu"])
+  night.does("ayu", :go("d2"))
+  expect night.events() is [:moved(_, _, _), :taken(_, _), :faded("ayu")]
+  expect night.told("ayu") is [:view(_), :taken]
+}
+
+test "once the others are taken, a reader can carry a charm out and back" {
+  var (night, words) = night_with_charm([("budi", 0)])
+  night.run_turns(1)
+  for _ in 0..2 {
+    night.does("ayu", :go("d2"))
+    expect night.look("ayu").charm == words
+  }
+
+  expect night.told("ayu").all(notice => notice is :view(view) and view.charm is none)
 }

@@ -16,6 +16,8 @@ pub spec fn notice(plan: Plan, told: Notice) -> [u8] {
     :creature_came => "creature here\n".bytes
     :creature_went => "creature gone\n".bytes
     :taken => "taken\n".bytes
+    :charm(words) => "charm {words.join(" ")}\n".bytes
+    :faded => "faded\n".bytes
   }
 }
 
@@ -29,6 +31,7 @@ pub spec fn view(plan: Plan, seen: View) -> [u8] {
     + (if seen.has_mirror { "mirror\n".bytes } else { [] })
     + (if seen.others.is_empty() { [] } else { "with {seen.others.join(" ")}\n".bytes })
     + (if seen.has_creature { "creature here\n".bytes } else { [] })
+    + (if seen.charm is some(words) { "charm {words.join(" ")}\n".bytes } else { [] })
 }
 
 spec fn seals(plan: Plan, remaining: Seals) -> [u8] {
@@ -91,6 +94,8 @@ pub spec fn event(plan: Plan, what: Event) -> [u8] {
     :faked(voiced) => "faked ".bytes + utterance(plan, voiced)
     :taken(player, at) => "taken {player} ".bytes + room(plan, at)
     :mirror_hung(at) => "mirror ".bytes + room(plan, at)
+    :charmed(charm) => "charm {charm.reader} {charm.words.join(" ")}".bytes
+    :faded(reader) => "faded {reader}".bytes
   }
 }
 

@@ -100,6 +100,8 @@ fn describe(plan: Plan, event: Event) -> Text {
     :faked(utterance) => "faked {describe_utterance(plan, utterance)}"
     :taken(player, room) => "taken {player} {plan.rooms[room]}"
     :mirror_hung(room) => "mirror {plan.rooms[room]}"
+    :charmed(charm) => "charm {charm.reader} {charm.words.join(" ")}"
+    :faded(reader) => "faded {reader}"
   }
 }
 

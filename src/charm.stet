@@ -1,0 +1,34 @@
+// The words that break a seal, which one player reads in the mirror.
+import random { Rng }
+import ./names { Name }
+
+const words_per_charm = 4
+
+const vocabulary: List<Text> = [
+  "abu", "air", "akar", "angin", "api", "asap", "awan", "ayam", "bambu", "batu", "bayang", "beras",
+  "besi", "bintang", "bukit", "bulan", "bumi", "bunga", "burung", "cincin", "danau", "darah",
+  "daun", "debu", "duri", "emas", "embun", "garam", "gunung", "hujan", "hutan", "ikan", "jarum",
+  "kabut", "kain", "kayu", "kelapa", "keris", "kucing", "kunci", "langit", "laut", "lilin", "madu",
+  "malam", "mata", "mawar", "melati", "mimpi", "ombak", "padi", "pagi", "pasir", "perak", "petir",
+  "pohon", "rambut", "senja", "sungai", "tali", "tanah", "telur", "tulang", "ular",
+]
+
+pub data Charm { reader: Name, words: List<Text> }
+
+pub fn Charm.draw(reader: Name, edit rng: Rng) -> Charm {
+  Charm { reader, words: rng.sample(vocabulary, words_per_charm) }
+}
+
+expect vocabulary.size >= 64 and Set.of(vocabulary).size == vocabulary.size
+expect vocabulary.all(word => word.bytes.all(byte => byte is 'a'..='z'))
+
+test "a charm is four different words, and any word may be among them" {
+  var rng = random.new(1), drawn = Set<Text>()
+  for _ in 0..500 {
+    words = Charm.draw("ayu", edit rng).words
+    expect words.size == 4 and Set.of(words).size == 4
+    drawn.extend(words)
+  }
+
+  expect drawn == Set.of(vocabulary)
+}
