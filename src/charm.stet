@@ -19,6 +19,10 @@ pub fn Charm.draw(reader: Name, edit rng: Rng) -> Charm {
   Charm { reader, words: rng.sample(vocabulary, words_per_charm) }
 }
 
+pub fn Charm.matches(self, chanted: [Text]) -> Bool {
+  chanted.map(word => word.lower_ascii()) == @words
+}
+
 expect vocabulary.size >= 64 and Set.of(vocabulary).size == vocabulary.size
 expect vocabulary.all(word => word.bytes.all(byte => byte is 'a'..='z'))
 
@@ -31,4 +35,12 @@ test "a charm is four different words, and any word may be among them" {
   }
 
   expect drawn == Set.of(vocabulary)
+}
+
+test "only the same words in the same order match, in any capitals" {
+  charm = Charm { reader: "ayu", words: ["api", "batu", "daun", "emas"] }
+  expect charm.matches(["API", "Batu", "daun", "emaS"])
+  wrong =
+    each("batu api daun emas", "api batu daun", "api batu daun emas emas", "api batu daun emas!")
+  expect not charm.matches(wrong.words().map(word => Text(word)))
 }

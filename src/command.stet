@@ -24,6 +24,7 @@ pub fn parse(line: [u8]) -> Command fails Refusal {
     ["go", doorway] => :play(:act(:go(parse_name(doorway))))
     ["open", doorway] => :play(:act(:open(parse_name(doorway))))
     ["close", doorway] => :play(:act(:close(parse_name(doorway))))
+    ["chant", ..] => :play(:act(:chant(parse_words(fields[1..]))))
     [verb, ..] if Volume.from_name(verb) is some(volume) => {
       :play(:act(:speak(volume, parse_words(fields[1..]))))
     }
@@ -53,6 +54,8 @@ expect parse("join rumah Ayu") fails :bad_name
 expect parse(each("", "join rumah", "quit now", "dance")) fails :bad_command
 expect parse("shout di\u{a0}mana\r kafé?") == :play(:act(:speak(:shout, ["di", "mana", "kafé?"])))
 expect parse(each("say", "say \u{1b}[2J", "whisper a\u{202e}b")) fails :bad_words
+expect parse("chant API batu") == :play(:act(:chant(["API", "batu"])))
+expect parse(each("chant", "chant \u{1b}[2J")) fails :bad_words
 expect parse(concat(["say ", [u8(0xff)]])) fails :bad_command
 
 test "nobody can put a line of their own in another player's night or replay" {

@@ -25,6 +25,9 @@ pub type Event =
   | mirror_hung(room: RoomId)
   | charmed(Charm)
   | faded(reader: Name)
+  | unsealed(chanter: Name, old_mirror: RoomId)
+  | mirror_moved(to: RoomId)
+  | miscast(chanter: Name)
 
 // How many seals a lamp has left, and where the mirror is.
 pub data Seals { left: Size, mirror: RoomId }
@@ -56,6 +59,10 @@ pub type Notice =
   | taken
   | charm(words: List<Text>)
   | faded
+  | seal_broke(remaining: Seals?)
+  | mirror_came
+  | mirror_went
+  | miscast
 
 pub data Letter { to: Name, notice: Notice }
 

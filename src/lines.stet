@@ -20,6 +20,11 @@ pub fn of_notice(plan: Plan, notice: Notice) -> Text {
     :taken => "taken\n"
     :charm(words) => of_charm(words)
     :faded => "faded\n"
+    :seal_broke(some(seals)) => of_seals(plan, seals)
+    :seal_broke(none) => "seals 0\n"
+    :mirror_came => "mirror\n"
+    :mirror_went => "mirror gone\n"
+    :miscast => "miscast\n"
   }
 }
 

@@ -182,7 +182,7 @@ test "a night needs two players, and nobody joins or restarts it" with scenarios
   with_server(() => {
     _ = send("alone", "join villa ayu\n")
     expect send("alone", "start\n").starts_with("error too_few_players ")
-    expect send("alone", each("look\n", "go ab\n")).starts_with("error no_night ")
+    expect send("alone", each("look\n", "go ab\n", "chant api\n")).starts_with("error no_night ")
 
     _ = start_night()
     expect send("budi", "start\n").starts_with("error night_under_way ")
@@ -501,7 +501,9 @@ test "while memory is short, joining, starting, speaking and closing doors are r
     reply = write_bytes("eko", "join villa eko\n", 1s)
     expect reply.bytes() == server_full and reply.is_closed()
     expect send("dewi", "start\n") == server_full
-    for line in ["shout halo", "close ab"] { expect send("ayu", "{line}\n") == server_full }
+    for line in ["shout halo", "chant halo", "close ab"] {
+      expect send("ayu", "{line}\n") == server_full
+    }
 
     expect send("ayu", "look\n") == "room b\ndoorway ab open a\ndoorway bc archway c\n"
     expect send("ayu", "map\n").starts_with("map ab ")

@@ -22,6 +22,7 @@ pub type Action =
   | open(doorway: Name)
   | close(doorway: Name)
   | speak(volume: Volume, words: List<Text>)
+  | chant(words: List<Text>)
 
 // How long a player has to get away once they're alone with the creature.
 const time_to_flee = creature.shortest_pause
@@ -223,6 +224,7 @@ pub fn Night.act(edit self, name: Name, action: Action, now: Duration) fails Ref
     :speak(volume, words) => {
       @speak(Utterance { voice: name, room, speech: Speech(words, volume, edit @rng) })
     }
+    :chant(words) => @chant(name, room, words)
   }
 }
 
@@ -297,6 +299,27 @@ fn Night.speak(edit self, utterance: Utterance) {
   @creature.follow(utterance.room, utterance.speech.volume)
   words = @memory.steal(overheard, utterance.room, @now)
   if not words.is_empty() { @record(:stole(utterance.voice, words)) }
+}
+
+fn Night.chant(edit self, name: Name, room: RoomId, words: [Text]) fails Refusal {
+  if room != @lamp { fail Refusal.not_at_lamp }
+  if @seals() is none { fail Refusal.no_seals }
+  @speak(Utterance { voice: name, room, speech: Speech(words, :shout, edit @rng) })
+  if @charm is some(alive) and alive.matches(words) {
+    @break_seal(name)
+  } else {
+    @record(:miscast(name))
+    @kill_charm()
+  }
+
+  @settle_charm()
+}
+
+fn Night.break_seal(edit self, chanter: Name) {
+  @charm = none
+  old_mirror = @mirror_route.remove(0)
+  @record(:unsealed(chanter, old_mirror))
+  if @mirror_room() is some(room) { @record(:mirror_moved(room)) }
 }
 
 // It stays with a player who is alone, and moves on from a group.
@@ -542,6 +565,10 @@ fn Night.perceive(self, player: Player, event: Event) -> Notice? {
     :taken(name, _) => if name == player.name { :taken } else { none }
     :charmed(fresh) => if fresh.reader == player.name { :charm(fresh.words) } else { none }
     :faded(reader) => if reader == player.name { :faded } else { none }
+    :unsealed(_, _) if player.room == @lamp => :seal_broke(@seals())
+    :unsealed(_, old_mirror) => if player.room == old_mirror { :mirror_went } else { none }
+    :mirror_moved(to) => if player.room == to { :mirror_came } else { none }
+    :miscast(_) => if player.room == @lamp { :miscast } else { none }
   }
 }
 

@@ -462,3 +462,86 @@ test "once the others are taken, a reader can carry a charm out and back" {
 
   expect night.told("ayu").all(notice => notice is :view(view) and view.charm is none)
 }
+
+test "a broken seal is told at the lamp and in the mirror's two rooms, and nowhere else" {
+  var (night, words) = night_with_charm([("budi", 6), ("citra", 6), ("dewi", 3), ("eko", 5)])
+  night.does("budi", :chant(words))
+  left = Notice.seal_broke(Seals { left: 1, mirror: 3 })
+  expect night.told("budi") is [:said(_), notice] and notice == left
+  expect night.told("citra") is [:hear(_), notice] and notice == left
+  expect night.told("ayu") is [:hear(_), :mirror_went]
+  expect night.told("dewi") is [:hear(_), :mirror_came, :charm(next)] and next != words
+  expect night.told("eko") is [:hear(_)]
+}
+
+test "a miscast kills the charm that the last player carries" {
+  var (night, words) = night_with_charm([])
+  for doorway in ["d2", "d3", "d4", "d5"] { night.does("ayu", :go(doorway)) }
+  night.does("ayu", :chant(words.reversed()))
+  night.does("ayu", :chant(words))
+  expect night.told("ayu")[4..] is [:said(_), :miscast, :faded, :said(_), :miscast]
+}
+
+test "a chant is refused for a taken player, then away from the lamp, then with no seals" {
+  var night = night_with([("ayu", 5), ("budi", 6)])
+  expect night.does("citra", :chant(["api"])) fails :taken
+  expect night.does("ayu", :chant(["api"])) fails :not_at_lamp
+  expect night.does("budi", :chant(["api"])) fails :no_seals
+  expect night.entries.is_empty()
+}
+
+test "the creature can call out a whole charm at the lamp, and nothing comes of it" {
+  var (night, words) = night_with_charm([("budi", 4)], lair: 3)
+  night.lamp = 3
+  night.mirror_route = [2]
+  night.does("ayu", :speak(:shout, words))
+  is_alive = each(true, false)
+  if not is_alive { night.does("ayu", :go("d1")) }
+  _ = night.take_entries()
+  night.advance(8s)
+  expect night.events() is [:faked(fake)]
+    and fake.room == 3
+    and fake.speech.text() == words.join(" ")
+  expect night.told("budi") is [:hear(_)] and night.told("ayu").is_empty()
+  expect night.seals()?.left == 1 and (night.look("ayu").charm == words) == is_alive
+
+  night.act("budi", :go("d3"), 20s)
+  night.does("budi", :chant(words))
+  expect night.told("budi").last() == if is_alive { Notice.seal_broke(none) } else { :miscast }
+}
+
+fn Night.events_apart_from_seals(self) -> List<Event> {
+  @events().filter(
+    event => event is not :mirror_hung(_)
+      | :mirror_moved(_)
+      | :charmed(_)
+      | :faded(_)
+      | :unsealed(_, _)
+      | :miscast(_)
+  )
+}
+
+// An event holds the words that each strength loses, so those are compared too.
+test "seals change nothing else in a night, and a chant is a shout" (seed: Int) {
+  names: List<Name> = ["ayu", "budi", "citra", "dewi"]
+  var plain = Night(corridor(), names, 10m, seals: 0, seed)
+  var sealed = Night(corridor(), names, 10m, seals: 5, seed)
+  var rng = random.stream(seed, 3)
+  for step in 1..200 {
+    name = names[rng.below(4)]
+    words = copy (sealed.charm?.words else ten_words)
+    walk = Action.go("d{rng.below(6)}")
+    if step % 30 == 0 {
+      plain.run_turns(1)
+      sealed.run_turns(1)
+    } else if rng.chance(0.3) {
+      sealed.does(name, :chant(words)) catch _ { continue }
+      plain.does(name, :speak(:shout, words))
+    } else {
+      sealed.does(name, walk) catch _ { continue }
+      plain.does(name, walk)
+    }
+  }
+
+  expect sealed.events_apart_from_seals() == plain.events()
+}

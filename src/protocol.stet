@@ -18,6 +18,11 @@ pub spec fn notice(plan: Plan, told: Notice) -> [u8] {
     :taken => "taken\n".bytes
     :charm(words) => "charm {words.join(" ")}\n".bytes
     :faded => "faded\n".bytes
+    :seal_broke(some(remaining)) => seals(plan, remaining)
+    :seal_broke(none) => "seals 0\n".bytes
+    :mirror_came => "mirror\n".bytes
+    :mirror_went => "mirror gone\n".bytes
+    :miscast => "miscast\n".bytes
   }
 }
 
@@ -93,9 +98,11 @@ pub spec fn event(plan: Plan, what: Event) -> [u8] {
     :stole(voice, words) => "stole {voice} {words.join(" ")}".bytes
     :faked(voiced) => "faked ".bytes + utterance(plan, voiced)
     :taken(player, at) => "taken {player} ".bytes + room(plan, at)
-    :mirror_hung(at) => "mirror ".bytes + room(plan, at)
+    :mirror_hung(at) | :mirror_moved(at) => "mirror ".bytes + room(plan, at)
     :charmed(charm) => "charm {charm.reader} {charm.words.join(" ")}".bytes
     :faded(reader) => "faded {reader}".bytes
+    :unsealed(chanter, _) => "unsealed {chanter}".bytes
+    :miscast(chanter) => "miscast {chanter}".bytes
   }
 }
 

@@ -17,6 +17,8 @@ pub table Refusal | reason: Str {
   no_door         | "that's an archway, with no door"
   door_open       | "that door is open"
   door_closed     | "that door is closed"
+  not_at_lamp     | "a charm has to be chanted at the lamp"
+  no_seals        | "the lamp has no seals left"
   server_full     | "the relay is full, so try again later"
   too_far_behind  | "you aren't reading what you're sent"
   idle            | "nobody has played in this house for 15 minutes"

@@ -99,9 +99,11 @@ fn describe(plan: Plan, event: Event) -> Text {
     :stole(voice, words) => "stole {voice} {words.join(" ")}"
     :faked(utterance) => "faked {describe_utterance(plan, utterance)}"
     :taken(player, room) => "taken {player} {plan.rooms[room]}"
-    :mirror_hung(room) => "mirror {plan.rooms[room]}"
+    :mirror_hung(room) | :mirror_moved(room) => "mirror {plan.rooms[room]}"
     :charmed(charm) => "charm {charm.reader} {charm.words.join(" ")}"
     :faded(reader) => "faded {reader}"
+    :unsealed(chanter, _) => "unsealed {chanter}"
+    :miscast(chanter) => "miscast {chanter}"
   }
 }
 
