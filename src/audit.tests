@@ -44,15 +44,17 @@ fn play_night(
   while house.next_due() is some(due) {
     now = min(due, now + Duration.from_ms(rng.below(1500)))
     at = rng.below(party.size)
+    transcript.receive(edit house, party)
     if now == due {
       house.advance(now)
     } else if party.size > 1 and rng.chance(leaving) {
       name = party.remove(at)
-      transcript.received[name] = receive(edit house, name)
       house.leave(name, now)
       transcript.deeds.push(Deed { player: name, line: "quit" })
     } else {
-      deed = Deed { player: party[at], line: random_line(settings.plan, edit spoken, edit rng) }
+      line =
+        random_chant(transcript, edit rng) else random_line(settings.plan, edit spoken, edit rng)
+      deed = Deed { player: party[at], line }
       :play(play) = command.parse(deed.line) else panic("not a command for a house")
 
       // Many of the random commands are refused, and that's part of the test.
@@ -61,7 +63,7 @@ fn play_night(
     }
   }
 
-  for name in party { transcript.received[name] = receive(edit house, name) }
+  transcript.receive(edit house, party)
   audit_night(transcript, settings.night_length, settings.seals)
 }
 
@@ -76,8 +78,23 @@ fn random_line(floor: Plan, edit spoken: Int, edit rng: Rng) -> Text {
   "{verb} {words.join(" ")}"
 }
 
-fn receive(edit house: House, name: Name) -> Text {
-  house.take_output(name).parts.map(part => part.value).join("")
+// Sometimes returns a chant of some player's latest charm, which may be dead or out of order.
+fn random_chant(transcript: Transcript, edit rng: Rng) -> Text? {
+  charms = transcript.received.filter_map((_, text) => {
+    Text(try text.split_text("\ncharm ").list()[1..].last()?.cut('\n').0)
+  })
+
+  var words = (try rng.choice(charms)).words().map(word => Text(word))
+  if rng.chance(0.6) { return none }
+  if rng.chance(0.2) { rng.shuffle(edit words) }
+  if rng.chance(0.5) { words[0] = words[0].upper_ascii() }
+  "chant {words.join(" ")}"
+}
+
+fn Transcript.receive(edit self, edit house: House, party: [Name]) {
+  for name in party {
+    for part in house.take_output(name).parts { @received.get_or_insert(name, "") += part.value }
+  }
 }
 
 // Four players in the built-in house. Returns the replay.
@@ -137,6 +154,13 @@ test "so do nights with any number of seals" (seed: Int, seals: SealCount) {
   _ = audit_random_house(seed, seals)
 }
 
+test "in those nights, charms fade, chants go wrong, seals break and parties escape" {
+  replays = List.filled_by(150, seed => audit_random_house(seed, seals: 1 + seed % 2))
+  for wanted in [" faded ", " miscast ", " unsealed ", "escaped"] {
+    expect count_with(replays, wanted) >= 5
+  }
+}
+
 // Sends text on a player's connection, and returns what arrives at once.
 fn send(house: Int, name: Str, text: Str) -> Text {
   write_bytes("h{house} {name}", text, 100ms).bytes().utf8_lossy()
@@ -151,8 +175,9 @@ fn Transcript.send(edit self, house: Int, name: Text, text: Str) -> Bool {
 
 const wire_night = 40s
 
-// Every house has the same names for its players, and none has a word that another has.
-fn play_over_the_wire(house: Int, floor: Plan, seed: Int) -> List<Text> {
+// Every house has the same names for its players, and none has a word that another has, apart
+// from its charms.
+fn play_over_the_wire(house: Int, floor: Plan, seals: SealCount, seed: Int) -> List<Text> {
   var rng = random.stream(seed, house), spoken = house * 100_000
   var party = List.filled_by(rng.between(2, 8), i => "p{i}")
   for name in party { _ = send(house, name, "join h{house} {name}\n") }
@@ -165,7 +190,12 @@ fn play_over_the_wire(house: Int, floor: Plan, seed: Int) -> List<Text> {
     at = rng.below(party.size)
     is_leaving = party.size > 1 and rng.chance(0.03)
     player = if is_leaving { party.remove(at) } else { copy party[at] }
-    line = if is_leaving { "quit" } else { random_line(floor, edit spoken, edit rng) }
+    line = if is_leaving {
+      "quit"
+    } else {
+      random_chant(transcript, edit rng) else random_line(floor, edit spoken, edit rng)
+    }
+
     is_done = transcript.send(house, player, "{line}\n")
 
     // The night may just have ended, and a player who leaves after that is no part of it.
@@ -181,18 +211,23 @@ fn play_over_the_wire(house: Int, floor: Plan, seed: Int) -> List<Text> {
   }
 
   for name in party { _ = transcript.send(house, name, "") }
-  audit_night(transcript, wire_night, seals: 0)
+  audit_night(transcript, wire_night, seals)
 }
 
 test "with several houses at once, each connection gets just its own player's lines"
     with scenarios {
-  seed = each(0..8)
+  (seed, seals) = (each(0..8), each(0, 2))
   var rng = random.new(seed)
   text = random_plan(edit rng)
   floor = plan.parse(text)
   settings = ["--listen", "127.0.0.1:8090", "--plan", "test.plan", "--night", "{wire_night}"]
-  scenarios.run(main.main, settings: settings, files: [("test.plan", text)], () => {
-    replays = tasks.map_index(4, house => play_over_the_wire(house, floor, seed))
-    expect count_with(replays, " heard ") >= 2
-  })
+  scenarios.run(
+    main.main,
+    settings: settings + ["--seals", "{seals}"],
+    files: [("test.plan", text)],
+    () => {
+      replays = tasks.map_index(4, house => play_over_the_wire(house, floor, seals, seed))
+      expect count_with(replays, " heard ") >= 2
+    },
+  )
 }

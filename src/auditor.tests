@@ -5,7 +5,8 @@
 // A command that wasn't refused.
 pub data Deed { player: Text, line: Text }
 
-// One night, as its players saw it. No word is spoken twice, so each can be traced to its source.
+// One night, as its players saw it. No word is spoken twice, apart from those that are chanted at
+// the lamp, so each can be traced to its source.
 pub data Transcript {
   map: Text,  // the reply to `map`
   party: List<Text>,
@@ -34,6 +35,7 @@ type Audit {
   fooled: Set<Text> = Set(),    // who was sent its latest call
   cornered: Cornered? = none,
   seals: Int,  // how many are left
+  broken: Int = 0,
   mirror: Text? = none,
   charm: Charm? = none,
   owed: List<Text> = [],  // what the replay has to show before anything else happens
@@ -119,8 +121,11 @@ fn Audit.begin_voice(edit self, voice: Voice) {
 
   if not voice.is_fake {
     line = "{voice.volume} {voice.words.join(" ")}"
-    expect @rooms[voice.name] == voice.room and @next_deed(voice.name) == line
+    deed = @next_deed(voice.name)
+    is_chant = voice.volume == "shout" and deed == "chant {voice.words.join(" ")}"
+    expect @rooms[voice.name] == voice.room and (deed == line or is_chant)
     @tell([voice.name], "said {line}")
+    if is_chant { @chant(voice) }
     return
   }
 
@@ -163,7 +168,8 @@ fn Audit.is_near_lamp(self, room: Str, steps: Int) -> Bool {
 }
 
 fn Audit.place_mirror(edit self) {
-  @mirror = if @seals == 0 { none } else { some(@mirror_rooms()[0]) }
+  rooms = @mirror_rooms()
+  @mirror = if @seals == 0 { none } else { some(rooms[@broken % rooms.size]) }
 }
 
 fn Audit.show_room(edit self, name: Text) {
@@ -225,6 +231,25 @@ fn Audit.leave(edit self, name: Text) {
   if @charm?.reader == name { @kill_charm() }
 }
 
+fn Audit.chant(edit self, voice: Voice) {
+  expect voice.room == @lamp and @seals > 0
+  is_right = @charm is some(alive) and alive.words.equals_no_case_ascii(voice.words.join(" "))
+  @owed.push("{if is_right { "unsealed" } else { "miscast" }} {voice.name}")
+  if not is_right { @kill_charm() }
+}
+
+fn Audit.unseal(edit self) {
+  @tell(@players_in(@mirror else panic("no seal was left")), "mirror gone")
+  @charm = none
+  @seals -= 1
+  @broken += 1
+  @place_mirror()
+  there = @mirror else return @tell(@players_in(@lamp), "seals 0")
+  @tell(@players_in(@lamp), "seals {@seals} {there}")
+  @tell(@players_in(there), "mirror")
+  @owed.push("mirror {there}")
+}
+
 fn Audit.kill_charm(edit self) {
   if @charm.take() is some(dead) { @owed.push("faded {dead.reader}") }
 }
@@ -276,6 +301,14 @@ fn Audit.read(edit self, fields: [Text]) {
       @place_mirror()
     }
     ["mirror", _] => @expect_owed(fields)
+    ["unsealed", _] => {
+      @expect_owed(fields)
+      @unseal()
+    }
+    ["miscast", _] => {
+      @expect_owed(fields)
+      @tell(@players_in(@lamp), "miscast")
+    }
     ["charm", reader, ..] => @give_charm(reader, fields[2..])
     ["faded", reader] => {
       @expect_owed(fields)
