@@ -31,7 +31,7 @@ data Options is cli.Cli {
   listen: net.Address,       // where players connect
   plan: cli.File?,           // a floor plan to use in place of the built-in one
   night: NightLength = 10m,  // how long it is until dawn
-  seals: SealCount = 0,      // how many seals the lamp begins each night with
+  seals: SealCount = 3,      // how many seals the lamp begins each night with
   seed: Int?,                // makes every night start the same way, for trying things out
 }
 

@@ -18,7 +18,16 @@ const seed = 1
 fn with_server(scenario: fn()) {
   scenarios.run(
     main,
-    settings: ["--listen", "127.0.0.1:8090", "--plan", "test.plan", "--seed", "{seed}"],
+    settings: [
+      "--listen",
+      "127.0.0.1:8090",
+      "--plan",
+      "test.plan",
+      "--seals",
+      "0",
+      "--seed",
+      "{seed}",
+    ],
     files: [("test.plan", corridor)],
     scenario,
   )
