@@ -1,7 +1,7 @@
 // The rules of one night. The players wake apart, and escape if they break the lamp's seals and
 // all gather there. Nothing here waits or reads a clock: the caller passes the time, and collects
 // what happened.
-part proofs/night, proofs/twins
+part proofs/night, proofs/seals, proofs/twins
 
 import random { Rng }
 import ./charm { Charm }
@@ -23,6 +23,15 @@ pub type Action =
   | close(doorway: Name)
   | speak(volume: Volume, words: List<Text>)
   | chant(words: List<Text>)
+
+// The volume and the words of an action that makes a sound.
+spec fn Action.voiced(self) -> (Volume, List<Text>)? {
+  match self {
+    :speak(volume, words) => (volume, words)
+    :chant(words) => (Volume.shout, words)
+    :go(_) | :open(_) | :close(_) => none
+  }
+}
 
 // How long a player has to get away once they're alone with the creature.
 const time_to_flee = creature.shortest_pause
@@ -58,6 +67,11 @@ pub type Night {
     }
   }
   claim every method except [take_entries] { (old @entries).is_prefix_of(@entries) }
+
+  // A charm is sent to nobody but its reader.
+  claim every entry in @entries {
+    every letter in entry.letters { keeps_charm_secret(entry.event, letter) }
+  }
 
 spec fn fakes_in(entries: [Entry]) -> Int { entries.count(entry => entry.event is :faked(_)) }
 spec fn speeches_in(entries: [Entry]) -> Int { entries.count(entry => entry.event is :spoke(_)) }
@@ -98,6 +112,8 @@ pub fn Night.new(
 ) -> Night {
   claim result.memory.overheard.is_empty() and result.creature.lured.is_empty()
   claim fakes_in(result.entries) == 0 and speeches_in(result.entries) == 0
+  claim result.mirror_route.size == seals
+  claim result.is_charm_settled() and result.charms_unaccounted() == 0
 
   var rng = random.new(seed), rooms = List<RoomId>.filled_by(plan.rooms.size, room => room)
   rng.shuffle(edit rooms)
@@ -118,8 +134,15 @@ pub fn Night.new(
 
   night.record(:lit(lamp))
   night.record(:creature_woke(lair))
-  for player in copy night.players { night.record(:woke(player.name, player.room)) }
+  for player in copy night.players {
+    invariant night.charms_unaccounted() == 0
+    invariant fakes_in(night.entries) == 0 and speeches_in(night.entries) == 0
+
+    night.record(:woke(player.name, player.room))
+  }
+
   if night.mirror_room() is some(room) { night.record(:mirror_hung(room)) }
+  prove night.charms_unaccounted() == 0  // This spares the prover a long search.
   night.settle_charm()
   night
 }
@@ -163,11 +186,20 @@ pub fn Night.advance(edit self, now: Duration) {
   // Nothing that the creature does is put down to a player.
   claim speeches_in(@entries) == speeches_in(old @entries)
 
+  // It breaks no seal, and changes no charm except by taking a player.
+  claim @mirror_route == old @mirror_route and @keeps_charm_rules(old self)
+  claim if @players == old @players { @charm == old @charm }
+
   @now = now
   if @creature.next_turn <= now < @length { @take_creature_turn() }
 }
 
 pub fn Night.look(self, name: Name) -> View fails Refusal {
+  // Only its reader is shown the charm.
+  claim if succeeds {
+    result.charm == if @charm?.reader == name { @charm?.words } else { none }
+  }
+
   var view = @view(@players[@find_player(name)])
   if @charm is some(alive) and alive.reader == name { view.charm = alive.words }
   view
@@ -175,7 +207,7 @@ pub fn Night.look(self, name: Name) -> View fails Refusal {
 
 pub fn Night.act(edit self, name: Name, action: Action, now: Duration) fails Refusal {
   claim if succeeds { @now == now }
-  claim if succeeds and action is :speak(_, _) {
+  claim if succeeds and action.voiced() is not none {
     @entries.get(old @entries.size)?.event is some(:spoke(said)) and @has_overheard(old self, said)
   } else {
     @memory.overheard == old @memory.overheard
@@ -194,7 +226,7 @@ pub fn Night.act(edit self, name: Name, action: Action, now: Duration) fails Ref
   // Nothing that a player does is put down to the creature, and they speak only when they ask to.
   claim fakes_in(@entries) == fakes_in(old @entries)
   claim speeches_in(@entries)
-    == speeches_in(old @entries) + if succeeds and action is :speak(_, _) { 1 } else { 0 }
+    == speeches_in(old @entries) + if succeeds and action.voiced() is not none { 1 } else { 0 }
 
   // A player who is still in the house can always speak.
   claim if action is :speak(_, _) {
@@ -202,7 +234,7 @@ pub fn Night.act(edit self, name: Name, action: Action, now: Duration) fails Ref
   }
 
   // A player's words sound in their own name, from the room where they stand.
-  claim if succeeds and action is :speak(volume, words) {
+  claim if succeeds and action.voiced() is some((volume, words)) {
     @entries.get(old @entries.size)?.event is some(:spoke(said))
       and said.voice == name
       and @is_in(name, said.room)
@@ -213,6 +245,13 @@ pub fn Night.act(edit self, name: Name, action: Action, now: Duration) fails Ref
   claim if succeeds and action is :speak(_, _) and (old @entries).is_empty() {
     @has_only_spoken(old self)
   }
+
+  // One seal breaks if a player at the lamp chants the live charm, and otherwise none does.
+  spec broken = if (old self).is_true_chant(name, action) { 1 } else { 0 }
+  claim @mirror_route == (old @mirror_route)[broken..]
+  claim unsealings_in(@entries) == unsealings_in(old @entries) + broken
+  claim @keeps_charm_rules(old self)
+  claim if fails or action is not :go(_) | :chant(_) { @charm == old @charm }
 
   at = @find_player(name)
   room = @players[at].room
@@ -234,6 +273,7 @@ pub fn Night.leave(edit self, name: Name, now: Duration) {
   claim @memory.overheard == old @memory.overheard
   claim fakes_in(@entries) == fakes_in(old @entries)
     and speeches_in(@entries) == speeches_in(old @entries)
+  claim @mirror_route == old @mirror_route and @keeps_charm_rules(old self)
 
   @now = now
   if @players.first_where(player => player.name == name) is some(leaver) { @part_in(leaver.room) }
@@ -253,6 +293,8 @@ fn Night.find_doorway(self, room: RoomId, name: Name) -> DoorwayId fails Refusal
 }
 
 fn Night.go(edit self, at: Size, doorway: DoorwayId) fails Refusal {
+  claim @keeps_charm_rules(old self) and @has_no_new_voice_or_unsealing(old self)
+
   way = @plan.doorways[doorway]
   if way.door is :closed { fail Refusal.door_closed }
   was_alone = @players_in(@players[at].room).size == 1
@@ -292,6 +334,11 @@ fn Night.swing(edit self, name: Name, doorway: DoorwayId, is_closed: Bool) fails
 fn Night.speak(edit self, utterance: Utterance) {
   claim if (old @entries).is_empty() { @has_sounded(old self, utterance, is_fake: false) }
   claim identical(@rng, old @rng)
+  claim @charms_unaccounted() == (old self).charms_unaccounted()
+  claim unsealings_in(@entries) == unsealings_in(old @entries)
+  claim fakes_in(@entries) == fakes_in(old @entries)
+  claim speeches_in(@entries) == speeches_in(old @entries) + 1
+  claim @entries.get(old @entries.size)?.event == Event.spoke(utterance)
   claim @has_overheard(old self, utterance)
 
   @record(:spoke(utterance))
@@ -305,10 +352,19 @@ fn Night.chant(edit self, name: Name, room: RoomId, words: [Text]) fails Refusal
   if room != @lamp { fail Refusal.not_at_lamp }
   if @seals() is none { fail Refusal.no_seals }
   @speak(Utterance { voice: name, room, speech: Speech(words, :shout, edit @rng) })
+  @answer_chant(name, words)
+}
+
+fn Night.answer_chant(edit self, chanter: Name, words: [Text]) {
+  spec broken = if (old self).is_live_charm(words) { 1 } else { 0 }
+  claim @mirror_route == (old @mirror_route)[broken..]
+  claim unsealings_in(@entries) == unsealings_in(old @entries) + broken
+  claim @has_no_new_voice(old self) and @keeps_charm_rules(old self)
+
   if @charm is some(alive) and alive.matches(words) {
-    @break_seal(name)
+    @break_seal(chanter)
   } else {
-    @record(:miscast(name))
+    @record(:miscast(chanter))
     @kill_charm()
   }
 
@@ -316,6 +372,8 @@ fn Night.chant(edit self, name: Name, room: RoomId, words: [Text]) fails Refusal
 }
 
 fn Night.break_seal(edit self, chanter: Name) {
+  claim @has_no_new_voice(old self) and unsealings_in(@entries) == unsealings_in(old @entries) + 1
+
   @charm = none
   old_mirror = @mirror_route.remove(0)
   @record(:unsealed(chanter, old_mirror))
@@ -336,6 +394,9 @@ fn Night.take_creature_turn(edit self) {
       gets_word(@entries, name, word) == (old self).turn_brings(name, word)
     }
   }
+
+  claim @keeps_charm_rules(old self)
+  claim if @players == old @players { @charm == old @charm }
 
   spec start = self
   @creature.begin_turn(@now)
@@ -428,12 +489,19 @@ fn Night.prowl(edit self) {
 
 // The others aren't told.
 fn Night.catch_player(edit self, prey: Player) {
+  claim every player in @players { player.name != prey.name }
+  claim @has_no_new_voice_or_unsealing(old self)
+  claim @charms_unaccounted() == (old self).charms_unaccounted()
+
   @record(:taken(prey.name, prey.room))
   @players.retain(player => player.name != prey.name)
 }
 
 // This has to follow any change to where the players or the mirror are.
 fn Night.settle_charm(edit self) {
+  claim @is_charm_settled() and @keeps_charm_rules(old self)
+  claim @has_no_new_voice_or_unsealing(old self)
+
   if @charm is some(alive) and not @may_keep_charm(alive.reader) { @kill_charm() }
   if @charm is none and @alone_with_mirror() is some(reader) {
     fresh = Charm.draw(reader, edit @charm_rng)
@@ -448,10 +516,15 @@ fn Night.may_keep_charm(self, reader: Name) -> Bool {
 }
 
 fn Night.kill_charm(edit self) {
+  claim @charm is none and @charms_unaccounted() == (old self).charms_unaccounted()
+  claim @has_no_new_voice_or_unsealing(old self)
+
   if @charm.take() is some(dead) { @record(:faded(dead.reader)) }
 }
 
 fn Night.alone_with_mirror(self) -> Name? {
+  claim every name: Name { (result == name) == @is_alone_with_mirror(name) }
+
   [only] = @players_in(try @mirror_room()) else return none
   only.name
 }
@@ -482,6 +555,8 @@ fn Night.record(edit self, take event: Event) {
       player.name == letter.to and may_be_told(@plan, player, event, letter.notice)
     }
   }
+
+  claim event is :spoke(_) | :faked(_) | :unsealed(_, _) or @has_no_new_voice_or_unsealing(old self)
 
   // Nobody who should be told is left out.
   claim every player in @players {
@@ -523,7 +598,7 @@ spec fn may_be_told(plan: Plan, player: Player, event: Event, notice: Notice) ->
     }
     :said(speech) =>
       event is :spoke(utterance) and utterance.voice == player.name and utterance.speech == speech
-    else => true
+    else => keeps_charm_secret(event, Letter { to: player.name, notice })
   }
 }
 

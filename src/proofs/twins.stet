@@ -3,7 +3,8 @@ part of night
 
 // Plays any turn on which the creature calls, and then the same moment with the voice's owner in
 // the creature's room, really saying those words. Anyone who wasn't standing with the owner is told
-// just the same, and then sees the same room. Later speech draws its lost words alike too.
+// just the same, and then sees the same room and charm. Later speech draws its lost words alike
+// too.
 pub fn a_call_passes_for_speech(night: Night, at: Size, now: Duration) -> ProofOnly<Bool> {
   require night.entries.is_empty() and at < night.players.size
   require night.is_only_one_named(night.players[at].name)
@@ -38,6 +39,7 @@ pub fn a_call_passes_for_speech(night: Night, at: Size, now: Duration) -> ProofO
   proof_only(
     notices_to(listener.name, faked.entries) == notices_to(listener.name, real.entries)
       and faked.view(listener) == real.view(listener)
+      and faked.charm == real.charm
       and identical(faked.rng, real.rng)
   )
 }
