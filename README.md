@@ -1,6 +1,6 @@
 # Voices Through the House
 
-A relay for a haunted house game in which talking is the risky part. Two to eight players wake in different rooms, and escape if they all gather at the lamp before dawn. Their speech loses words in every room and door that it passes. A creature listens too. It follows sounds, takes players who are alone, and calls out the words that it has stolen in a friend's name. Only the replay at the end says which voices were real.
+A relay for a haunted house game in which talking is the risky part. Two to eight players wake in different rooms, and escape if they break the lamp's seals and all gather there before dawn. Each seal takes a charm, which is read in one room and chanted in another. Their speech loses words in every room and door that it passes. A creature listens too. It follows sounds, takes players who are alone, and calls out the words that it has stolen in a friend's name. Only the replay at the end says which voices were real.
 
 **A whisper is private only while the night lasts.** The whole party gets the same replay, and reads every whisper in it, even one that nobody overheard.
 
@@ -14,7 +14,8 @@ A relay for a haunted house game in which talking is the risky part. Two to eigh
 | `--listen HOST:PORT` | Where players connect |
 | `--plan FILE` | A floor plan of your own. [src/rumah.plan](src/rumah.plan) is the built-in one, and shows the format |
 | `--night 10m` | How long it is until dawn |
-| `--seed N` | Starts every night the same way. Leave it out for real games |
+| `--seals 3` | How many seals the lamp begins each night with, from 0 to 5 |
+| `--seed N` | Starts every night the same way, and with the same charms. Leave it out for real games |
 
 It speaks lines of UTF-8 over plain TCP, so a client such as `nc` will do, and it keeps everything in memory. With that seed, send `join rumah ayu` from one client, and `join rumah budi` from another. Two seconds after budi sends `start`, have ayu send `shout budi aku di sini cepat ikuti suaraku jangan takut`. This is budi's side, with `>` before what he sends:
 
@@ -46,6 +47,40 @@ On SIGTERM, each running night ends with `end shutdown` and its replay, and then
 
 There are no accounts, and no limit by address, since a venue's players share one. An idle house closes after 15 minutes, but anyone can keep one open by playing in it. So a relay that's open to strangers needs its own guard against someone who holds houses on purpose.
 
+## Breaking the seals
+While seals remain, one room has a mirror, and the lamp says which. Whoever is alone with the mirror reads a charm of four words. It dies if they leave, are joined, are taken or quit, so they have to call it across the house to someone who can chant it at the lamp.
+
+With `--seed 4` again, start a night, and send all of this before the creature moves at 5.5 seconds. budi reaches the lamp with `go front-door`, `open teak-door`, `go teak-door` and `go low-door`, and sends `open iron-door` to hear better. His view of the room ends with:
+
+    lamp
+    seals 3 loteng
+
+ayu goes to loteng, and shouts what she reads there four times:
+
+    > go attic-hatch
+    room loteng
+    doorway attic-hatch open lorong
+    mirror
+    charm ular ikan mata besi
+    > shout ular ikan mata besi
+
+budi pieces it together:
+
+    hear ayu iron-door ular ... besi
+    hear ayu iron-door ular ... mata besi
+    hear ayu iron-door ... mata besi
+    hear ayu iron-door ... ikan mata ...
+    > chant ular ikan mata besi
+    said shout ular ikan mata besi
+    seals 2 teras
+
+That charm is spent. ayu gets `mirror gone`, and the next one is to be read in teras.
+
+- A chant has to be exactly the live charm's words, in order, in any capitals. Anything else is a `miscast`, which kills the charm. A reader who's still alone with the mirror gets a new one.
+- A chant is a shout, so the creature follows it and steals it. It may call out a charm, alive or dead, but neither its calls nor ordinary speech can break a seal or kill a charm.
+- The last player left in a night can carry a charm to the lamp.
+- The mirror's rooms are those one to four doorways from the lamp by the shortest walk, whether doors are closed or not. It takes the furthest first, with ties in the order that the plan first names them, and starts over if they run out.
+
 ## How sound travels
 A whisper starts with a strength of 4, speech with 10 and a shout with 18. A sound loses 3 through an archway or an open door, and 7 through a closed one. It takes the path that loses least, and a room that it reaches with nothing left is out of earshot. Each point of strength carries a tenth of the words, or a quarter of a whisper's. Lost words become `...`.
 
@@ -57,8 +92,9 @@ A name is 1 to 32 lower-case letters, digits or hyphens. A line is at most 512 b
 | `join HOUSE NAME` | Join a party. This has to come first, and opens the house if it's new |
 | `start` | Begin a night for everyone in the house |
 | `whisper WORDS`, `say WORDS`, `shout WORDS` | Speak |
+| `chant WORDS` | Shout a charm at the lamp. It's refused elsewhere with `not_at_lamp`, and at an unsealed lamp with `no_seals` |
 | `go DOORWAY`, `open DOORWAY`, `close DOORWAY` | Use a doorway of this room |
-| `look` | See the room again |
+| `look` | See the room again, and then your `charm` if it's alive |
 | `map` | List the plan, with its doors as they are at nightfall |
 | `quit` | Leave |
 
@@ -67,18 +103,23 @@ A name is 1 to 32 lower-case letters, digits or hyphens. A line is at most 512 b
 | `party NAME…` | Someone joins or leaves |
 | `map DOORWAY ROOM ROOM STATE` | You asked. A STATE is `archway`, `open` or `closed` |
 | `night SECONDS` | A night begins |
-| `room ROOM` | You wake, move or look. `doorway DOORWAY STATE ROOM` follows for each way out, and then `lamp`, `with NAME…` and `creature here` if they apply |
+| `room ROOM` | You wake, move or look. `doorway DOORWAY STATE ROOM` follows for each way out, and then `lamp`, `seals LEFT ROOM`, `mirror`, `with NAME…` and `creature here` if they apply |
 | `came NAME DOORWAY`, `went NAME DOORWAY` | Someone enters or leaves your room |
 | `door DOORWAY STATE` | One of your room's doors is moved, from either side |
 | `said VOLUME WORDS` | You spoke |
 | `hear NAME DOORWAY WORDS` | A voice reaches you. DOORWAY is `here` if it's in your room |
+| `charm WORD WORD WORD WORD` | You're alone with the mirror, and no charm was alive |
+| `faded` | Your charm has died |
+| `seals LEFT ROOM`, `seals 0` | You're at the lamp as a seal breaks. ROOM now has the mirror |
+| `miscast` | You're at the lamp as a chant fails, whether or not a charm was alive |
+| `mirror`, `mirror gone` | The mirror comes to your room, or leaves it |
 | `creature here`, `creature gone` | From the moment that you're alone with it, you have at least four seconds to leave. But if it's lying in wait after a call that you were sent, it takes you as you walk in alone |
 | `taken` | It has you. You hear nothing more until the night ends |
 | `end escaped NAME…`, `end dawn`, `end nobody_left` | The night is over. Rarely, it's `end replay_full`, `end relay_fault` or `end shutdown` |
 | `replay SECONDS EVENT` | After `end`, for each event in order, and then `replay done` |
 | `error CODE REASON` | A line was refused, or the relay is closing your connection, as with `error idle`. [src/refusal.stet](src/refusal.stet) has the codes |
 
-A replay's events are `lamp ROOM`, `woke NAME ROOM`, `moved NAME ROOM`, `door NAME DOORWAY STATE`, `left NAME` and `spoke NAME ROOM VOLUME WORDS`, which is followed by `heard LISTENER DOORWAY WORDS` for each listener. The creature's are `creature ROOM`, `forced DOORWAY`, `stole NAME WORDS`, `taken NAME ROOM` and `faked NAME ROOM VOLUME WORDS`, which is followed by `fooled LISTENER DOORWAY WORDS`.
+A replay's events are `lamp ROOM`, `woke NAME ROOM`, `moved NAME ROOM`, `door NAME DOORWAY STATE`, `left NAME` and `spoke NAME ROOM VOLUME WORDS`, which is followed by `heard LISTENER DOORWAY WORDS` for each listener. The creature's are `creature ROOM`, `forced DOORWAY`, `stole NAME WORDS`, `taken NAME ROOM` and `faked NAME ROOM VOLUME WORDS`, which is followed by `fooled LISTENER DOORWAY WORDS`. Seals add `mirror ROOM`, `charm NAME WORDS` and `faded NAME`. A chant is shown as a shout, and then `unsealed NAME` or `miscast NAME`.
 
 ## What's proved, and what's tested
 These are proved on any floor plan, for calls that return. A panic undoes the change that it's in.
@@ -91,8 +132,15 @@ Sound and the creature:
 - On a turn when it calls, a player is told just what they'd be told if their friend stood in the creature's room and said those words. They then see the same room, too. This leaves out the friend and anyone standing with them, who hear no fake. It stops at that turn: walking into the room, or asking the friend, can still give the creature away.
 - A step gets a player taken at once only if the creature is still waiting, and they were sent a `hear` line for its latest call. The four seconds that anyone else has are only tested.
 
+Seals and charms:
+- A night begins with the number of seals that it's given. One breaks exactly when a player at the lamp chants the live charm. No charm is spent twice or comes back to life, and each one that dies is recorded.
+- While the night lasts, only its reader is sent a `charm` line. The creature learns words only from speech and chants in its earshot.
+- After each thing that a player or the creature does, a live charm's reader is alone with the mirror, or is the last player. If none is alive, nobody is alone with the mirror.
+- A chant that isn't refused first brings all that a shout of its words would, and leaves the creature just the same.
+- Ordinary speech, doors and refused commands leave the charm as it was. So does any turn of the creature's on which it takes nobody.
+
 Dawn:
-- The party escapes exactly when everyone who is left is at the lamp before dawn. From dawn on, the creature takes nobody.
+- The party escapes exactly when no seal remains and everyone who is left is at the lamp before dawn. From dawn on, the creature takes nobody.
 
 The replay:
 - Every voice that a player hears is recorded as either a friend's or a fake. Nothing that a player does is recorded as a fake, and nothing that the creature does as a player's speech.
@@ -109,10 +157,12 @@ The proofs stop where bytes are handed to the connection. These are only tested:
 - That a waiting connection is woken and sends what it has, that the timer moves each night along and closes idle houses, that SIGTERM closes them all, and that a closed connection frees its seat.
 - Reading a client's line, including that no word can hold a line break, and so forge a line of the replay.
 - That refusals, replies to later commands and timing don't give a fake away. src/twins.tests plays one night twice, with a call that's fake and one that's real, and compares all that the listener is sent, second by second.
+- Which rooms the mirror is in, how a charm's words are drawn, that a miscast kills it, that the last player can carry it, and who is sent `seals`, `mirror`, `miscast` and `faded`.
+- That seals don't change a seed's starting rooms, creature or lost words.
 - That each call is a line that the friend could have sent.
 - The share of words that each strength carries, what a player sees of their room, that a slowed player still hears at once, and the rules for walking, doors and hunting, including when the creature calls and how loudly.
 - That the largest replay is the one to end when they need room, and that a quiet house plays on beside loud ones. test/flood.stet runs that on the built relay, in 64 MiB.
 - That slow readers are closed before anyone else pays for them, and in what order. test/slow_readers.stet runs that on the built relay, in 64 MiB, and slow/poor_link.stet reads a 1 MB replay at 10,000 bytes a second.
 - The refusals when memory is short, and `end relay_fault`, on a simulated shortage. If memory runs out altogether, connections are dropped, and a dropped player's name may stay taken until the relay restarts.
 
-src/audit.tests plays random nights on random plans, with two to eight players who may leave, both directly and over the wire in several houses at once. It holds each replay against what the players really did and an independent model of sound, checks how long each player had to flee, and compares every line of the night that each was sent. test/run.stet runs the built relay with 2,000 players.
+src/audit.tests plays random nights on random plans, with two to eight players who may leave or chant, both directly and over the wire in several houses at once. It holds each replay against what the players really did and an independent model of sound, checks how long each player had to flee, and compares every line of the night that each was sent. test/run.stet runs the built relay with 2,000 players.

@@ -339,7 +339,7 @@ test "a shutdown doesn't wait for a slowed client's backlog" with scenarios {
   })
 }
 
-// This is the night that README.md shows.
+// This is the first night that README.md shows.
 test "a stolen shout lures a player, and only the replay shows that it was fake" with scenarios {
   scenarios.run(main, settings: ["--listen", "127.0.0.1:8090", "--seed", "4"], () => {
     _ = start_night()

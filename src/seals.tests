@@ -93,6 +93,22 @@ test "a charm breaks one seal when it's chanted, and none when it's shouted" wit
   })
 }
 
+test "a charm is pieced together from four shouts, as README.md shows" with scenarios {
+  with_charm(seals: none, charm => {
+    expect charm == "ular ikan mata besi"
+    _ = send("ayu", "shout {charm}\n".repeat(4))
+    expect send("budi", "chant {charm}\n") == """
+      hear ayu iron-door ular ... besi
+      hear ayu iron-door ular ... mata besi
+      hear ayu iron-door ... mata besi
+      hear ayu iron-door ... ikan mata ...
+      said shout ular ikan mata besi
+      seals 2 teras
+
+      """
+  })
+}
+
 test "a miscast kills the charm, and its reader gets another" with scenarios {
   with_charm(seals: none, charm => {
     [a, b, c, d] = charm.words().list() else panic("a charm has four words")
