@@ -29,8 +29,10 @@ test "when memory is short, those who are behind are closed, and nobody else" (s
     for at in 0..3 { _ = send("p{at}", "join rumah p{at}\n") }
     _ = send("ayu", "start\n")
 
-    // Starting late keeps a stall in the night under a minute, which is a limit of its own.
+    // Starting late keeps a stall in the night under a minute, which is a limit of its own. So
+    // does reading the first view, which is 10 KB in some rooms.
     wait(20s)
+    for at in 0..3 { _ = send("p{at}", "") }
     for _ in 0..5 {
       _ = send("ayu", shout.repeat(28))
       wait(55s)
