@@ -1,7 +1,7 @@
 # Notes
 
 ## Open questions
-- Is it all right that a charm's fate hints at who is real? A call still looks just like a friend's speech, which is how I read rule 5. But a shout that's followed by `faded` or `mirror gone` was a real chant. And a reader who walks out with no `faded` learns that they're the last one left, so that any voice from then on is the creature's. Both follow from the ticket, so they stay.
+- Is it all right that `recall` lists the creature's calls too? The ticket asks for what NAME said, but a call that was left out, or that didn't count as one of the five, would give itself away. So rule 5 wins, and a call in ayu's voice can push a real piece of her charm out.
 
 ## Rules that must always hold
 1. While the night lasts, I never receive a word from a voice that's out of my earshot.
@@ -15,6 +15,8 @@
 9. Nobody escapes while a seal remains, and a seal breaks only when a player at the lamp chants the live charm, once for each charm.
 10. While the night lasts, a charm's words reach other players, or the creature, only through a voice in their earshot.
 11. While two or more of us are in the night, a charm is alive only as long as its reader stays alone with the mirror.
+12. A recalled line has no word that I didn't catch at the time.
+13. Recalling changes nothing in the night, and nobody else is sent anything for it.
 
 ## Other rules
 Speech:
@@ -23,6 +25,11 @@ Speech:
 - A listener who is further off hears only some of the words that a nearer one hears.
 - If two doorways are equally clear, the one that's first in the plan is named.
 - Nobody can speak between nights. Steps and doors make no sound that the creature hears.
+
+Recalling:
+- A call of the creature's that I heard is recalled as its voice's owner's speech, with the time of the call. It counts as one of the five, and stays after that player quits.
+- What a player said stays after they're taken.
+- Like `look`, `recall` is answered even while memory is short.
 
 The creature:
 - It acts every 4 to 7 seconds. It heads for the last voice that it heard, while that would still be in earshot, and otherwise wanders. Opening a door costs it a turn.
@@ -38,7 +45,8 @@ Seals and charms:
 - Seals don't change a seed's starting rooms, creature or lost words. With `--seed`, every night has the same charms in the same order.
 - A player who has been taken or has quit is no longer in the night. The creature doesn't count as company at the mirror.
 - An ambush is part of the step into it. So a reader who walks out into one gets `taken` and no `faded`, and the replay has `moved`, `taken` and then `faded`.
-- Only `look` repeats a charm. The rooms that the last player carries one through don't, and coming back to the mirror brings no new one.
+- A charm's fate may hint at who is real, and rule 5 allows that. A shout that's followed by `faded` or `mirror gone` was a real chant, and a reader who walks out with no `faded` is the last one left.
+- Only `look` repeats a `charm` line. The rooms that the last player carries one through don't, and coming back to the mirror brings no new one.
 - A charm that's spent, or still alive when the night ends, has no `faded` in the replay.
 - The last seal takes the mirror away, with `mirror gone` for anyone in its room and no `mirror` line in the replay.
 - A chant away from the lamp is refused with `not_at_lamp` even if no seal remains, as with `--seals 0`.
