@@ -40,6 +40,13 @@ pub fn of_hearing(plan: Plan, hearing: Hearing) -> Text {
   "{via} {speech.with_gaps(hearing.words)}"
 }
 
+pub fn of_recalled(plan: Plan, at: Duration, hearing: Hearing) -> Text {
+  "recall {of_time(at)} {hearing.voice} {of_hearing(plan, hearing)}\n"
+}
+
+// The seconds since the night began.
+pub fn of_time(at: Duration) -> Text { at.float_seconds().to_fixed(1) }
+
 fn of_view(plan: Plan, view: View) -> Text {
   claim result == protocol.view(plan, view)
 

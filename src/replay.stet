@@ -66,7 +66,7 @@ pub fn Replay.finish(edit self) -> Text {
 fn entry_lines(plan: Plan, entry: Entry) -> Text {
   claim result == protocol.passage(plan, entry)
 
-  prefix = "replay {entry.at.float_seconds().to_fixed(1)}"
+  prefix = "replay {lines.of_time(entry.at)}"
   var text = "{prefix} {describe(plan, entry.event)}\n"
   verb = if entry.event is :faked(_) { "fooled" } else { "heard" }
   spec heading = text
