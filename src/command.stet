@@ -10,7 +10,7 @@ pub const max_line_size = 512
 pub type Command = join(house: Name, player: Name) | map | quit | play(Play)
 
 // The commands that go to the player's house.
-pub type Play = start | look | act(Action)
+pub type Play = start | look | recall(voice: Name) | act(Action)
 
 pub fn parse(line: [u8]) -> Command fails Refusal {
   text = line.utf8() else fail Refusal.bad_command
@@ -21,6 +21,7 @@ pub fn parse(line: [u8]) -> Command fails Refusal {
     ["quit"] => :quit
     ["start"] => :play(:start)
     ["look"] => :play(:look)
+    ["recall", voice] => :play(:recall(parse_name(voice)))
     ["go", doorway] => :play(:act(:go(parse_name(doorway))))
     ["open", doorway] => :play(:act(:open(parse_name(doorway))))
     ["close", doorway] => :play(:act(:close(parse_name(doorway))))

@@ -11,6 +11,7 @@ import ./night { Action, Night }
 import ./outbox { Outbox }
 import ./plan { Plan }
 import ./protocol
+import ./recall { Recollections }
 import ./refusal { Refusal }
 import ./replay { Replay }
 
@@ -29,6 +30,7 @@ pub type House {
   members: List<Member> = [],
   round: Round? = none,
   replay: Replay = Replay(),
+  recollections: Recollections = Recollections(),
   idle_since: MonotonicTime,             // the later of its last join and its last night's end
   pub readonly is_closed: Bool = false,  // Its members are only waiting for their last lines.
 }
@@ -40,7 +42,10 @@ pub type House {
 
 pub fn House.new(now: MonotonicTime) -> House { House { idle_since: now } }
 
-pub fn House.visit_tables(edit self, edit visitor: Visitor) { @replay.visit_tables(edit visitor) }
+pub fn House.visit_tables(edit self, edit visitor: Visitor) {
+  @replay.visit_tables(edit visitor)
+  @recollections.visit_tables(edit visitor)
+}
 
 pub fn House.is_empty(self) -> Bool { @members.is_empty() }
 
@@ -125,6 +130,11 @@ pub fn House.play(edit self, name: Name, play: Play, settings: Settings, now: Mo
       view = lines.of_notice(round.night.plan, :view(round.night.look(name)))
       find_member(edit @members, name).outbox.add(Frozen.of(view))
     }
+    :recall(voice) => {
+      round = @round else fail Refusal.no_night
+      if not round.night.has_player(name) { fail Refusal.taken }
+      find_member(edit @members, name).outbox.add(Frozen.of(@recollections.recall(name, voice)))
+    }
     :act(action) => {
       edit round = @round else fail Refusal.no_night
       round.night.act(name, action, now - round.began)
@@ -184,6 +194,7 @@ pub fn House.end_night(edit self, ending: Ending, now: MonotonicTime) {
 
   if @round.take() is none { return }
   @idle_since = now
+  @recollections.clear()
   @tell_everyone(lines.of_ending(ending) + @replay.finish())
 }
 
@@ -237,6 +248,7 @@ fn House.deliver(edit self, now: MonotonicTime) {
     invariant each_gets(old @members, @members, round.night.plan, entries[..at])
 
     @replay.add(round.night.plan, entry)
+    @recollections.add(round.night.plan, entry.at, entry.letters)
     post(edit @members, round.night.plan, entry.letters)
   }
 

@@ -84,7 +84,7 @@ test "a bad first line closes the connection, and a later one doesn't" with scen
 test "a client that hasn't joined is told nothing of a night" with scenarios {
   with_server(() => {
     _ = start_night()
-    reply = write_bytes("stranger", each("look\n", "map\n", "shout halo\n"), 1s)
+    reply = write_bytes("stranger", each("look\n", "map\n", "shout halo\n", "recall ayu\n"), 1s)
     expect reply.bytes() == "error not_joined begin with: join HOUSE NAME\n" and reply.is_closed()
     expect receive("budi") == ""
   })
@@ -515,6 +515,7 @@ test "while memory is short, joining, starting, speaking and closing doors are r
     }
 
     expect send("ayu", "look\n") == "room b\ndoorway ab open a\ndoorway bc archway c\n"
+    expect send("ayu", "recall budi\n") == "recall done\n"
     expect send("ayu", "map\n").starts_with("map ab ")
     expect receive("budi") == ""
 

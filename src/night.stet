@@ -194,6 +194,8 @@ pub fn Night.advance(edit self, now: Duration) {
   if @creature.next_turn <= now < @length { @take_creature_turn() }
 }
 
+pub fn Night.has_player(self, name: Name) -> Bool { @players.any(player => player.name == name) }
+
 pub fn Night.look(self, name: Name) -> View fails Refusal {
   // Only its reader is shown the charm.
   claim if succeeds {

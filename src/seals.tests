@@ -4,7 +4,7 @@ import tasks
 import server/scenarios { wait, write_bytes }
 import ./main
 
-const seeded = ["--listen", "127.0.0.1:8090", "--seed", "4"]
+pub const seeded = ["--listen", "127.0.0.1:8090", "--seed", "4"]
 const loteng = "room loteng\ndoorway attic-hatch open lorong\nmirror\n"
 
 const gudang =
@@ -12,14 +12,14 @@ const gudang =
 
 const from_lorong = "go dark-arch\ngo carved-arch\ngo teak-door\ngo low-door\n"
 const to_lamp = "go attic-hatch\n{from_lorong}"
-const to_loteng = "go low-door\ngo teak-door\ngo carved-arch\ngo dark-arch\ngo attic-hatch\n"
+pub const to_loteng = "go low-door\ngo teak-door\ngo carved-arch\ngo dark-arch\ngo attic-hatch\n"
 
-fn send(name: Str, text: Str) -> Text { write_bytes(name, text, 100ms).bytes().utf8_lossy() }
+pub fn send(name: Str, text: Str) -> Text { write_bytes(name, text, 100ms).bytes().utf8_lossy() }
 
-fn receive(name: Str) -> Text { send(name, "") }
+pub fn receive(name: Str) -> Text { send(name, "") }
 
 // Returns what each player is sent as the night begins.
-fn start_night(party: [Str]) -> List<Text> {
+pub fn start_night(party: [Str]) -> List<Text> {
   for name in party { _ = send(name, "join rumah {name}\n") }
   for name in party { _ = receive(name) }
   opening = send("budi", "start\n")
@@ -44,7 +44,7 @@ fn after_hearing(source: Str, words: Str, text: Str) -> Text {
 }
 
 // ayu is with the mirror, and budi at the lamp. `play` gets the words of her charm.
-fn with_charm(seals: Str?, play: fn(Text)) {
+pub fn with_charm(seals: Str?, play: fn(Text)) {
   option: List<Str> = if seals is some(count) { ["--seals", count] } else { [] }
   scenarios.run(main.main, settings: seeded + option, () => {
     _ = start_night(["ayu", "budi"])

@@ -169,12 +169,12 @@ fn wait_for_output(seat: Seat, timeout: Duration) {
   _ = state.output_added(seat.house).wait_until(timeout, () => has_output(seat))
 }
 
-// All but a look add to the house's replay.
+// All but a look and a recall add to the house's replay.
 fn send_to_house(seat: Seat, play: Play) fails Refusal {
   // A player is never kept from fleeing for want of memory.
   claim if play is :act(:go(_) | :open(_)) { never fails :server_full }
 
-  if play is not :look and not config.has_memory_for_growth() {
+  if play is not :look | :recall(_) and not config.has_memory_for_growth() {
     if play is not :act(:go(_) | :open(_)) { fail Refusal.server_full }
 
     // The creature is still hunting, so if there's no room for this step, the night can't go on.
