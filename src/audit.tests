@@ -37,13 +37,20 @@ fn play_night(
     party: party.map(name => Text(name)),
   }
 
-  var now = Clock.monotonic(), spoken = 0
+  var now = Clock.monotonic(), spoken = 0, step = 0
   for name in party { _ = house.take_output(name) }
   house.play(party[0], :start, settings, now)
 
   while house.next_due() is some(due) {
     now = min(due, now + Duration.from_ms(rng.below(1500)))
     at = rng.below(party.size)
+    step += 1
+    transcript.play(
+      edit house,
+      Deed { player: party[at], line: transcript.recall_line(step) },
+      settings,
+      now,
+    )
     transcript.receive(edit house, party)
     if now == due {
       house.advance(now)
@@ -54,18 +61,30 @@ fn play_night(
     } else {
       line =
         random_chant(transcript, edit rng) else random_line(settings.plan, edit spoken, edit rng)
-      deed = Deed { player: party[at], line }
-      :play(play) = command.parse(deed.line) else panic("not a command for a house")
-
-      // Many of the random commands are refused, and that's part of the test.
-      house.play(party[at], play, settings, now) catch _ { continue }
-      transcript.deeds.push(deed)
+      transcript.play(edit house, Deed { player: party[at], line }, settings, now)
     }
   }
 
   transcript.receive(edit house, party)
   audit_night(transcript, settings.night_length, settings.seals)
 }
+
+fn Transcript.play(
+  edit self,
+  edit house: House,
+  deed: Deed,
+  settings: Settings,
+  now: MonotonicTime,
+) {
+  :play(play) = command.parse(deed.line) else panic("not a command for a house")
+
+  // Many of the random commands are refused, and that's part of the test.
+  house.play(deed.player, play, settings, now) catch _ { return }
+  @deeds.push(deed)
+}
+
+// It takes each name in turn, including those of players who have left.
+fn Transcript.recall_line(self, step: Int) -> Text { "recall {@party[step % @party.size]}" }
 
 fn random_line(floor: Plan, edit spoken: Int, edit rng: Rng) -> Text {
   verb = ["go", "go", "go", "open", "close", "whisper", "say", "shout"][rng.below(8)]
@@ -178,7 +197,7 @@ const wire_night = 40s
 // Every house has the same names for its players, and none has a word that another has, apart
 // from its charms.
 fn play_over_the_wire(house: Int, floor: Plan, seals: SealCount, seed: Int) -> List<Text> {
-  var rng = random.stream(seed, house), spoken = house * 100_000
+  var rng = random.stream(seed, house), spoken = house * 100_000, step = 0
   var party = List.filled_by(rng.between(2, 8), i => "p{i}")
   for name in party { _ = send(house, name, "join h{house} {name}\n") }
   for name in party { _ = send(house, name, "") }
@@ -186,8 +205,12 @@ fn play_over_the_wire(house: Int, floor: Plan, seals: SealCount, seed: Int) -> L
   expect transcript.send(house, "p0", "start\n")
 
   while not transcript.received.any((_, text) => text.contains("\nend ")) {
-    wait(Duration.from_ms(rng.between(400, 900)))  // Nobody is slowed at this pace.
+    wait(Duration.from_ms(rng.between(300, 800)))  // Nobody is slowed at this pace.
     at = rng.below(party.size)
+    step += 1
+    recall = Deed { player: party[at], line: transcript.recall_line(step) }
+    if transcript.send(house, recall.player, "{recall.line}\n") { transcript.deeds.push(recall) }
+
     is_leaving = party.size > 1 and rng.chance(0.03)
     player = if is_leaving { party.remove(at) } else { copy party[at] }
     line = if is_leaving {

@@ -5,6 +5,8 @@
 // A command that wasn't refused.
 pub data Deed { player: Text, line: Text }
 
+fn Deed.is_recall(self) -> Bool { @line.starts_with("recall ") }
+
 // One night, as its players saw it. No word is spoken twice, apart from those that are chanted at
 // the lamp, so each can be traced to its source.
 pub data Transcript {
@@ -16,6 +18,7 @@ pub data Transcript {
 
 data Way { name: Text, a: Text, b: Text, door: Text }
 data Voice { name: Text, room: Text, volume: Text, words: List<Text>, is_fake: Bool }
+data Hearing { listener: Text, at: Duration }
 data Charm { reader: Text, words: Text }
 
 // The house as the replay has described it so far.
@@ -29,7 +32,8 @@ type Audit {
   voice: Voice? = none,          // the latest to sound
   listeners: Set<Text> = Set(),  // who has yet to hear it
   stolen: List<Voice> = [],
-  due: Map<Text, Text> = Map(),  // what each player should have been sent
+  due: Map<Text, Text> = Map(),  // what each player should have been sent, apart from recalls
+  hearings: List<Hearing> = [],
   now: Duration = 0s,
   called_at: Duration? = none,  // if it has called, and nobody has walked in on it since
   fooled: Set<Text> = Set(),    // who was sent its latest call
@@ -150,6 +154,7 @@ fn Audit.hear(edit self, listener: Str, via: Str, words: [Text], is_fake: Bool) 
   }
 
   if is_fake { @fooled.add(listener) }
+  @hearings.push(Hearing { listener, at: @now })
   @tell([listener], "hear {voice.name} {via} {words.join(" ")}")
 }
 
@@ -350,6 +355,34 @@ fn Audit.ending(self) -> Text {
   if @seals == 0 and at_lamp.size == @rooms.size { "escaped {at_lamp.join(" ")}" } else { "dawn" }
 }
 
+// Each recall has to repeat the last five `hear` lines that came before it in that voice, with the
+// replay's times. Returns the rest of what the player was sent.
+fn Audit.check_recalls(self, transcript: Transcript, name: Str) -> Text {
+  var times = @hearings.filter(hearing => hearing.listener == name).map(hearing => hearing.at.ms())
+  var asked = transcript.deeds.filter(deed => deed.player == name and deed.is_recall())
+  var heard = Map<Text, List<Text>>(), listed = List<Text>(), rest = ""
+  for line in transcript.received[name].lines() {
+    match line.words().list() {
+      ["recall", "done"] => {
+        voice = Text(asked.remove(0).line.trim_prefix("recall "))
+        expect replace(edit listed, []) == heard.get_or_insert(voice, []).last_items(5)
+      }
+      ["recall", ..] => listed.push(line)
+      fields => {
+        expect listed.is_empty()
+        rest.add("{line}\n")
+        ["hear", voice, ..] = fields else continue
+        ms = times.remove(0)
+        heard.get_or_insert(voice, [])
+          .push("recall {ms / 1000}.{ms / 100 % 10} {line.trim_prefix("hear ")}")
+      }
+    }
+  }
+
+  expect asked.is_empty() and listed.is_empty()
+  rest
+}
+
 // Returns the lines of the replay, once they've passed.
 pub fn audit_night(transcript: Transcript, length: Duration, seals: Int) -> List<Text> {
   ways = transcript.map.lines().map(line => {
@@ -357,7 +390,8 @@ pub fn audit_night(transcript: Transcript, length: Duration, seals: Int) -> List
     Way { name, a, b, door }
   })
 
-  var audit = Audit { ways, party: transcript.party, deeds: transcript.deeds, seals }
+  deeds = transcript.deeds.filter(deed => not deed.is_recall())
+  var audit = Audit { ways, party: transcript.party, deeds, seals }
   audit.tell(transcript.party, "night {length.seconds()}")
   endings = transcript.received.values().filter_map(text => Text(try text.cut_text("\nend ").1))
   lines = (endings.first() else panic("the night didn't end")).lines().map(line => Text(line))
@@ -375,6 +409,9 @@ pub fn audit_night(transcript: Transcript, length: Duration, seals: Int) -> List
 
   // Each player got just those lines, and then the replay if they stayed for it.
   audit.tell(audit.party, "end {lines.join("\n")}")
-  for name in transcript.party { expect transcript.received[name] == audit.due[name] }
+  for name in transcript.party {
+    expect audit.check_recalls(transcript, name) == audit.due[name]
+  }
+
   lines
 }

@@ -171,3 +171,21 @@ test "if a friend speaks just as I recall, it's listed only if I've heard it" wi
     expect reply.count("recall ") == if reply.starts_with("hear ") { 6 } else { 5 }
   })
 }
+
+test "a call is recalled as her speech would be, even after she quits" with scenarios {
+  scenarios.run(main.main, settings: seeded, () => {
+    words = "budi aku di sini cepat ikuti suaraku jangan takut"
+    _ = start_night(["ayu", "budi"])
+    wait(1800ms)
+    _ = send("ayu", "shout {words}\n")
+    wait(10s)
+    _ = send("ayu", each("", "quit\n"))
+    _ = receive("budi")
+    expect send("budi", "recall ayu\n") == """
+      recall 2.0 ayu front-door budi aku di sini cepat ikuti suaraku ... takut
+      recall 10.7 ayu front-door {words}
+      recall done
+
+      """
+  })
+}

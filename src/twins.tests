@@ -14,8 +14,10 @@ fn play_ayu(is_real: Bool) {
   wait(2s)
   _ = send("ayu", "shout {words}\n")
   wait(8300ms)
-  _ = send("ayu", if is_real { "go dark-arch\nshout {words}\n" } else { "" })
-  wait(1s)
+  _ = send("ayu", if is_real { "go dark-arch\n" } else { "" })
+  wait(100ms)
+  _ = send("ayu", if is_real { "shout {words}\n" } else { "" })
+  wait(800ms)
   _ = send("ayu", if is_real { "go dark-arch\n" } else { "" })
 
   // Which words this loses would show whether the two calls drew on the same random numbers.
@@ -28,7 +30,7 @@ fn play_budi(closes_door: Bool) -> List<Text> {
   var replies = List<Text>()
   for second in 0..14 {
     if closes_door and second == 5 { replies.push(send("budi", "close front-door\n")) }
-    replies.push(send("budi", "look\nmap\nwhisper siapa itu\ngo nowhere\n"))
+    replies.push(send("budi", "look\nmap\nwhisper siapa itu\ngo nowhere\nrecall ayu\n"))
     wait(if closes_door and second == 5 { 800ms } else { 900ms })
   }
 
@@ -56,6 +58,7 @@ test "a listener is sent the same, whether a call is fake or real" with scenario
   (real, real_replay) = play_night(is_real: true, closes_door)
   expect fake == real
   expect fake.join("").count("hear ayu front-door ") == 3
+  expect fake.join("").contains("recall 10.7 ayu front-door budi aku ")
 
   call = "ayu ruang-makan shout {words}\n"
   expect fake_replay.contains(" faked {call}") and not fake_replay.contains(" spoke {call}")
