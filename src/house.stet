@@ -37,8 +37,9 @@ pub type House {
   // A name belongs to one member, and so to one connection.
   claim has_distinct_names(@members)
 
-  // No night begins with anything left over in its replay.
+  // No night begins with anything left over in its replay, or to recall.
   claim if @round is none { @replay.story().is_empty() }
+  claim if @round is none { @recollections.heard.is_empty() }
 
 pub fn House.new(now: MonotonicTime) -> House { House { idle_since: now } }
 
@@ -79,7 +80,7 @@ pub fn House.leave(edit self, name: Name, now: MonotonicTime) {
   spec staying = (old @members).filter(member => member.name != name)
   spec news = if old @is_closed { [] } else { party(staying) }
   claim if old @round is some(was) {
-    @has_relayed(staying, (old @replay).story(), news, after_leaving(was, name, now))
+    @has_relayed(old self, staying, news, after_leaving(was, name, now))
   } else {
     @round is none and all_get(staying, @members, news) and @idle_since == old @idle_since
   }
@@ -103,7 +104,7 @@ pub fn House.play(edit self, name: Name, play: Play, settings: Settings, now: Mo
 
   claim if play is :act(action) and old @round is some(was) {
     if after_acting(was, name, action, now) is some(night) {
-      succeeds and @has_relayed(old @members, (old @replay).story(), [], night)
+      succeeds and @has_relayed(old self, old @members, [], night)
     } else {
       fails
     }
@@ -116,9 +117,24 @@ pub fn House.play(edit self, name: Name, play: Play, settings: Settings, now: Mo
       and identical(self, House { ..old self, members: @members })
   }
 
+  // A recall is refused just as a look is. Otherwise it changes nothing but the asker's outbox.
+  claim if play is :recall(voice) {
+    match refusal_of_look(old @round, name) {
+      some(refusal) => fails Refusal(given) and given == refusal
+      none => succeeds
+        and only_one_gets(
+          old @members,
+          @members,
+          name,
+          recall.reply(name, voice, old @recollections.heard),
+        )
+        and identical(self, House { ..old self, members: @members })
+    }
+  }
+
   claim if play is :start {
     succeeds == (old @round is none and old @members.size >= 2)
-      and if succeeds { @has_started(old @members, settings) }
+      and if succeeds { @has_started(old self, settings) }
   } else {
     if old @round is none { fails }
   }
@@ -174,7 +190,7 @@ pub fn House.shut_down(edit self, now: MonotonicTime) {
 
 pub fn House.advance(edit self, now: MonotonicTime) {
   claim if old @round is some(was) {
-    @has_relayed(old @members, (old @replay).story(), [], after_waiting(was, now))
+    @has_relayed(old self, old @members, [], after_waiting(was, now))
   } else {
     identical(self, old self)
   }
@@ -194,7 +210,7 @@ pub fn House.end_night(edit self, ending: Ending, now: MonotonicTime) {
 
   if @round.take() is none { return }
   @idle_since = now
-  @recollections.clear()
+  @recollections = Recollections()
   @tell_everyone(lines.of_ending(ending) + @replay.finish())
 }
 
@@ -237,14 +253,14 @@ fn House.start(edit self, settings: Settings, now: MonotonicTime) fails Refusal 
 
 // Sends each player what they were told of the latest events, and ends the night if it's over.
 fn House.deliver(edit self, now: MonotonicTime) {
-  claim if old @round is some(was) {
-    @has_relayed(old @members, (old @replay).story(), [], was.night)
-  }
+  claim if old @round is some(was) { @has_relayed(old self, old @members, [], was.night) }
 
   edit round = @round else return
   entries = round.night.take_entries()
   for at, entry in entries {
     invariant @replay.story() == (old @replay).story() + passages(round.night.plan, entries[..at])
+    invariant @recollections.heard
+      == old @recollections.heard + voices(round.night.plan, entries[..at])
     invariant each_gets(old @members, @members, round.night.plan, entries[..at])
 
     @replay.add(round.night.plan, entry)

@@ -41,6 +41,12 @@ pub fn of_hearing(plan: Plan, hearing: Hearing) -> Text {
 }
 
 pub fn of_recalled(plan: Plan, at: Duration, hearing: Hearing) -> Text {
+  claim result == protocol.recalled(plan, at, hearing)
+
+  // Apart from its time, it tells the listener nothing that their `hear` line didn't.
+  claim "hear ".bytes + result.bytes["recall {of_time(at)} ".size..]
+    == protocol.notice(plan, :hear(hearing))
+
   "recall {of_time(at)} {hearing.voice} {of_hearing(plan, hearing)}\n"
 }
 

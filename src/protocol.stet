@@ -54,6 +54,11 @@ spec fn way_out(plan: Plan, from: RoomId, id: DoorwayId, door: Door) -> [u8] {
     + "\n"
 }
 
+pub spec fn recalled(plan: Plan, at: Duration, hearing: Hearing) -> [u8] {
+  opaque
+  "recall ".bytes + seconds(at) + " {hearing.voice} " + heard(plan, hearing) + "\n"
+}
+
 pub spec fn ending(how: Ending) -> [u8] {
   match how {
     :escaped(players) => "end escaped {players.join(" ")}\n".bytes

@@ -1,6 +1,5 @@
 import tasks
 import server/scenarios { wait }
-import ./event { Hearing }
 import ./main
 import ./plan as plans
 import ./refusal { Refusal }
@@ -27,9 +26,6 @@ test "it keeps a voice's last five lines, even those with no word, oldest first"
     recall done
 
     """
-
-  recollections.clear()
-  expect recollections.recall("budi", "ayu") == "recall done\n"
 }
 
 test "each listener has their own lines for each voice" {
@@ -148,6 +144,9 @@ test "a recall needs a night, isn't in its replay, and has nothing of the night 
 
     _ = send("budi", "start\n")
     expect send("budi", "recall ayu\n") == "recall done\n"
+    _ = send("ayu", "say halo\n")
+    expect send("budi", "recall ayu\n")
+      == "hear ayu front-door ...\nrecall 0.2 ayu front-door ...\nrecall done\n"
   })
 }
 

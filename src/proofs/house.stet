@@ -48,6 +48,10 @@ spec fn passages(plan: Plan, entries: [Entry]) -> [u8] {
   entries.flat_map(entry => protocol.passage(plan, entry))
 }
 
+spec fn voices(plan: Plan, entries: [Entry]) -> [recall.Heard] {
+  entries.flat_map(entry => recall.heard_in(plan, entry.at, entry.letters))
+}
+
 spec fn party(members: [Member]) -> [u8] {
   "party {members.map(member => member.name).join(" ")}\n".bytes
 }
@@ -56,11 +60,17 @@ spec fn farewell(ending: Ending, story: [u8]) -> [u8] {
   protocol.ending(ending) + story + "replay done\n"
 }
 
-// The house had these members and this much of a replay. Each member has now been given the news,
-// and their own letters of the night's latest events, and all those events are in the replay. They
-// got the replay if the night is over, and otherwise nothing more.
-spec fn House.has_relayed(self, members: [Member], story: [u8], news: [u8], night: Night) -> Bool {
-  whole = story + passages(night.plan, night.entries)
+// Each of these members has now been given the news, and their own letters of the night's latest
+// events, and all those events are in the replay. They got the replay if the night is over.
+// Otherwise they got nothing more, and just the voices in those letters are new to recall.
+spec fn House.has_relayed(
+  self,
+  before: House,
+  members: [Member],
+  news: [u8],
+  night: Night,
+) -> Bool {
+  whole = before.replay.story() + passages(night.plan, night.entries)
   ending = night.ending()
     else if whole.size >= replay.max_bytes { some(Ending.replay_full) } else { none }
   last = if ending is some(how) { farewell(how, whole) } else { [] }
@@ -72,15 +82,17 @@ spec fn House.has_relayed(self, members: [Member], story: [u8], news: [u8], nigh
       none => ending is not none
       some(round) => ending is none
         and @replay.story() == whole
+        and @recollections.heard == before.recollections.heard + voices(night.plan, night.entries)
         and identical(round.night, night.without_entries())
     }
 }
 
-// A new night for just these members has been relayed, with a replay that starts empty.
-spec fn House.has_started(self, members: [Member], settings: Settings) -> Bool {
+// A new night for just its members has been relayed, with a replay that starts empty.
+spec fn House.has_started(self, before: House, settings: Settings) -> Bool {
   news = "night {settings.night_length.seconds()}\n".bytes
-  any seed: Int {
-    new_night(members, settings, seed) is some(night) and @has_relayed(members, [], news, night)
+  before.replay.story().is_empty() and any seed: Int {
+    new_night(before.members, settings, seed) is some(night)
+      and @has_relayed(before, before.members, news, night)
   }
 }
 
@@ -94,6 +106,12 @@ fn after_acting(round: Round, name: Name, action: Action, now: MonotonicTime) ->
   var night = copy round.night
   night.act(name, action, now - round.began) catch _ { return none }
   night
+}
+
+fn refusal_of_look(round: Round?, name: Name) -> Refusal? {
+  running = round else return :no_night
+  _ = running.night.look(name) catch refusal { return refusal }
+  none
 }
 
 fn after_waiting(round: Round, now: MonotonicTime) -> Night {
