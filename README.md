@@ -64,12 +64,18 @@ ayu goes to loteng, and shouts what she reads there four times:
     charm ular ikan mata besi
     > shout ular ikan mata besi
 
-budi pieces it together:
+budi pieces it together, with `recall` to see her last few lines in one place. Your times will differ:
 
     hear ayu iron-door ular ... besi
     hear ayu iron-door ular ... mata besi
     hear ayu iron-door ... mata besi
     hear ayu iron-door ... ikan mata ...
+    > recall ayu
+    recall 1.0 ayu iron-door ular ... besi
+    recall 2.0 ayu iron-door ular ... mata besi
+    recall 3.0 ayu iron-door ... mata besi
+    recall 4.0 ayu iron-door ... ikan mata ...
+    recall done
     > chant ular ikan mata besi
     said shout ular ikan mata besi
     seals 2 teras
@@ -95,6 +101,7 @@ A name is 1 to 32 lower-case letters, digits or hyphens. A line is at most 512 b
 | `chant WORDS` | Shout a charm at the lamp. It's refused elsewhere with `not_at_lamp`, and at an unsealed lamp with `no_seals` |
 | `go DOORWAY`, `open DOORWAY`, `close DOORWAY` | Use a doorway of this room |
 | `look` | See the room again, and then your `charm` if it's alive |
+| `recall NAME` | List the last five things that you heard in NAME's voice in this night, even if they've quit. It makes no sound, and is refused when `look` would be |
 | `map` | List the plan, with its doors as they are at nightfall |
 | `quit` | Leave |
 
@@ -108,6 +115,7 @@ A name is 1 to 32 lower-case letters, digits or hyphens. A line is at most 512 b
 | `door DOORWAY STATE` | One of your room's doors is moved, from either side |
 | `said VOLUME WORDS` | You spoke |
 | `hear NAME DOORWAY WORDS` | A voice reaches you. DOORWAY is `here` if it's in your room |
+| `recall SECONDS NAME DOORWAY WORDS` | You asked. Each is a `hear` line as it reached you, with its time as in the replay. They come oldest first, and then `recall done`. The creature's calls are among them, and look the same |
 | `charm WORD WORD WORD WORD` | You're alone with the mirror, and no charm was alive |
 | `faded` | Your charm has died |
 | `seals LEFT ROOM`, `seals 0` | You're at the lamp as a seal breaks. ROOM now has the mirror |
@@ -139,6 +147,11 @@ Seals and charms:
 - A chant that isn't refused first brings all that a shout of its words would, and leaves the creature just the same.
 - Ordinary speech, doors and refused commands leave the charm as it was. So does any turn of the creature's on which it takes nobody.
 
+Recalling:
+- A `recall` gets exactly the last five `hear` lines that the player was sent in that voice in this night, or all of them if there are fewer. They come oldest first, each with its time, whether the voice was a friend's or a fake. So none has a word that the player didn't catch.
+- It changes nothing in the house but the asker's outbox.
+- The house refuses it just when it would refuse a `look`, with the same error. Neither is ever refused with `server_full`.
+
 Dawn:
 - The party escapes exactly when no seal remains and everyone who is left is at the lamp before dawn. From dawn on, the creature takes nobody.
 
@@ -165,4 +178,4 @@ The proofs stop where bytes are handed to the connection. These are only tested:
 - That slow readers are closed before anyone else pays for them, and in what order. test/slow_readers.stet runs that on the built relay, in 64 MiB, and slow/poor_link.stet reads a 1 MB replay at 10,000 bytes a second.
 - The refusals when memory is short, and `end relay_fault`, on a simulated shortage. If memory runs out altogether, connections are dropped, and a dropped player's name may stay taken until the relay restarts.
 
-src/audit.tests plays random nights on random plans, with two to eight players who may leave or chant, both directly and over the wire in several houses at once. It holds each replay against what the players really did and an independent model of sound, checks how long each player had to flee, and compares every line of the night that each was sent. test/run.stet runs the built relay with 2,000 players.
+src/audit.tests plays random nights on random plans, with two to eight players who may leave, chant or recall, both directly and over the wire in several houses at once. It holds each replay against what the players really did and an independent model of sound, checks how long each player had to flee, and compares every line of the night that each was sent. test/run.stet runs the built relay with 2,000 players, and test/recall.stet has a full house recall the longest lines.

@@ -22,7 +22,7 @@ pub data Lure { phrase: Size, volume: Volume }
 pub fn choose(
   plan: Plan,
   room: RoomId,
-  phrases: [Phrase],
+  phrases: [Frozen<Phrase>],
   targets: [Target],
   now: Duration,
 ) -> Lure? {
@@ -38,7 +38,7 @@ pub fn choose(
 fn best_lure(
   plan: Plan,
   room: RoomId,
-  phrases: [Phrase],
+  phrases: [Frozen<Phrase>],
   targets: [Target],
   now: Duration,
 ) -> Lure? {
@@ -80,7 +80,7 @@ pub proof fn closing_a_door_changes_no_call(
   after: Plan,
   doorway: DoorwayId,
   room: RoomId,
-  phrases: [Phrase],
+  phrases: [Frozen<Phrase>],
   targets: [Target],
   now: Duration,
 ) {

@@ -8,8 +8,10 @@ fn row(closed: [DoorwayId] = []) -> Plan {
 }
 
 fn lure_for(target: Target, phrases: [Phrase], now: Duration = 8s) -> Lure? {
-  choose(row(), 0, phrases, [target], now)
+  choose(row(), 0, frozen(phrases), [target], now)
 }
+
+fn frozen(phrases: [Phrase]) -> List<Frozen<Phrase>> { phrases.map(phrase => Frozen.of(phrase)) }
 
 const call = Phrase { voice: "ayu", words: ["sini"], spoken_in: 2, stolen_at: 0s }
 const next_door = Target { name: "budi", room: 1 }
@@ -41,24 +43,25 @@ test "it prefers the longest phrase" {
 }
 
 test "it keeps quiet sooner than raise its voice for a closed door" {
-  expect choose(row(closed: [0]), 0, [call], [next_door], 8s) is none
+  expect choose(row(closed: [0]), 0, frozen([call]), [next_door], 8s) is none
 }
 
 test "it still calls through a closed door, if the same call is tempting there" {
   target = Target { name: "budi", room: 2 }
-  expect choose(row(closed: [1]), 0, [call], [target], 8s) == Lure { phrase: 0, volume: :shout }
-  expect choose(row(closed: [0, 1]), 0, [call], [target], 8s) is none
+  expect choose(row(closed: [1]), 0, frozen([call]), [target], 8s)
+    == Lure { phrase: 0, volume: :shout }
+  expect choose(row(closed: [0, 1]), 0, frozen([call]), [target], 8s) is none
 }
 
 test "it doesn't turn to another phrase when its target is shut away" {
   longer = Phrase { ..call, voice: "budi", words: ["ke", "sini"] }
   targets = [next_door, Target { name: "ayu", room: 3 }]
-  expect choose(row(), 0, [call, longer], targets, 8s) == Lure { phrase: 1, volume: :shout }
-  expect choose(row(closed: [2]), 0, [call, longer], targets, 8s) is none
+  expect choose(row(), 0, frozen([call, longer]), targets, 8s) == Lure { phrase: 1, volume: :shout }
+  expect choose(row(closed: [2]), 0, frozen([call, longer]), targets, 8s) is none
 }
 
 test "it makes the same call if that would tempt someone else" {
   targets = [Target { name: "citra", room: 3 }, next_door]
-  expect choose(row(closed: each([], [2])), 0, [call], targets, 8s)
+  expect choose(row(closed: each([], [2])), 0, frozen([call]), targets, 8s)
     == Lure { phrase: 0, volume: :shout }
 }

@@ -10,7 +10,8 @@ const max_phrases = 16
 pub data Phrase { voice: Name, words: List<Text>, spoken_in: RoomId, stolen_at: Duration }
 
 pub type Memory {
-  pub readonly phrases: List<Phrase> = [],
+  // These are Frozen, or each change to the house would need room for a copy of all their words.
+  pub readonly phrases: List<Frozen<Phrase>> = [],
   pub readonly overheard: ProofOnly<List<Hearing>> = proof_only([]),  // all that it has ever heard
 }
   claim every phrase in @phrases { was_overheard(@overheard, phrase.voice, phrase.words) }
@@ -32,12 +33,12 @@ pub fn Memory.steal(edit self, hearing: Hearing, spoken_in: RoomId, now: Duratio
   words = hearing.words.filter_map(word => word)
   if words.is_empty() { return words }
   if @phrases.size == max_phrases { _ = @phrases.remove(0) }
-  @phrases.push(Phrase { voice: hearing.voice, words, spoken_in, stolen_at: now })
+  @phrases.push(Frozen.of(Phrase { voice: hearing.voice, words, spoken_in, stolen_at: now }))
   words
 }
 
 // A phrase is used once, so a party that keeps quiet leaves the creature nothing to say.
-pub fn Memory.spend(edit self, at: Size) -> Phrase { @phrases.remove(at) }
+pub fn Memory.spend(edit self, at: Size) -> Phrase { @phrases.remove(at).value }
 
 pub fn Memory.forget_voice(edit self, voice: Name) {
   @phrases.retain(phrase => phrase.voice != voice)

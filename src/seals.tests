@@ -96,12 +96,22 @@ test "a charm breaks one seal when it's chanted, and none when it's shouted" wit
 test "a charm is pieced together from four shouts, as README.md shows" with scenarios {
   with_charm(seals: none, charm => {
     expect charm == "ular ikan mata besi"
-    _ = send("ayu", "shout {charm}\n".repeat(4))
-    expect send("budi", "chant {charm}\n") == """
+    wait(500ms)
+    for _ in 0..4 {
+      _ = send("ayu", "shout {charm}\n")
+      wait(900ms)
+    }
+
+    expect send("budi", "recall ayu\nchant {charm}\n") == """
       hear ayu iron-door ular ... besi
       hear ayu iron-door ular ... mata besi
       hear ayu iron-door ... mata besi
       hear ayu iron-door ... ikan mata ...
+      recall 1.0 ayu iron-door ular ... besi
+      recall 2.0 ayu iron-door ular ... mata besi
+      recall 3.0 ayu iron-door ... mata besi
+      recall 4.0 ayu iron-door ... ikan mata ...
+      recall done
       said shout ular ikan mata besi
       seals 2 teras
 
