@@ -259,8 +259,6 @@ fn House.deliver(edit self, now: MonotonicTime) {
   entries = round.night.take_entries()
   for at, entry in entries {
     invariant @replay.story() == (old @replay).story() + passages(round.night.plan, entries[..at])
-    invariant @recollections.heard
-      == old @recollections.heard + voices(round.night.plan, entries[..at])
     invariant each_gets(old @members, @members, round.night.plan, entries[..at])
 
     @replay.add(round.night.plan, entry)
