@@ -130,13 +130,13 @@ A name is 1 to 32 lower-case letters, digits or hyphens. A line is at most 512 b
 A replay's events are `lamp ROOM`, `woke NAME ROOM`, `moved NAME ROOM`, `door NAME DOORWAY STATE`, `left NAME` and `spoke NAME ROOM VOLUME WORDS`, which is followed by `heard LISTENER DOORWAY WORDS` for each listener. The creature's are `creature ROOM`, `forced DOORWAY`, `stole NAME WORDS`, `taken NAME ROOM` and `faked NAME ROOM VOLUME WORDS`, which is followed by `fooled LISTENER DOORWAY WORDS`. Seals add `mirror ROOM`, `charm NAME WORDS` and `faded NAME`. A chant is shown as a shout, and then `unsealed NAME` or `miscast NAME`.
 
 ## What's proved, and what's tested
-These are proved on any floor plan, for calls that return. A panic undoes the change that it's in.
+These are proved on any floor plan. It isn't proved that the relay never hits an internal fault, but a change that hits one is undone. A player's *outbox* holds the lines that are waiting to be sent to them.
 
 Sound and the creature:
-- A listener gets a word exactly when some path carries it to their room, and no player in earshot misses a friend's voice. The doorway that they're told is the end of a clearest path.
-- Of the same utterance, whatever is heard with more doors closed would have been heard without.
+- A listener gets a word exactly when some path carries it to their room, and no player in earshot misses a friend's voice. The doorway that they're told is the end of a clearest path. How strong each volume starts, and the share of words that each strength carries, are only tested.
+- Closing doors never lets anyone hear a word of a line that they'd have missed with those doors open.
 - On any one turn of the creature's, closing a door brings no player a word that they wouldn't have had with it open. That covers its choice of phrase and volume, and whether it calls at all.
-- The creature hears just what a player in its room would. Each thing that it says is exactly the words that it heard of one utterance, in that speaker's name.
+- The creature hears just what a player in its room would. Each thing that it says is exactly the words that it heard of one line, in that speaker's name.
 - On a turn when it calls, a player is told just what they'd be told if their friend stood in the creature's room and said those words. They then see the same room, too. This leaves out the friend and anyone standing with them, who hear no fake. It stops at that turn: walking into the room, or asking the friend, can still give the creature away.
 - A step gets a player taken at once only if the creature is still waiting, and they were sent a `hear` line for its latest call. The four seconds that anyone else has are only tested.
 
@@ -144,11 +144,11 @@ Seals and charms:
 - A night begins with the number of seals that it's given. One breaks exactly when a player at the lamp chants the live charm. No charm is spent twice or comes back to life, and each one that dies is recorded.
 - While the night lasts, only its reader is sent a `charm` line. The creature learns words only from speech and chants in its earshot.
 - After each thing that a player or the creature does, a live charm's reader is alone with the mirror, or is the last player. If none is alive, nobody is alone with the mirror.
-- A chant that isn't refused first brings all that a shout of its words would, and leaves the creature just the same.
+- Unless it's refused, a chant is heard just as a shout of its words would be, by the players and by the creature.
 - Ordinary speech, doors and refused commands leave the charm as it was. So does any turn of the creature's on which it takes nobody.
 
 Recalling:
-- A `recall` gets exactly the last five `hear` lines that the player was sent in that voice in this night, or all of them if there are fewer. They come oldest first, each with its time, whether the voice was a friend's or a fake. So none has a word that the player didn't catch.
+- A `recall` gets exactly the last five `hear` lines that the player was sent in that voice in this night, or all of them if there are fewer. They come oldest first, each with the time that the replay gives it, whether the voice was a friend's or a fake. So none has a word that the player didn't catch.
 - It changes nothing in the house but the asker's outbox.
 - The house refuses it just when it would refuse a `look`, with the same error. Neither is ever refused with `server_full`.
 
@@ -157,23 +157,25 @@ Dawn:
 
 The replay:
 - Every voice that a player hears is recorded as either a friend's or a fake. Nothing that a player does is recorded as a fake, and nothing that the creature does as a player's speech.
-- The replay has every recorded event of that night in order, and no other. A fake is written as `faked`, with a `fooled` line for each player who got it, and no other event is.
+- The replay has every recorded event of that night in order, and no other. That steps, doors and players being taken are all recorded is only tested.
+- Each fake, and nothing else, is written as `faked`, with a `fooled` line for each player who got it.
 - It's sent only as the night ends, and then to everyone who is still connected to the house.
 
 Delivery:
-- Each change to a house adds just these to a player's outbox: the lines of their own messages in order, the `party` and `night` lines, the ending with its replay, and the error that closes the house. [src/protocol.stet](src/protocol.stet) gives the bytes. An outbox loses nothing unless it overflows.
+- A player's outbox gets just these, in order: what the night tells that player, the answers to their `look` and `recall`, the `party` and `night` lines, the ending with its replay, and the error that closes the house. [src/protocol.stet](src/protocol.stet) gives the bytes. An outbox loses nothing unless it overflows.
 - A change to one house leaves every other as it was. They do share memory, so a night can end early to make room for the rest.
 - A `go` or an `open` is never refused with `server_full`. That it's then handled, or ends the night, is only tested.
 - A connection plays as the player that it joined as. It's sent only that player's outbox, in order, and refusals and the map.
 
-The proofs stop where bytes are handed to the connection. These are only tested:
+The proofs stop where bytes are handed to the connection. These are only tested too:
+- The night's clock: that dawn comes when `--night` says, and that the times in a replay or a recall are when things really happened.
 - That a waiting connection is woken and sends what it has, that the timer moves each night along and closes idle houses, that SIGTERM closes them all, and that a closed connection frees its seat.
-- Reading a client's line, including that no word can hold a line break, and so forge a line of the replay.
+- That each command is read rightly and reaches the player's house, and that no word can hold a line break, and so forge a line of the replay.
 - That refusals, replies to later commands and timing don't give a fake away. src/twins.tests plays one night twice, with a call that's fake and one that's real, and compares all that the listener is sent, second by second.
 - Which rooms the mirror is in, how a charm's words are drawn, that a miscast kills it, that the last player can carry it, and who is sent `seals`, `mirror`, `miscast` and `faded`.
 - That seals don't change a seed's starting rooms, creature or lost words.
 - That each call is a line that the friend could have sent.
-- The share of words that each strength carries, what a player sees of their room, that a slowed player still hears at once, and the rules for walking, doors and hunting, including when the creature calls and how loudly.
+- What a player sees of their room, that a slowed player still hears at once, and the rules for walking, doors and hunting, including when the creature calls and how loudly.
 - That the largest replay is the one to end when they need room, and that a quiet house plays on beside loud ones. test/flood.stet runs that on the built relay, in 64 MiB.
 - That slow readers are closed before anyone else pays for them, and in what order. test/slow_readers.stet runs that on the built relay, in 64 MiB, and slow/poor_link.stet reads a 1 MB replay at 10,000 bytes a second.
 - The refusals when memory is short, and `end relay_fault`, on a simulated shortage. If memory runs out altogether, connections are dropped, and a dropped player's name may stay taken until the relay restarts.
