@@ -5,7 +5,6 @@
 import cli
 import io
 import net
-import runtime
 import tasks
 import server/config
 import server/listener
@@ -39,7 +38,7 @@ data Options is cli.Cli {
 fn main() {
   Options { listen: address, plan: plan_file, night, seals, seed } = cli.read<Options>("voices")
   settings = Settings { plan: load_plan(plan_file), night_length: night, seals, seed }
-  with Shared = state.new(settings, replay_budget()), Writes = backlog.new() {
+  with Shared = state.new(settings, state.replay_budget()), Writes = backlog.new() {
     has_listened = listener.serve(
       address.host,
       address.port,
@@ -52,9 +51,6 @@ fn main() {
     if not has_listened { tasks.quit(1) }
   }
 }
-
-// A replay takes up to twice its size to keep, and as much again while it's being sent.
-fn replay_budget() -> Size { (runtime.read(:memory_limit) else Size.largest()) / 6 }
 
 fn load_plan(given: cli.File?) -> Plan {
   file = given else return plan.built_in()

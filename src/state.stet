@@ -1,5 +1,6 @@
 // The houses that all connections share. A change runs on a draft, so if it fails or panics, the
 // state stays as it was and the other connections carry on.
+import runtime
 import shared_state { SharedState, Table, Tx, Visitor }
 import tasks
 import ./command { Play }
@@ -43,6 +44,9 @@ fn State.visit_tables(edit self, edit visitor: Visitor) {
   @open.visit(edit visitor)
   @seats.visit(edit visitor)
 }
+
+// A replay takes up to twice its size to keep, and as much again while it's being sent.
+pub fn replay_budget() -> Size { (runtime.read(:memory_limit) else Size.largest()) / 6 }
 
 pub fn new(take settings: Settings, replay_budget: Size) -> SharedState<State> {
   shared_state.new(State { settings: Frozen.of(settings), replay_budget }, State.visit_tables)

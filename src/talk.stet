@@ -170,7 +170,7 @@ fn wait_for_output(seat: Seat, timeout: Duration) {
 }
 
 // All but a look and a recall add to the house's replay.
-fn send_to_house(seat: Seat, play: Play) fails Refusal {
+pub fn send_to_house(seat: Seat, play: Play) fails Refusal {
   // A player is never kept from fleeing, looking or recalling for want of memory.
   claim if play is :act(:go(_) | :open(_)) { never fails :server_full }
   claim if play is :look | :recall(_) { never fails :server_full }
