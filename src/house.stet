@@ -211,7 +211,7 @@ pub fn House.end_night(edit self, ending: Ending, now: MonotonicTime) {
   if @round.take() is none { return }
   @idle_since = now
   @recollections = Recollections()
-  @tell_everyone(lines.of_ending(ending) + @replay.finish())
+  @tell_everyone(@replay.finish(lines.of_ending(ending)))
 }
 
 pub fn House.has_output(self, name: Name) -> Bool {

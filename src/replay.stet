@@ -8,13 +8,23 @@ import ./protocol
 // A night ends once its replay is this large, so that the replay never has to leave anything out.
 pub const max_bytes = 4 << 20
 
+// A row takes several times the memory of a step's one line. So entries are joined into pages, and
+// a replay takes little more than its size, whatever is in it.
+const entries_per_page = 64
+
+const footing = "replay done\n"
+
 pub type Replay {
-  entries: Table<Size, Text> = Table(),  // by position
+  // By position, the pages and then each entry that has come since. It can't be a List, since when
+  // memory is nearly gone, a night can only be ended by a change that removes a row.
+  rows: Table<Size, Text> = Table(),
   count: Size = 0,
+  pages: Size = 0,
   pub readonly bytes: Size = 0,
-  added: ProofOnly<List<Text>> = proof_only([]),
+  added: ProofOnly<List<Text>> = proof_only([]),  // the rows, in order
 }
-  claim @count == @added.size and every at, text in @added { @entries.get(at) == text }
+  claim @count == @added.size and every at, text in @added { @rows.get(at) == text }
+  claim @pages <= @count
   claim @bytes == @added.flat_map(text => text.bytes).size
 
 // All that has been added since it was last finished.
@@ -26,7 +36,7 @@ pub fn Replay.new() -> Replay {
   Replay {}
 }
 
-pub fn Replay.visit_tables(edit self, edit visitor: Visitor) { @entries.visit(edit visitor) }
+pub fn Replay.visit_tables(edit self, edit visitor: Visitor) { @rows.visit(edit visitor) }
 
 pub fn Replay.is_full(self) -> Bool {
   claim result == (@story().size >= max_bytes)
@@ -37,29 +47,60 @@ pub fn Replay.is_full(self) -> Bool {
 pub fn Replay.add(edit self, plan: Plan, entry: Entry) {
   claim @story() == (old self).story() + protocol.passage(plan, entry)
 
-  text = entry_lines(plan, entry)
+  if @count - @pages == entries_per_page {
+    var page = ""
+    @move_rows(@pages, edit page)
+    @push_row(page)
+    @pages += 1
+  }
+
+  @push_row(entry_lines(plan, entry))
+}
+
+// Returns the heading and then the whole replay, and leaves this one empty for the next night.
+pub fn Replay.finish(edit self, heading: Str) -> Text {
+  claim result == heading.bytes + (old self).story() + "replay done\n"
+  claim @story().is_empty()
+
+  @pages = 0
+  var text = Text(heading)
+  text.reserve(@bytes + footing.size)
+  @move_rows(0, edit text)
+  text.add(footing)
+  text
+}
+
+fn Replay.push_row(edit self, take text: Text) {
+  text.shrink_to_fit()
   @added = proof_only(@added + [text])
   @bytes += text.size
-  @entries.put(@count, text)
+  @rows.put(@count, text)
   @count += 1
 }
 
-// Returns the whole replay, and leaves this one empty for the next night.
-pub fn Replay.finish(edit self) -> Text {
-  claim result == (old self).story() + "replay done\n"
-  claim @story().is_empty()
+// Moves the rows from this one on to the end of the text.
+fn Replay.move_rows(edit self, first: Size, edit text: Text) {
+  require @pages <= first <= @count
+  claim @added == (old @added)[..first]
+  claim text == old text.bytes + (old @added)[first..].flat_map(row => row.bytes)
 
-  var text = ""
-  for at in 0..@count {
-    invariant text == @added[..at].flat_map(entry => entry.bytes)
-    invariant every later in at..@count { @entries.get(later) == @added[later] }
+  prove @added == @added[..first] + @added[first..]
+  prove @bytes
+    == @added[..first].flat_map(row => row.bytes).size
+      + @added[first..].flat_map(row => row.bytes).size
+  size_before = text.size
+  for at in first..@count {
+    invariant text == old text.bytes + @added[first..at].flat_map(row => row.bytes)
+    invariant every other in 0..@count {
+      if not (first <= other < at) { @rows.get(other) == @added[other] }
+    }
 
-    text.add(@entries.at(at))
-    @entries.remove(at)
+    text.add(@rows.at(at))
+    @rows.remove(at)
   }
 
-  (@count, @bytes, @added) = (0, 0, proof_only([]))
-  text + "replay done\n"
+  @bytes -= text.size - size_before
+  (@count, @added) = (first, proof_only(@added[..first]))
 }
 
 // The event, and then what each listener heard of it.

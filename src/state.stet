@@ -45,7 +45,7 @@ fn State.visit_tables(edit self, edit visitor: Visitor) {
   @seats.visit(edit visitor)
 }
 
-// A replay takes up to twice its size to keep, and as much again while it's being sent.
+// Ending a night takes two more copies of its replay.
 pub fn replay_budget() -> Size { (runtime.read(:memory_limit) else Size.largest()) / 6 }
 
 pub fn new(take settings: Settings, replay_budget: Size) -> SharedState<State> {
