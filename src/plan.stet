@@ -10,7 +10,7 @@ pub type DoorwayId = Size  // A position in a Plan's doorways.
 // An archway has no door to close.
 pub type Door = archway | open | closed
 
-pub data Doorway { name: Name, a: RoomId, b: RoomId, door: Door }
+pub data Doorway { name: Frozen<Name>, a: RoomId, b: RoomId, door: Door }
 
 pub fn Doorway.touches(self, room: RoomId) -> Bool { @a == room or @b == room }
 
@@ -19,7 +19,8 @@ pub fn Doorway.beyond(self, room: RoomId) -> RoomId {
   if @a == room { @b } else { @a }
 }
 
-pub type Plan { pub readonly rooms: List<Name>, pub readonly doorways: List<Doorway> }
+// Each night has a copy, for its own doors. The names are Frozen so that all the copies share them.
+pub type Plan { pub readonly rooms: Frozen<List<Name>>, pub readonly doorways: List<Doorway> }
 
 pub fn Plan.doorways_of(self, room: RoomId) -> List<DoorwayId> {
   List<DoorwayId>.filled_by(@doorways.size, id => id).filter(id => @doorways[id].touches(room))
@@ -91,7 +92,7 @@ pub fn built_in() -> Plan {
 
 // Each line declares a doorway, and a room exists once a doorway names it.
 pub fn parse(text: Str) -> Plan fails PlanError {
-  var plan = Plan { rooms: [], doorways: [] }
+  var plan = Plan { rooms: Frozen.of([]), doorways: [] }
   for index, line in text.lines() {
     (content, _) = line.cut('#')
     if not content.is_blank() { plan.add_doorway(content, index + 1) }
@@ -112,13 +113,16 @@ fn Plan.add_doorway(edit self, line: Str, number: Int) fails PlanError {
   if a == b { fail PlanError.leads_nowhere(number) }
 
   // The protocol says `here` in place of a doorway, for a voice in the listener's own room.
-  if name == "here" or @doorways.any(way => way.name == name) { fail PlanError.name_in_use(number) }
-  @doorways.push(Doorway { name, a, b, door })
+  if name == "here" or @doorways.any(way => way.name.value == name) {
+    fail PlanError.name_in_use(number)
+  }
+
+  @doorways.push(Doorway { name: Frozen.of(name), a, b, door })
 }
 
 fn Plan.find_or_add_room(edit self, name: Name) -> RoomId {
   if @rooms.find(name) is some(room) { return room }
-  @rooms.push(name)
+  @rooms.edit_value(rooms => rooms.push(name))
   @rooms.size - 1
 }
 

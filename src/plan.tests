@@ -2,7 +2,7 @@ const two_doorways = "doorway x a b open\ndoorway y b c closed\n"
 
 test "a plan's rooms are the ones that its doorways name" {
   plan = parse("# a comment\n\ndoorway x a b archway  # another\r\ndoorway y c b closed")
-  expect plan.rooms == ["a", "b", "c"]
+  expect plan.rooms.value == ["a", "b", "c"]
   expect plan.map_lines() == "map x a b archway\nmap y c b closed\n"
 }
 
