@@ -41,7 +41,7 @@ The second call was clearer, as if she had come closer. When ayu sends `quit`, h
     replay 16.0 taken budi ruang-makan
     replay done
 
-Give the relay 1 GiB to hold all 2,000 players. It goes by `STET_MEMORY`, as in `STET_MEMORY=1G`, or else by the container's or the machine's memory. It lets in about 170 players for each 64 MiB, and keeps a sixth for replays. A player on a poor link can take their time while there's room. When there isn't, those who are furthest behind are disconnected, so that nobody else is refused or loses a night.
+Give the relay 1 GiB to hold all 2,000 players. It goes by `STET_MEMORY`, as in `STET_MEMORY=1G`, or else by the container's or the machine's memory. It lets in about 170 players for each 64 MiB, and keeps a sixth for replays. If nights need more room than they have, the largest ends early with `end replay_full` and its whole replay, whatever its players have been doing. A player on a poor link can take their time while there's room. When there isn't, those who are furthest behind are disconnected, so that nobody else is refused or loses a night.
 
 On SIGTERM, each running night ends with `end shutdown` and its replay, and then everyone gets `error shutting_down`. The relay exits with 0 within ten seconds, so a client that isn't reading may lose the rest of its replay.
 
@@ -176,7 +176,7 @@ The proofs stop where bytes are handed to the connection. These are only tested 
 - That seals don't change a seed's starting rooms, creature or lost words.
 - That each call is a line that the friend could have sent.
 - What a player sees of their room, that a slowed player still hears at once, and the rules for walking, doors and hunting, including when the creature calls and how loudly.
-- That the largest replay is the one to end when they need room, and that a quiet house plays on beside loud ones. test/flood.stet runs that on the built relay, in 64 MiB.
+- That the largest night is the one to end when they need room, that nobody else is refused or loses a replay, and that a quiet house plays on beside busy ones. test/busy_nights.stet tries 40 ways of filling a relay, on real memory but with no connections. On the built relay in 64 MiB, test/flood.stet has everyone shout, and slow/walking.stet has them walk all night.
 - That slow readers are closed before anyone else pays for them, and in what order. test/slow_readers.stet runs that on the built relay, in 64 MiB, and slow/poor_link.stet reads a 1 MB replay at 10,000 bytes a second.
 - The refusals when memory is short, and `end relay_fault`, on a simulated shortage. If memory runs out altogether, connections are dropped, and a dropped player's name may stay taken until the relay restarts.
 

@@ -54,6 +54,12 @@ pub fn House.has_night(self) -> Bool { @round is not none }
 
 pub fn House.replay_bytes(self) -> Size { @replay.bytes }
 
+// About how much memory would be freed by ending its night.
+pub fn House.night_bytes(self) -> Int {
+  round = @round else return 0
+  @replay.bytes + @recollections.bytes + round.night.held_bytes()
+}
+
 pub fn House.join(edit self, name: Name, now: MonotonicTime) fails Refusal {
   claim @idle_since == if succeeds { now } else { old @idle_since }
   claim succeeds

@@ -38,7 +38,7 @@ data Options is cli.Cli {
 fn main() {
   Options { listen: address, plan: plan_file, night, seals, seed } = cli.read<Options>("voices")
   settings = Settings { plan: load_plan(plan_file), night_length: night, seals, seed }
-  with Shared = state.new(settings, state.replay_budget()), Writes = backlog.new() {
+  with Shared = state.new(settings, state.budget()), Writes = backlog.new() {
     has_listened = listener.serve(
       address.host,
       address.port,

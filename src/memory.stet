@@ -25,6 +25,9 @@ pub spec fn was_overheard(overheard: [Hearing], voice: Name, words: [Text]) -> B
 
 pub fn Memory.new() -> Memory { Memory {} }
 
+// The memory that its phrases take, going by 40 bytes to keep each word apart, and a line of text.
+pub fn Memory.held_bytes(self) -> Int { @phrases.sum(phrase => 40 * phrase.words.size + 512) }
+
 // Returns the words that it kept. If it's full, it forgets the oldest phrase.
 pub fn Memory.steal(edit self, hearing: Hearing, spoken_in: RoomId, now: Duration) -> List<Text> {
   claim @overheard == old @overheard + [hearing]

@@ -170,6 +170,8 @@ pub fn Night.ending(self) -> Ending? {
   :escaped(@players.map(player => player.name))
 }
 
+pub fn Night.held_bytes(self) -> Int { @plan.held_bytes() + @memory.held_bytes() }
+
 // When something will next happen by itself.
 pub fn Night.next_due(self) -> Duration { min(@length, @creature.next_turn) }
 

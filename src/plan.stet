@@ -22,6 +22,9 @@ pub fn Doorway.beyond(self, room: RoomId) -> RoomId {
 // Each night has a copy, for its own doors. The names are Frozen so that all the copies share them.
 pub type Plan { pub readonly rooms: Frozen<List<Name>>, pub readonly doorways: List<Doorway> }
 
+// The memory that a copy takes.
+pub fn Plan.held_bytes(self) -> Int { 32 * @doorways.size }
+
 pub fn Plan.doorways_of(self, room: RoomId) -> List<DoorwayId> {
   List<DoorwayId>.filled_by(@doorways.size, id => id).filter(id => @doorways[id].touches(room))
 }

@@ -17,6 +17,7 @@ pub data Heard { listener: Name, plan: Plan, at: Duration, hearing: Hearing }
 // It keeps finished lines, oldest first, since those are far smaller than a Hearing's words.
 pub type Recollections {
   latest: Table<Pair, List<Text>> = Table(),
+  pub readonly bytes: Int = 0,
   pub readonly heard: ProofOnly<List<Heard>> = proof_only([]),  // all that it has been given
 }
   claim every pair: Pair {
@@ -65,8 +66,10 @@ pub fn Recollections.add(edit self, plan: Plan, at: Duration, letters: [Letter])
     :hear(hearing) = letter.notice else continue
     @heard = proof_only(@heard + [Heard { listener: letter.to, plan, at, hearing }])
     edit kept = @latest.get_or_insert(Pair { listener: letter.to, voice: hearing.voice }, [])
-    if kept.size == lines_per_voice { _ = kept.remove(0) }
-    kept.push(lines.of_recalled(plan, at, hearing))
+    if kept.size == lines_per_voice { @bytes -= kept.remove(0).size }
+    line = lines.of_recalled(plan, at, hearing)
+    @bytes += line.size
+    kept.push(line)
   }
 }
 

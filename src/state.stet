@@ -18,7 +18,7 @@ pub shared port Shared = SharedState<State>
 
 pub type State {
   pub readonly settings: Frozen<Settings>,
-  replay_budget: Size,  // the most bytes that all the houses' replays may hold together
+  budget: Budget,
   houses: Table<HouseId, House> = Table(),
   // A closed house stays until its members have gone, but has no name.
   open: Table<Name, HouseId> = Table(),
@@ -33,6 +33,9 @@ pub type State {
     if @houses.has(id) { id < @next_id }
   }
 
+// The most bytes that all the running nights may hold together, in their replays and in all.
+pub data Budget { replays: Size, nights: Size }
+
 // A name can be used again once its house has closed, but an id never is.
 pub type HouseId = Size
 
@@ -45,11 +48,15 @@ fn State.visit_tables(edit self, edit visitor: Visitor) {
   @seats.visit(edit visitor)
 }
 
-// Ending a night takes two more copies of its replay.
-pub fn replay_budget() -> Size { (runtime.read(:memory_limit) else Size.largest()) / 6 }
+// Commands are refused at 70% of memory. Nights can take up to half as much again as they're
+// counted as holding, since the gaps that they leave can't always be used.
+pub fn budget() -> Budget {
+  limit = runtime.read(:memory_limit) else Size.largest()
+  Budget { replays: limit / 6, nights: limit / 5 * 2 }
+}
 
-pub fn new(take settings: Settings, replay_budget: Size) -> SharedState<State> {
-  shared_state.new(State { settings: Frozen.of(settings), replay_budget }, State.visit_tables)
+pub fn new(take settings: Settings, budget: Budget) -> SharedState<State> {
+  shared_state.new(State { settings: Frozen.of(settings), budget }, State.visit_tables)
 }
 
 // This is woken whenever the house's members may have something new to be sent.
@@ -115,7 +122,7 @@ pub fn State.play(edit self, edit tx: Tx, seat: Seat, play: Play, now: Monotonic
 
   if @is_closed(seat.house) { return }
   @houses.at_to_edit(seat.house).play(seat.player, play, @settings.value, now)
-  if play is :start or @replay_bytes() > @replay_budget { tx.wake_all(timer_needed) }
+  if play is :start or @night_to_cut_short() is not none { tx.wake_all(timer_needed) }
   tx.wake_all(output_added(seat.house))
 }
 
@@ -177,18 +184,33 @@ pub fn State.abandon_night(edit self, edit tx: Tx, id: HouseId) fails Refusal {
   tx.wake_all(timer_needed)
 }
 
-// If the replays are over budget, the largest has to go. Otherwise a few loud houses could use up
-// the memory that all of them need.
+// If the replays or the nights are over budget, the largest has to go. Otherwise a few loud houses
+// could use up the memory that all of them need.
 pub fn State.night_to_cut_short(self) -> (HouseId, Ending)? {
   if @abandoned.first() is some(id) { return (id, :relay_fault) }
-  if @replay_bytes() <= @replay_budget { return none }
-  (try @houses.keys().max_by(id => @houses.at(id).replay_bytes()), :replay_full)
+  if @replay_bytes() > @budget.replays {
+    return (try @houses.keys().max_by(id => @houses.at(id).replay_bytes()), :replay_full)
+  }
+
+  if @room_needed() <= @budget.nights { return none }
+  (try @houses.keys().max_by(id => @houses.at(id).night_bytes()), :replay_full)
 }
 
 pub fn State.replay_bytes(self) -> Int {
   var total = 0
   @houses.each((_, house) => { total += house.replay_bytes() })
   total
+}
+
+// What the nights hold, and the two more copies of a replay that it takes to end any one of them.
+fn State.room_needed(self) -> Int {
+  var total = 0, largest_replay = 0
+  @houses.each((_, house) => {
+    total += house.night_bytes()
+    largest_replay = max(largest_replay, house.replay_bytes())
+  })
+
+  total + 2 * largest_replay
 }
 
 pub fn State.largest_replay_bytes(self) -> Size {

@@ -9,7 +9,10 @@ const budget = 20_000
 // Both players of a house wake in one room.
 fn small_relay() -> shared_state.SharedState<State> {
   plan = plans.parse("doorway x a b archway\ndoorway y b c archway")
-  state.new(Settings { plan, night_length: 10m, seals: 0, seed: 1 }, budget)
+  state.new(
+    Settings { plan, night_length: 10m, seals: 0, seed: 1 },
+    state.Budget { replays: budget, nights: 1 << 20 },
+  )
 }
 
 fn take_seat(house: Name, player: Name) -> Seat {

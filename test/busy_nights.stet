@@ -164,7 +164,7 @@ fn main() {
     _serving = serving.begin()  // as the listener does, so that memory is limited in the same way
     floor = plan.parse(plan_text(load.doorways))
     settings = Settings { plan: floor, night_length: 10m, seals: 3, seed: 1 }
-    with Shared = state.new(settings, state.replay_budget()) {
+    with Shared = state.new(settings, state.budget()) {
       return tasks.cancel_when(() => play_all_night(load), timer.run)
     }
   }
