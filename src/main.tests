@@ -116,11 +116,53 @@ test "a shutdown sends the replay to a player who was taken, whatever they've be
   })
 }
 
-test "a line over the limit closes the connection" with scenarios {
+const too_long = "error line_too_long that line is too long\n"
+
+// In the built-in house, ayu wakes in lorong and budi in teras.
+fn with_built_in_night(scenario: fn()) {
+  scenarios.run(main, settings: ["--listen", "127.0.0.1:8090", "--seed", "4"], () => {
+    _ = start_night()
+    scenario()
+  })
+}
+
+test "a line that's a little too long is only refused" with scenarios {
+  with_built_in_night(() => {
+    view = send("ayu", "look\n")
+    expect view.starts_with("room lorong\ndoorway ")
+    expect send("ayu", "say {"a".repeat(509)}\nlook\n") == too_long + view
+    expect receive("budi") == ""
+
+    longest = "b".repeat(508)
+    expect send("ayu", "say {longest}\n") == "said say {longest}\n"
+    replay = replay_at_dawn()
+    expect replay.count(" spoke ") == 1 and not replay.contains("aaa")
+    expect receive("ayu").ends_with("replay done\n")
+  })
+}
+
+test "no part of a line of 4,096 bytes is acted on, and it doesn't hold up the next step"
+    with scenarios {
+  with_built_in_night(() => {
+    reply = send("ayu", "say halo{" ".repeat(4_084)}quit{each("\n", "\r\n")}go attic-hatch\n")
+    expect reply.starts_with("{too_long}room loteng\n") and reply.count("error ") == 1
+    expect receive("budi") == ""
+  })
+}
+
+test "a longer line closes the connection" with scenarios {
+  with_built_in_night(() => {
+    reply = write_bytes("ayu", "say halo{" ".repeat(4_085)}quit\ngo attic-hatch\n", 1s)
+    expect reply.bytes() == too_long and reply.is_closed()
+    expect receive("budi") == "party budi\n"
+  })
+}
+
+test "so does a first line of over 512 bytes" with scenarios {
   with_server(() => {
-    _ = send("ayu", "join rumah ayu\n")
-    reply = write_bytes("ayu", "{"a".repeat(513)}\n", 1s)
-    expect reply.bytes().starts_with("error line_too_long ") and reply.is_closed()
+    expect send("ayu", "{"join rumah ayu".pad_end(512)}\n") == "party ayu\n"
+    reply = write_bytes("budi", "{"join rumah budi".pad_end(513)}\n", 1s)
+    expect reply.bytes() == too_long and reply.is_closed()
   })
 }
 
@@ -295,6 +337,15 @@ test "a long line counts as several" with scenarios {
   with_server(() => {
     _ = send("ayu", "join rumah ayu\n")
     expect send("ayu", "say {"a".repeat(300)}\n".repeat(5)).count("error no_night ") == 4
+  })
+}
+
+test "a line that's too long counts as one short one" with scenarios {
+  with_server(() => {
+    _ = send("ayu", "join rumah ayu\n")
+    expect send("ayu", "{"a".repeat(each(513, 4_096))}\n".repeat(22)) == too_long.repeat(20)
+    wait(1s)
+    expect receive("ayu") == too_long.repeat(2)
   })
 }
 
