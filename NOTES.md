@@ -18,6 +18,7 @@
 12. A recalled line has no word that I didn't catch at the time.
 13. Recalling changes nothing in the night, and nobody else is sent anything for it.
 14. While we all keep to the relay's limits and read promptly, nothing that's done in other houses gets my commands in a night refused, or costs me my connection or my replay.
+15. A refused line changes nothing in the night, unless it closes my connection.
 
 ## Other rules
 Speech:
@@ -57,12 +58,12 @@ Houses and connections:
 - Players wake in the same room only if the plan has too few. A plan needs three rooms, all joined up.
 - A player who leaves or is taken doesn't have to reach the lamp for the others to escape. After a night, the party can `start` another.
 - The relay holds 250 houses, and a house closes when its last player leaves. If memory runs short, joining, starting, speaking, chanting and closing a door are refused with `server_full`, but `go` and `open` never are. If it runs shorter still, a night ends with `relay_fault` at the next thing that happens in it, such as a step or a player leaving.
-- After a burst of 20 lines, a client is slowed to 4 a second. A line counts once more for each 64 bytes in it. What it's sent isn't held up.
+- After a burst of 20 lines, a client is slowed to 4 a second. A line counts once more for each 64 bytes in it, but one that's too long counts just once. What it's sent isn't held up.
 - A night ends early with `replay_full` once its replay reaches 4 MiB, so that no replay leaves anything out. So does the night with the largest replay, whenever all of them together pass a sixth of the relay's memory.
 - The night that holds the most also ends with `replay_full`, whenever all the nights together need over two fifths of memory. That counts their replays, what can be recalled, the creature's phrases, their doors, and what it would take to end the largest. So a relay of under 32 MiB has no room for a replay of 4 MiB.
 - A shutdown ends each running night with `end shutdown` and its replay, and then everyone gets `error shutting_down`. Nobody is shown as leaving because of it. The relay exits within ten seconds, so a slow reader may lose the rest of theirs.
 - A house with no night running closes 15 minutes after the later of its last join and its last night's end. Nothing else restarts that count. Its members get `error idle` and are disconnected.
 - An idle house is free at once. A member who is still reading a replay gets the rest of it, and then the error.
-- A connection is closed if its first line isn't a `join` that succeeds, if a line is too long, if it's silent for a minute before joining or partway through a line, if it falls 2,000 messages or 16 MiB behind, or if it reads nothing for a minute while the relay waits to send.
+- A connection is closed if its first line isn't a `join` that succeeds, if a line is over 4,096 bytes, if it's silent for a minute before joining or partway through a line, if it falls 2,000 messages or 16 MiB behind, or if it reads nothing for a minute while the relay waits to send.
 - Apart from that minute, there's no deadline for reading while there's room. Room runs out at 65% of memory, counting what it would take to end the largest night. Then the connections that are furthest behind are reset, with no `error` line, until there's room again. Those players leave as if they had quit.
 - How far behind a connection is goes by the bytes that wait for it, times how long its current write has taken. One whose write has taken under two seconds isn't behind.

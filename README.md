@@ -91,7 +91,7 @@ That charm is spent. ayu gets `mirror gone`, and the next one is to be read in t
 A whisper starts with a strength of 4, speech with 10 and a shout with 18. A sound loses 3 through an archway or an open door, and 7 through a closed one. It takes the path that loses least, and a room that it reaches with nothing left is out of earshot. Each point of strength carries a tenth of the words, or a quarter of a whisper's. Lost words become `...`.
 
 ## The protocol
-A name is 1 to 32 lower-case letters, digits or hyphens. A line is at most 512 bytes.
+A name is 1 to 32 lower-case letters, digits or hyphens. A line is at most 512 bytes, without its line break. Once you've joined, one of 513 to 4,096 bytes gets `error line_too_long`, none of it is acted on, and you play on. A longer one gets that error and closes the connection, and so does a first line of over 512.
 
 | A client sends | To |
 |-|-|

@@ -18,6 +18,9 @@ import ./state { Seat, Shared, State }
 const pace = BucketLimit { n: 4, per: 1s, burst: 20 }
 const bytes_per_token = 64
 
+// Up to this size, a player's line that's too long is only refused. Past it, they're disconnected.
+const max_refused_size = 4_096
+
 // Past this share of the process's memory, shared_state refuses a change that adds a row.
 const state_memory_percent = 75
 const spare_pages = 256  // 1 MiB, so that a step doesn't take memory past that itself
@@ -100,19 +103,21 @@ fn serve_player(edit connection: listener.Connection, seat: Seat) {
 
     // It isn't marked idle, or a shutdown could end it before it has sent the replay.
     line = connection.read_line_or(
-      max_line_size,
+      max_refused_size,
       state.output_added(seat.house),
       () => has_output(seat),
     ) else continue
 
-    for _ in 0..1 + line.size / bytes_per_token {
+    is_too_long = line.size > max_line_size
+    tokens = if is_too_long { 1 } else { 1 + line.size / bytes_per_token }
+    for _ in 0..tokens {
       while allowance.try_take(pace, Clock.monotonic()) is :wait(delay) {
         wait_for_output(seat, delay)
         if not catch_up(edit connection, seat) { return }
       }
     }
 
-    if line.trim().is_empty() { continue }
+    if line.trim().is_empty() and not is_too_long { continue }
     {
       match command.parse(line) {
         :join(_, _) => fail Refusal.already_joined
