@@ -260,8 +260,23 @@ test "if two players close one door at once, it closes once" with scenarios {
     _ = receive("ayu")
     players = ["ayu", "budi"]
     replies = simulate(only: [], () => tasks.map_index(2, i => send(players[i], "close ab\n")))
-    expect replies.all(reply => reply.count("door ab closed\n") == 1)
-    expect replies.count(reply => reply.contains("error door_closed ")) == 1
+    refused = "door ab closed\nerror door_closed that door is closed\n"
+    expect replies.sorted() == ["door ab closed\n", refused]
+  })
+}
+
+test "if everyone starts at once, each is told of the night before they're refused" with scenarios {
+  with_server(() => {
+    _ = tasks.map_index(40, house => {
+      names = List.filled_by(8, i => "h{house} p{i}")
+      for name in names { _ = send(name, "join {name}\n") }
+      for name in names { _ = receive(name) }
+      replies = tasks.map(names, name => send(name, "start\n"))
+      expect replies.all(
+        reply => reply.starts_with("night 600\n") and reply.count("night 600") == 1
+      )
+      expect replies.count(reply => reply.contains("\nerror night_under_way ")) == 7
+    })
   })
 }
 
