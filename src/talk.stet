@@ -96,7 +96,21 @@ fn join(line: [u8]) -> Joined fails Refusal {
   Joined { seat }
 }
 
+// The player's outbox has been taken and sent.
+spec fn has_caught_up() -> Bool { State.take_output called and send_outbox returned _ }
+
 fn serve_player(edit connection: listener.Connection, seat: Seat) {
+  // A reply comes after the player's lines for all that happened before it.
+  claim before reply(_, _, _) {
+    (after listener.Connection.read_line_or returned _ { has_caught_up() })
+      and (after listener.Connection.read_line_or failed _ { has_caught_up() })
+      and (after send_to_house failed _ { has_caught_up() })
+  }
+
+  // No refusal goes any other way, and none is left for send_goodbye to put ahead of the outbox.
+  claim never uses listener.Connection.send except [reply, send_outbox]
+  claim after listener.Connection.read_line_or failed :too_long { State.take_output called }
+
   var allowance = Bucket.full(pace, Clock.monotonic())
   loop {
     if not catch_up(edit connection, seat) { return }
