@@ -18,7 +18,7 @@
 12. A recalled line has no word that I didn't catch at the time.
 13. Recalling changes nothing in the night, and nobody else is sent anything for it.
 14. While we all keep to the relay's limits and read promptly, nothing that's done in other houses gets my commands in a night refused, or costs me my connection or my replay.
-15. A refused line changes nothing in the night, unless it closes my connection.
+15. A refused line changes nothing in the night, unless it closes my connection, and its refusal comes after my lines for all that happened before it.
 
 ## Other rules
 Speech:

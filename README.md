@@ -125,7 +125,7 @@ A name is 1 to 32 lower-case letters, digits or hyphens. A line is at most 512 b
 | `taken` | It has you. You hear nothing more until the night ends |
 | `end escaped NAME…`, `end dawn`, `end nobody_left` | The night is over. Rarely, it's `end replay_full`, `end relay_fault` or `end shutdown` |
 | `replay SECONDS EVENT` | After `end`, for each event in order, and then `replay done` |
-| `error CODE REASON` | A line was refused, or the relay is closing your connection, as with `error idle`. [src/refusal.stet](src/refusal.stet) has the codes |
+| `error CODE REASON` | A line was refused, or the relay is closing your connection, as with `error idle`. A refusal comes after your lines for all that happened before it. [src/refusal.stet](src/refusal.stet) has the codes |
 
 A replay's events are `lamp ROOM`, `woke NAME ROOM`, `moved NAME ROOM`, `door NAME DOORWAY STATE`, `left NAME` and `spoke NAME ROOM VOLUME WORDS`, which is followed by `heard LISTENER DOORWAY WORDS` for each listener. The creature's are `creature ROOM`, `forced DOORWAY`, `stole NAME WORDS`, `taken NAME ROOM` and `faked NAME ROOM VOLUME WORDS`, which is followed by `fooled LISTENER DOORWAY WORDS`. Seals add `mirror ROOM`, `charm NAME WORDS` and `faded NAME`. A chant is shown as a shout, and then `unsealed NAME` or `miscast NAME`.
 
@@ -166,6 +166,8 @@ Delivery:
 - A change to one house leaves every other as it was. They do share memory, so a night can end early to make room for the rest.
 - A `go` or an `open` is never refused with `server_full`. That it's then handled, or ends the night, is only tested.
 - A connection plays as the player that it joined as. It's sent only that player's outbox, in order, and refusals and the map.
+- Once a player has joined, their outbox is sent between reading a line, or the house's refusing it, and replying with the refusal or the map. So a refusal never overtakes the news that explains it.
+- A line of over 512 bytes is never taken for a command. That the player plays on, and that no refused line changes the night, is only tested.
 
 The proofs stop where bytes are handed to the connection. These are only tested too:
 - The night's clock: that dawn comes when `--night` says, and that the times in a replay or a recall are when things really happened.

@@ -116,11 +116,19 @@ fn serve_player(edit connection: listener.Connection, seat: Seat) {
     if not catch_up(edit connection, seat) { return }
 
     // It isn't marked idle, or a shutdown could end it before it has sent the replay.
-    line = connection.read_line_or(
+    received = connection.read_line_or(
       max_refused_size,
       state.output_added(seat.house),
       () => has_output(seat),
-    ) else continue
+    ) catch :too_long {
+      if catch_up(edit connection, seat) {
+        reply(edit connection, seat, Refusal.line_too_long.line())
+      }
+
+      return
+    }
+
+    line = received else continue
 
     is_too_long = line.size > max_line_size
     tokens = if is_too_long { 1 } else { 1 + line.size / bytes_per_token }
@@ -132,20 +140,22 @@ fn serve_player(edit connection: listener.Connection, seat: Seat) {
     }
 
     if line.trim().is_empty() and not is_too_long { continue }
-    {
+    answer = {
       match command.parse(line) {
         :join(_, _) => fail Refusal.already_joined
-        :map => reply(
-          edit connection,
-          seat,
-          shared_state.read(Shared, state => state.settings.plan.map_lines()),
-        )
-        :play(play) => send_to_house(seat, play)
+        :map => shared_state.read(Shared, state => state.settings.plan.map_lines())
+        :play(play) => {
+          send_to_house(seat, play)
+          continue
+        }
         :quit => return
       }
     } catch Refusal(refusal) {
-      reply(edit connection, seat, refusal.line())
+      refusal.line()
     }
+
+    if not catch_up(edit connection, seat) { return }
+    reply(edit connection, seat, answer)
   }
 }
 
