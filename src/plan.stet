@@ -21,6 +21,8 @@ pub fn Doorway.beyond(self, room: RoomId) -> RoomId {
 
 // Each night has a copy, for its own doors. The names are Frozen so that all the copies share them.
 pub type Plan { pub readonly rooms: Frozen<List<Name>>, pub readonly doorways: List<Doorway> }
+  // However a plan is made, a full relay has room for each night's copy.
+  claim @doorways.size <= 2_000
 
 // The memory that a copy takes.
 pub fn Plan.held_bytes(self) -> Int { 32 * @doorways.size }
