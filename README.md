@@ -12,7 +12,7 @@ A relay for a haunted house game in which talking is the risky part. Two to eigh
 | Option | |
 |-|-|
 | `--listen HOST:PORT` | Where players connect |
-| `--plan FILE` | A floor plan of your own. [src/rumah.plan](src/rumah.plan) is the built-in one, and shows the format |
+| `--plan FILE` | A floor plan of your own, with at most 2,000 doorways. [src/rumah.plan](src/rumah.plan) is the built-in one, and shows the format |
 | `--night 10m` | How long it is until dawn |
 | `--seals 3` | How many seals the lamp begins each night with, from 0 to 5 |
 | `--seed N` | Starts every night the same way, and with the same charms. Leave it out for real games |

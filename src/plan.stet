@@ -3,6 +3,7 @@ import ./names { Name }
 
 // The lamp, the creature and the players each start in a different room.
 const min_rooms = 3
+const max_doorways = 2_000
 
 pub type RoomId = Size     // A position in a Plan's rooms.
 pub type DoorwayId = Size  // A position in a Plan's doorways.
@@ -75,6 +76,7 @@ pub type PlanError =
   | name_in_use(Int)
   | leads_nowhere(Int)
   | too_few_rooms
+  | too_many_doorways
   | cut_off(Name)
 
 PlanError is Shown {
@@ -84,6 +86,7 @@ PlanError is Shown {
       :name_in_use(n) => "line {n} gives a doorway a name that's already in use"
       :leads_nowhere(n) => "line {n} joins a room to itself"
       :too_few_rooms => "a plan needs at least {min_rooms} rooms"
+      :too_many_doorways => "a plan can have at most {max_doorways} doorways"
       :cut_off(room) => "there's no way from the first room to {room}"
     }
   }
@@ -111,6 +114,7 @@ pub fn parse(text: Str) -> Plan fails PlanError {
 fn Plan.add_doorway(edit self, line: Str, number: Int) fails PlanError {
   bad_line = PlanError.bad_line(number)
   ["doorway", label, first, second, state] = line.words().list() else fail bad_line
+  if @doorways.size >= max_doorways { fail PlanError.too_many_doorways }
   name = Name.of(label) else fail bad_line
   door = Door.from_name(state) else fail bad_line
   a = @find_or_add_room(Name.of(first) else fail bad_line)
