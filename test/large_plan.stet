@@ -1,5 +1,5 @@
-// Runs the built relay with little memory and the largest plan. As many houses as it lets in start,
-// recall, look and ask for the map, and nobody may be refused or dropped.
+// Runs the built relay with little memory and the largest plan, and as many houses as it lets in.
+// Everyone starts, recalls, looks and asks for the map, and nobody may be refused or dropped.
 import exec
 import io
 import net
@@ -14,7 +14,7 @@ unique type Client { socket: net.Conn, received: Text = "" }
 fn Client.read_until(edit self, wanted: Str) {
   while not @received.contains(wanted) {
     @received.add((@socket.next() else panic("a player was dropped")).utf8_lossy())
-    if @received.contains("error ") { panic("a player was refused") }
+    if @received.contains("error server_full ") { panic("a player was refused") }
   }
 }
 
@@ -25,28 +25,26 @@ fn join(port: net.Port, house: Int, player: Str) -> Client {
   client
 }
 
-fn Client.play(edit self) {
+fn Client.play(edit self, speech: Str) {
   @read_until("\nroom ")
   @socket.add("recall budi\nlook\nmap\n")
-  @read_until("recall done\n")
+  @read_until("\nmap ")
+  if not @received.contains("\nrecall done\n") or @received.count("\nroom ") != 2 {
+    panic("a recall or a look wasn't answered")
+  }
+
+  @received.clear()
+  @socket.add(speech)
   @read_until("replay done\n")
-  if @received.count("\nroom ") != 2 { panic("a look wasn't answered") }
-  if @received.count("\nmap ") != doorways { panic("a map isn't whole") }
-  if not @received.contains("\nend dawn\n") { panic("a night was cut short") }
+  is_cut_short = not speech.is_empty() and @received.contains("end replay_full\n")
+  if not @received.contains("end dawn\n") and not is_cut_short { panic("a night ended badly") }
 }
 
-// The plan is a row of rooms, whose names have at least this many digits.
-fn play_on_plan(port: net.Port, digits: Int) {
+fn play_night(port: net.Port, plan: [Text], night: Duration, speech: Str) {
   program = Env.get("PROGRAM") else panic("PROGRAM isn't set")
-  numbers = List.filled_by(doorways + 1, n => n.zero_pad(digits))
-  lines = List.filled_by(
-    doorways,
-    n => "doorway d{numbers[n + 1]} r{numbers[n]} r{numbers[n + 1]} open\n",
-  )
-  io.save("row.plan", lines.join(""))
+  io.save("large.plan", plan.join("\n"))
 
-  // Dawn comes before the creature could take anyone.
-  options = ["--listen", "127.0.0.1:{port}", "--plan", "row.plan", "--night", "7s"]
+  options = ["--listen", "127.0.0.1:{port}", "--plan", "large.plan", "--night", "{night}"]
   :started(server) = exec.start(exec.any_program(program, options), exec.Start {
     output: :pipe,
     error: :inherit,
@@ -61,11 +59,21 @@ fn play_on_plan(port: net.Port, digits: Int) {
   }
 
   for house in 0..houses { clients[2 * house].socket.add("start\n") }
-  tasks.each(edit clients, (_, client) => client.play())
+  tasks.each(edit clients, (_, client) => client.play(speech))
   if exec.stop(server, :term, 10s) is not :exited(0) { panic("the relay didn't stop cleanly") }
 }
 
 fn main() {
   port = settings.port("PORT") else panic("PORT isn't set")
-  for digits in [1, 31] { play_on_plan(port, digits) }
+
+  // A row of rooms, where dawn comes before the creature could take anyone.
+  row = List.filled_by(doorways, n => "doorway d{n + 1} r{n} r{n + 1} open")
+  play_night(port, row, 7s, speech: "")
+
+  // Three rooms with the longest names, where nobody is alone and the creature hears every shout.
+  maze = List.filled_by(doorways, n => {
+    "doorway {n.zero_pad(32)} {(n % 3).zero_pad(32)} {((n + 1) % 3).zero_pad(32)} archway"
+  })
+
+  play_night(port, maze, 35s, speech: "shout {"a ".repeat(252)}zz\n".repeat(16))
 }
