@@ -292,7 +292,7 @@ fn Night.find_player(self, name: Name) -> Size fails Refusal {
 }
 
 fn Night.find_doorway(self, room: RoomId, name: Name) -> DoorwayId fails Refusal {
-  @plan.doorways.find_where(way => way.name.value == name and way.touches(room))
+  @plan.doorways.find_where(way => way.name == name and way.touches(room))
     else fail Refusal.no_such_doorway
 }
 

@@ -11,7 +11,7 @@ pub type DoorwayId = Size  // A position in a Plan's doorways.
 // An archway has no door to close.
 pub type Door = archway | open | closed
 
-pub data Doorway { name: Frozen<Name>, a: RoomId, b: RoomId, door: Door }
+pub data Doorway { name: Name, a: RoomId, b: RoomId, door: Door }
 
 pub fn Doorway.touches(self, room: RoomId) -> Bool { @a == room or @b == room }
 
@@ -20,13 +20,14 @@ pub fn Doorway.beyond(self, room: RoomId) -> RoomId {
   if @a == room { @b } else { @a }
 }
 
-// Each night has a copy, for its own doors. The names are Frozen so that all the copies share them.
+// Each night has a copy, for its own doors, and all the copies share the rooms. A Frozen for each
+// doorway's name would cost more than it saved, since it adds to every connection that copies it.
 pub type Plan { pub readonly rooms: Frozen<List<Name>>, pub readonly doorways: List<Doorway> }
   // However a plan is made, a full relay has room for each night's copy.
   claim @doorways.size <= 2_000
 
-// The memory that a copy takes.
-pub fn Plan.held_bytes(self) -> Int { 32 * @doorways.size }
+// The most memory that a copy takes, which is with the longest names.
+pub fn Plan.held_bytes(self) -> Int { 80 * @doorways.size }
 
 pub fn Plan.doorways_of(self, room: RoomId) -> List<DoorwayId> {
   List<DoorwayId>.filled_by(@doorways.size, id => id).filter(id => @doorways[id].touches(room))
@@ -122,11 +123,8 @@ fn Plan.add_doorway(edit self, line: Str, number: Int) fails PlanError {
   if a == b { fail PlanError.leads_nowhere(number) }
 
   // The protocol says `here` in place of a doorway, for a voice in the listener's own room.
-  if name == "here" or @doorways.any(way => way.name.value == name) {
-    fail PlanError.name_in_use(number)
-  }
-
-  @doorways.push(Doorway { name: Frozen.of(name), a, b, door })
+  if name == "here" or @doorways.any(way => way.name == name) { fail PlanError.name_in_use(number) }
+  @doorways.push(Doorway { name, a, b, door })
 }
 
 fn Plan.find_or_add_room(edit self, name: Name) -> RoomId {
