@@ -20,13 +20,16 @@ pub fn Doorway.beyond(self, room: RoomId) -> RoomId {
   if @a == room { @b } else { @a }
 }
 
-// Each night has a copy, for its own doors, and all the copies share the rooms. A Frozen for each
-// doorway's name would cost more than it saved, since it adds to every connection that copies it.
-pub type Plan { pub readonly rooms: Frozen<List<Name>>, pub readonly doorways: List<Doorway> }
+// These are Frozen, or each change to a house would need room for a copy of its plan. A night gets
+// doorways of its own when it first moves a door.
+pub type Plan {
+  pub readonly rooms: Frozen<List<Name>>,
+  pub readonly doorways: Frozen<List<Doorway>>,
+}
   // However a plan is made, a full relay has room for each night's copy.
   claim @doorways.size <= 2_000
 
-// The most memory that a copy takes, which is with the longest names.
+// The most memory that its own doorways take, which is with the longest names.
 pub fn Plan.held_bytes(self) -> Int { 80 * @doorways.size }
 
 pub fn Plan.doorways_of(self, room: RoomId) -> List<DoorwayId> {
@@ -45,13 +48,15 @@ pub fn Plan.swing(edit self, doorway: DoorwayId, is_closed: Bool) {
   require doorway < @doorways.size and @doorways[doorway].door is not :archway
   claim if is_closed { only_closes_doors(old self, self) }
 
-  @doorways[doorway].door = if is_closed { :closed } else { :open }
+  @doorways.edit_value(ways => {
+    ways[doorway].door = if is_closed { :closed } else { :open }
+  })
 }
 
 pub fn Plan.with_doors_open(self) -> Plan {
   doorways =
     @doorways.map(way => if way.door is :closed { Doorway { ..way, door: :open } } else { way })
-  Plan { rooms: @rooms, doorways }
+  Plan { rooms: @rooms, doorways: Frozen.of(doorways) }
 }
 
 // The two plans differ only in that this door, which was open, is now closed.
@@ -101,7 +106,7 @@ pub fn built_in() -> Plan {
 
 // Each line declares a doorway, and a room exists once a doorway names it.
 pub fn parse(text: Str) -> Plan fails PlanError {
-  var plan = Plan { rooms: Frozen.of([]), doorways: [] }
+  var plan = Plan { rooms: Frozen.of([]), doorways: Frozen.of([]) }
   for index, line in text.lines() {
     (content, _) = line.cut('#')
     if not content.is_blank() { plan.add_doorway(content, index + 1) }
@@ -124,7 +129,7 @@ fn Plan.add_doorway(edit self, line: Str, number: Int) fails PlanError {
 
   // The protocol says `here` in place of a doorway, for a voice in the listener's own room.
   if name == "here" or @doorways.any(way => way.name == name) { fail PlanError.name_in_use(number) }
-  @doorways.push(Doorway { name, a, b, door })
+  @doorways.edit_value(ways => ways.push(Doorway { name, a, b, door }))
 }
 
 fn Plan.find_or_add_room(edit self, name: Name) -> RoomId {

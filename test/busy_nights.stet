@@ -123,6 +123,7 @@ fn play_all_night(load: Load) {
   var quiet = House.start("quiet", 2), houses = List<House>()
   for at in 0..(connections - 2) / load.party.staying {
     var house = House.start("h{at}", load.party.first)
+    house.play(:slamming_doors)  // A night has its own copy of the plan from then on.
     for _ in 0..5 { house.play(load.habit) }
     while house.players.size > load.party.staying { house.lose_player() }
     houses.push(house)

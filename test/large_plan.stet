@@ -25,7 +25,7 @@ fn join(port: net.Port, house: Int, player: Str) -> Client {
   client
 }
 
-fn Client.play(edit self, speech: Str) {
+fn Client.play(edit self, commands: Str) {
   @read_until("\nroom ")
   @socket.add("recall budi\nlook\nmap\n")
   @read_until("\nmap ")
@@ -34,13 +34,13 @@ fn Client.play(edit self, speech: Str) {
   }
 
   @received.clear()
-  @socket.add(speech)
+  @socket.add(commands)
   @read_until("replay done\n")
-  is_cut_short = not speech.is_empty() and @received.contains("end replay_full\n")
+  is_cut_short = not commands.is_empty() and @received.contains("end replay_full\n")
   if not @received.contains("end dawn\n") and not is_cut_short { panic("a night ended badly") }
 }
 
-fn play_night(port: net.Port, plan: [Text], night: Duration, speech: Str) {
+fn play_night(port: net.Port, plan: [Text], night: Duration, commands: Str) {
   program = Env.get("PROGRAM") else panic("PROGRAM isn't set")
   io.save("large.plan", plan.join("\n"))
 
@@ -59,7 +59,7 @@ fn play_night(port: net.Port, plan: [Text], night: Duration, speech: Str) {
   }
 
   for house in 0..houses { clients[2 * house].socket.add("start\n") }
-  tasks.each(edit clients, (_, client) => client.play(speech))
+  tasks.each(edit clients, (_, client) => client.play(commands))
   if exec.stop(server, :term, 10s) is not :exited(0) { panic("the relay didn't stop cleanly") }
 }
 
@@ -68,12 +68,14 @@ fn main() {
 
   // A row of rooms, where dawn comes before the creature could take anyone.
   row = List.filled_by(doorways, n => "doorway d{n + 1} r{n} r{n + 1} open")
-  play_night(port, row, 7s, speech: "")
+  play_night(port, row, 7s, commands: "")
 
   // Three rooms with the longest names, where nobody is alone and the creature hears every shout.
   maze = List.filled_by(doorways, n => {
-    "doorway {n.zero_pad(32)} {(n % 3).zero_pad(32)} {((n + 1) % 3).zero_pad(32)} archway"
+    "doorway {n.zero_pad(32)} {(n % 3).zero_pad(32)} {((n + 1) % 3).zero_pad(32)} open"
   })
 
-  play_night(port, maze, 35s, speech: "shout {"a ".repeat(252)}zz\n".repeat(16))
+  // One of these is in every room, and moving it gives the night its own copy of the plan.
+  closing = "close {0.zero_pad(32)}\nclose {1.zero_pad(32)}\n"
+  play_night(port, maze, 35s, commands: closing + "shout {"a ".repeat(252)}zz\n".repeat(16))
 }
