@@ -41,11 +41,13 @@ The second call was clearer, as if she had come closer. When ayu sends `quit`, h
     replay 16.0 taken budi ruang-makan
     replay done
 
-Give the relay 1 GiB to hold all 2,000 players. It goes by `STET_MEMORY`, as in `STET_MEMORY=1G`, or else by the container's or the machine's memory. It lets in about 170 players for each 64 MiB, and keeps a sixth for replays. If nights need more room than they have, the largest ends early with `end replay_full` and its whole replay, whatever its players have been doing. A player on a poor link can take their time while there's room. When there isn't, those who are furthest behind are disconnected, so that nobody else is refused or loses a night.
+Give the relay 1 GiB to hold all 2,000 players. It goes by `STET_MEMORY`, as in `STET_MEMORY=1G`, or else by the container's or the machine's memory. It lets in about 170 players for each 64 MiB, and keeps a sixth for replays. If nights need more room than they have, the largest ends early with `end replay_full` and its whole replay, whatever its players have been doing.
+
+While there's room, it's safe for a player on a poor link to read 10,000 bytes a second. A slower reader may be dropped, since the relay can't tell very slow reading from none. When there's no room, those who are furthest behind are disconnected, so that nobody else is refused or loses a night.
 
 On SIGTERM, each running night ends with `end shutdown` and its replay, and then everyone gets `error shutting_down`. The relay exits with 0 within ten seconds, so a client that isn't reading may lose the rest of its replay.
 
-There are no accounts, and no limit by address, since a venue's players share one. An idle house closes after 15 minutes, but anyone can keep one open by playing in it. So a relay that's open to strangers needs its own guard against someone who holds houses on purpose.
+There are no accounts. A venue's players can share one address, though once the relay is three quarters full, a public address that holds half of its places gets no more. An idle house closes after 15 minutes, but anyone can keep one open by playing in it. So a relay that's open to strangers needs its own guard against someone who holds houses on purpose.
 
 ## Breaking the seals
 While seals remain, one room has a mirror, and the lamp says which. Whoever is alone with the mirror reads a charm of four words. It dies if they leave, are joined, are taken or quit, so they have to call it across the house to someone who can chant it at the lamp.
@@ -88,7 +90,7 @@ That charm is spent. ayu gets `mirror gone`, and the next one is to be read in t
 - The mirror's rooms are those one to four doorways from the lamp by the shortest walk, whether doors are closed or not. It takes the furthest first, with ties in the order that the plan first names them, and starts over if they run out.
 
 ## How sound travels
-A whisper starts with a strength of 4, speech with 10 and a shout with 18. A sound loses 3 through an archway or an open door, and 7 through a closed one. It takes the path that loses least, and a room that it reaches with nothing left is out of earshot. Each point of strength carries a tenth of the words, or a quarter of a whisper's. Lost words become `...`.
+A whisper starts with a strength of 4, speech with 10 and a shout with 18. A sound loses 3 through an archway or an open door, and 7 through a closed one. It takes the path that loses least, and a room that it reaches with nothing left is out of earshot. Each point of strength carries a tenth of the words, or a quarter of a whisper's. Lost words become `...`. The creature's calls lose words in the same way, so one may be only `...`.
 
 ## The protocol
 A name is 1 to 32 lower-case letters, digits or hyphens. A line is at most 512 bytes, without its line break. Once you've joined, one of 513 to 4,096 bytes gets `error line_too_long`, none of it is acted on, and you play on. A longer one gets that error and closes the connection, and so does a first line of over 512.
@@ -115,13 +117,13 @@ A name is 1 to 32 lower-case letters, digits or hyphens. A line is at most 512 b
 | `door DOORWAY STATE` | One of your room's doors is moved, from either side |
 | `said VOLUME WORDS` | You spoke |
 | `hear NAME DOORWAY WORDS` | A voice reaches you. DOORWAY is `here` if it's in your room |
-| `recall SECONDS NAME DOORWAY WORDS` | You asked. Each is a `hear` line as it reached you, with its time as in the replay. They come oldest first, and then `recall done`. The creature's calls are among them, and look the same |
+| `recall SECONDS NAME DOORWAY WORDS` | You asked. Each is a `hear` line as it reached you, with its time as in the replay. They come oldest first, and then `recall done`. The creature's calls are among them, count toward the five, and look the same |
 | `charm WORD WORD WORD WORD` | You're alone with the mirror, and no charm was alive |
 | `faded` | Your charm has died |
 | `seals LEFT ROOM`, `seals 0` | You're at the lamp as a seal breaks. ROOM now has the mirror |
 | `miscast` | You're at the lamp as a chant fails, whether or not a charm was alive |
 | `mirror`, `mirror gone` | The mirror comes to your room, or leaves it |
-| `creature here`, `creature gone` | From the moment that you're alone with it, you have at least four seconds to leave. But if it's lying in wait after a call that you were sent, it takes you as you walk in alone |
+| `creature here`, `creature gone` | From the moment that you're alone with it, you have at least four seconds to leave. That's by the relay's clock, even if your step waits behind your own slowed lines, or you're still reading the last replay. But if it's lying in wait after a call that you were sent, it takes you as you walk in alone |
 | `taken` | It has you. You hear nothing more until the night ends |
 | `end escaped NAME…`, `end dawn`, `end nobody_left` | The night is over. Rarely, it's `end replay_full`, `end relay_fault` or `end shutdown` |
 | `replay SECONDS EVENT` | After `end`, for each event in order, and then `replay done` |
@@ -166,8 +168,9 @@ Delivery:
 - A change to one house leaves every other as it was. They do share memory, so a night can end early to make room for the rest.
 - A `go` or an `open` is never refused with `server_full`. That it's then handled, or ends the night, is only tested.
 - A connection plays as the player that it joined as. It's sent only that player's outbox, in order, and refusals and the map.
-- Once a player has joined, their outbox is sent between reading a line, or the house's refusing it, and replying with the refusal or the map. So a refusal never overtakes the news that explains it.
-- A line of over 512 bytes is never taken for a command. That the player plays on, and that no refused line changes the night, is only tested.
+- When a joined player's line is refused, they're first sent all that was in their outbox, so the refusal never overtakes the news that explains it.
+- A line of over 512 bytes is never read as a command. That the player plays on, that it counts once for their pace, and that no refused line changes the night, are only tested.
+- No plan has over 2,000 doorways. That one of 2,000 is accepted, and that a full relay can play on it, is only tested, by test/large_plan.stet.
 
 The proofs stop where bytes are handed to the connection. These are only tested too:
 - The night's clock: that dawn comes when `--night` says, and that the times in a replay or a recall are when things really happened.
