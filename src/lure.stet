@@ -90,6 +90,7 @@ pub proof fn closing_a_door_changes_no_call(
     first == lure
   }
 
+  // The phrase and the volume are picked on this plan, which the door makes no difference to.
   prove before.with_doors_open() == after.with_doors_open()
   prove every target in targets {
     every volume: Volume {
