@@ -1,8 +1,5 @@
 # Notes
 
-## Open questions
-- Should one public address be able to fill the relay? The listener's default is kept, so once three quarters of the places are taken, an address that holds half of them gets no more. That could turn away a large venue's players on a small relay.
-
 ## Rules that must always hold
 1. While the night lasts, I never receive a word from a voice that's out of my earshot.
 2. Closing a door never makes speech clearer for anyone, whether the voice is a friend's or the creature's.

@@ -47,7 +47,7 @@ While there's room, it's safe for a player on a poor link to read 10,000 bytes a
 
 On SIGTERM, each running night ends with `end shutdown` and its replay, and then everyone gets `error shutting_down`. The relay exits with 0 within ten seconds, so a client that isn't reading may lose the rest of its replay.
 
-There are no accounts. A venue's players can share one address, though once the relay is three quarters full, a public address that holds half of its places gets no more. An idle house closes after 15 minutes, but anyone can keep one open by playing in it. So a relay that's open to strangers needs its own guard against someone who holds houses on purpose.
+There are no accounts. A venue's players can share one address, though once the relay is three quarters full, a public address that holds half of its places gets no more. That limit is approximate, it doesn't apply to a private network, and it hasn't been tested here. An idle house closes after 15 minutes, but anyone can keep one open by playing in it. So a relay that's open to strangers needs its own guard against someone who holds houses on purpose.
 
 ## Breaking the seals
 While seals remain, one room has a mirror, and the lamp says which. Whoever is alone with the mirror reads a charm of four words. It dies if they leave, are joined, are taken or quit, so they have to call it across the house to someone who can chant it at the lamp.
