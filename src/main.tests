@@ -736,3 +736,86 @@ test "a silent night is never idle, and the count starts again at its end" with 
     expect_idle_at(began + 45m, ["ayu", "budi"])
   })
 }
+
+test "a closed door isn't on the map, in another house or in the next night" with scenarios {
+  settings = ["--listen", "127.0.0.1:8090", "--seed", "4", "--night", "3s"]
+  scenarios.run(main, settings: settings, () => {
+    for name in ["ayu", "budi"] { _ = send("other {name}", "join villa {name}\n") }
+    _ = send("other budi", "start\n")
+    _ = start_night()
+    expect send("budi", "close front-door\nlook\n")
+      == "door front-door closed\nroom teras\ndoorway front-door closed ruang-tamu\n"
+    expect send("budi", "map\n").starts_with("map front-door teras ruang-tamu open\n")
+
+    teras = "room teras\ndoorway front-door open ruang-tamu\n"
+    expect send("other budi", "look\n") == teras
+    wait(3s)
+    expect receive("budi").starts_with("end dawn\n")
+    expect send("budi", "start\n") == "night 3\n{teras}"
+  })
+}
+
+test "a join is refused for a night under way, then for its name, and the party isn't told"
+    with scenarios {
+  scenarios.run(main, settings: ["--listen", "127.0.0.1:8090", "--seed", "4"], () => {
+    (has_started, wanted, code) = each(
+      (false, "p0", "name_taken"),
+      (true, "p0", "night_under_way"),
+      (true, "p8", "night_under_way"),
+    )
+    party = ["p0", "p1", "p2", "p3", "p4", "p5", "p6", "p7"]
+    for name in party { _ = send(name, "join rumah {name}\n") }
+    if has_started { _ = send("p0", "start\n") }
+    for name in party { _ = receive(name) }
+
+    reply = write_bytes("ninth", "join rumah {wanted}\n", 1s)
+    expect reply.bytes().starts_with("error {code} ") and reply.is_closed()
+    for name in party { expect receive(name) == "" }
+  })
+}
+
+test "words are split at any run of blanks, a spoken gap is a word, and commands are lower-case"
+    with scenarios {
+  with_built_in_night(() => {
+    expect send("budi", "go front-door\ngo carved-arch\ngo dark-arch\n").ends_with("with ayu\n")
+    _ = receive("ayu")
+    expect send("ayu", "whisper\taku-di-sini   ...\t\t... \t cepat \n")
+      == "said whisper aku-di-sini ... ... cepat\n"
+    expect receive("budi") == "hear ayu here aku-di-sini ... ... cepat\n"
+    expect send("ayu", "SAY halo\n") == "error bad_command that isn't a command\n"
+  })
+}
+
+test "a player who has been taken can't act, but still gets the map, the party and the replay"
+    with scenarios {
+  with_built_in_night(() => {
+    _ = send("ayu", "go dark-arch\ngo bead-curtain\n")
+    wait(5500ms)
+    expect receive("ayu") == "taken\n"
+    map = send("ayu", "map\n")
+    expect map.lines().size == 15 and map.lines().all(line => line.starts_with("map "))
+    for line in ["go bead-curtain\n", "close iron-door\n"] {
+      expect send("ayu", line).starts_with("error taken ")
+    }
+
+    expect send("ayu", "start\n").starts_with("error night_under_way ")
+
+    _ = send("budi", "quit\n")
+    ending = receive("ayu")
+    expect ending.starts_with("party ayu\nend nobody_left\nreplay ")
+    expect ending.contains("replay 5.5 taken ayu dapur\n")
+    expect ending.ends_with(" left budi\nreplay done\n")
+  })
+}
+
+test "a night's length is announced in whole seconds, but dawn keeps the fraction" with scenarios {
+  settings = ["--listen", "127.0.0.1:8090", "--seed", "4", "--night", "1500ms"]
+  scenarios.run(main, settings: settings, () => {
+    for name in ["ayu", "budi"] { _ = send(name, "join rumah {name}\n") }
+    nightfall = Clock.monotonic()
+    expect send("budi", "start\n").starts_with("night 1\n")
+    wait_until(nightfall + 1490ms)
+    expect write_bytes("budi", "", 1ms).bytes().is_empty()
+    expect write_bytes("budi", "", 20ms).bytes().starts_with("end dawn\n")
+  })
+}
