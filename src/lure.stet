@@ -1,6 +1,6 @@
 // Which stolen phrase the creature should call out, and how loudly.
 import ./command
-import ./memory { Phrase }
+import ./phrasebook { Phrase }
 import ./names { Name }
 import ./plan { DoorwayId, Plan, RoomId, closes_door }
 import ./sound { Volume }

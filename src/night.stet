@@ -9,7 +9,7 @@ import ./creature { Creature }
 import ./earshot
 import ./event { Ending, Entry, Event, Hearing, Letter, Notice, Seals, Utterance, View }
 import ./lure { Lure, Target }
-import ./memory { Memory }
+import ./phrasebook { Phrasebook }
 import ./mirror { SealCount }
 import ./names { Name }
 import ./plan { Door, DoorwayId, Plan, RoomId }
@@ -49,7 +49,7 @@ pub type Night {
   mirror_route: List<RoomId> = [],
   players: List<Player>,  // those who are still in the house
   creature: Creature,
-  memory: Memory = Memory(),
+  phrasebook: Phrasebook = Phrasebook(),
   charm: Charm? = none,  // the one that's alive
   rng: Rng,
   charm_rng: Rng,  // apart from rng, so that charms don't change which words are lost
@@ -58,7 +58,7 @@ pub type Night {
   pub readonly entries: List<Entry> = [],  // what has happened since the last `take_entries`
 }
   // The creature repeats only words that it heard.
-  claim every entry in @entries { is_honest(@memory.overheard, entry.event) }
+  claim every entry in @entries { is_honest(@phrasebook.overheard, entry.event) }
 
   // Every voice that a player hears is on record as a friend's or a fake, and stays on record.
   claim every entry in @entries {
@@ -78,18 +78,18 @@ spec fn speeches_in(entries: [Entry]) -> Int { entries.count(entry => entry.even
 
 spec fn is_honest(overheard: [Hearing], event: Event) -> Bool {
   if event is :faked(fake) {
-    memory.was_overheard(overheard, fake.voice, fake.speech.words.map(word => word.text))
+    phrasebook.was_overheard(overheard, fake.voice, fake.speech.words.map(word => word.text))
   }
 }
 
 // The creature has heard just what a player in its room would of this utterance, and nothing else.
 spec fn Night.has_overheard(self, before: Night, utterance: Utterance) -> Bool {
   if earshot.is_in_earshot(before.plan, utterance, before.creature.room) {
-    @memory.overheard.last() is some(heard)
-      and @memory.overheard == before.memory.overheard + [heard]
+    @phrasebook.overheard.last() is some(heard)
+      and @phrasebook.overheard == before.phrasebook.overheard + [heard]
       and earshot.is_true_to(before.plan, utterance, before.creature.room, heard)
   } else {
-    @memory.overheard == before.memory.overheard
+    @phrasebook.overheard == before.phrasebook.overheard
   }
 }
 
@@ -110,7 +110,7 @@ pub fn Night.new(
   seals: SealCount,
   seed: Int,
 ) -> Night {
-  claim result.memory.overheard.is_empty() and result.creature.lured.is_empty()
+  claim result.phrasebook.overheard.is_empty() and result.creature.lured.is_empty()
   claim fakes_in(result.entries) == 0 and speeches_in(result.entries) == 0
   claim result.mirror_route.size == seals
   claim result.is_charm_settled() and result.charms_unaccounted() == 0
@@ -170,14 +170,14 @@ pub fn Night.ending(self) -> Ending? {
   :escaped(@players.map(player => player.name))
 }
 
-pub fn Night.held_bytes(self) -> Int { @plan.held_bytes() + @memory.held_bytes() }
+pub fn Night.held_bytes(self) -> Int { @plan.held_bytes() + @phrasebook.held_bytes() }
 
 // When something will next happen by itself.
 pub fn Night.next_due(self) -> Duration { min(@length, @creature.next_turn) }
 
 pub fn Night.advance(edit self, now: Duration) {
   claim @now == now
-  claim @memory.overheard == old @memory.overheard
+  claim @phrasebook.overheard == old @phrasebook.overheard
 
   // Once dawn has come, the creature takes nobody.
   claim if now >= @length { @players.size == old @players.size }
@@ -214,7 +214,7 @@ pub fn Night.act(edit self, name: Name, action: Action, now: Duration) fails Ref
   claim if succeeds and action.voiced() is not none {
     @entries.get(old @entries.size)?.event is some(:spoke(said)) and @has_overheard(old self, said)
   } else {
-    @memory.overheard == old @memory.overheard
+    @phrasebook.overheard == old @phrasebook.overheard
   }
 
   // Once dawn has come, the creature takes nobody.
@@ -274,7 +274,7 @@ pub fn Night.act(edit self, name: Name, action: Action, now: Duration) fails Ref
 pub fn Night.leave(edit self, name: Name, now: Duration) {
   claim @now == now
   claim @creature.lured == old @creature.lured
-  claim @memory.overheard == old @memory.overheard
+  claim @phrasebook.overheard == old @phrasebook.overheard
   claim fakes_in(@entries) == fakes_in(old @entries)
     and speeches_in(@entries) == speeches_in(old @entries)
   claim @mirror_route == old @mirror_route and @keeps_charm_rules(old self)
@@ -282,7 +282,7 @@ pub fn Night.leave(edit self, name: Name, now: Duration) {
   @now = now
   if @players.first_where(player => player.name == name) is some(leaver) { @part_in(leaver.room) }
   @players.retain(player => player.name != name)
-  @memory.forget_voice(name)  // The party knows who has left, so that voice would fool nobody.
+  @phrasebook.forget_voice(name)  // The party knows who has left, so that voice would fool nobody.
   @record(:left(name))
   @settle_charm()
 }
@@ -348,7 +348,7 @@ fn Night.speak(edit self, utterance: Utterance) {
   @record(:spoke(utterance))
   overheard = earshot.hear(@plan, utterance, @creature.room) else return
   @creature.follow(utterance.room, utterance.speech.volume)
-  words = @memory.steal(overheard, utterance.room, @now)
+  words = @phrasebook.steal(overheard, utterance.room, @now)
   if not words.is_empty() { @record(:stole(utterance.voice, words)) }
 }
 
@@ -454,7 +454,7 @@ spec fn gets_word(entries: [Entry], name: Name, word: Text) -> Bool {
 // It calls only from an empty room, where nobody can see who is speaking.
 fn Night.choose_lure(self) -> Lure? {
   if not @creature.may_call or not @players_in(@creature.room).is_empty() { return none }
-  lure.choose(@plan, @creature.room, @memory.phrases, @targets(), @now)
+  lure.choose(@plan, @creature.room, @phrasebook.phrases, @targets(), @now)
 }
 
 fn Night.targets(self) -> List<Target> {
@@ -473,7 +473,7 @@ fn Night.call(edit self, chosen: Lure) {
     }
   }
 
-  phrase = @memory.spend(chosen.phrase)
+  phrase = @phrasebook.spend(chosen.phrase)
   speech = Speech(phrase.words, chosen.volume, edit @rng)
   @record(:faked(Utterance { voice: phrase.voice, room: @creature.room, speech }))
   @creature.lie_in_wait(@now, @entries[@entries.size - 1].letters.map(letter => letter.to))
@@ -550,7 +550,7 @@ fn Night.is_in(self, name: Name, room: RoomId) -> Bool {
 
 // Tells the players who are in the house, going by the rooms that they're in now.
 fn Night.record(edit self, take event: Event) {
-  proved require is_honest(@memory.overheard, event)
+  proved require is_honest(@phrasebook.overheard, event)
 
   // Words go only to players who are in the house, and only as they sound in that player's room.
   claim @entries.size == old @entries.size + 1

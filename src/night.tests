@@ -227,7 +227,7 @@ test "the creature calls in a friend's voice, with just the words that reached i
   [fake] = night.fakes() else panic("it should have called once")
   expect reached.size == 4 and fake.speech.text() == reached.join(" ")
   expect night.told("budi") is [:hear(heard)] and heard.voice == "ayu" and heard.via == :through(3)
-  expect night.memory.phrases.is_empty()
+  expect night.phrasebook.phrases.is_empty()
 }
 
 // The proof that a call passes for speech takes for granted that the friend could have said it.
@@ -294,7 +294,7 @@ test "a player who follows the call alone is taken at once" {
 
 test "so is one who heard nothing of it but a gap" {
   var night = night_with([("ayu", 0), ("budi", 2), ("citra", 6)], lair: 3)
-  _ = night.memory.steal(Hearing { voice: "ayu", via: :here, words: ["sini"] }, 0, 0s)
+  _ = night.phrasebook.steal(Hearing { voice: "ayu", via: :here, words: ["sini"] }, 0, 0s)
   night.advance(8s)
   expect night.last_heard("citra") is some((_, []))
   for doorway in ["d5", "d4", "d3"] { night.does("citra", :go(doorway)) }
@@ -307,7 +307,7 @@ test "one who heard only an earlier call has time to flee" {
   expect night.last_heard("budi") is not none
 
   // Its next call is in budi's own voice.
-  _ = night.memory.steal(Hearing { voice: "budi", via: :here, words: ["sini"] }, 4, 8s)
+  _ = night.phrasebook.steal(Hearing { voice: "budi", via: :here, words: ["sini"] }, 4, 8s)
   night.advance(20s)
   night.advance(27s)
   expect night.fakes().size == 2 and night.creature.room == 2
@@ -349,7 +349,7 @@ fn night_ready_to_call(seed: Int) -> Night {
   for phrase in 0..rng.between(1, 5) {
     voice = night.players[rng.below(night.players.size)].name
     words = List<Text?>.filled_by(rng.between(1, 12), i => "w{phrase}-{i}")
-    _ = night.memory.steal(Hearing { voice, via: :here, words }, rng.below(plan.rooms.size), 0s)
+    _ = night.phrasebook.steal(Hearing { voice, via: :here, words }, rng.below(plan.rooms.size), 0s)
   }
 
   night

@@ -20,7 +20,7 @@ spec fn Night.brings(self, fake: Utterance, name: Name, word: Text) -> Bool {
 // What `call` would say, since a claim can't make a call that edits the night.
 fn Night.fake_of(self, chosen: Lure) -> Utterance {
   var rng = copy @rng
-  phrase = @memory.phrases[chosen.phrase]
+  phrase = @phrasebook.phrases[chosen.phrase]
   speech = Speech(phrase.words, chosen.volume, edit rng)
   Utterance { voice: phrase.voice, room: @creature.room, speech }
 }
@@ -34,7 +34,7 @@ proof fn shut_turn_brings_no_more(open: Night, shut: Night, doorway: DoorwayId) 
     }
   }
 
-  (room, phrases, targets) = (open.creature.room, open.memory.phrases, open.targets())
+  (room, phrases, targets) = (open.creature.room, open.phrasebook.phrases, open.targets())
   lure.closing_a_door_changes_no_call(
     open.plan, shut.plan, doorway, room, phrases, targets, open.now,
   )

@@ -86,7 +86,7 @@ pub fn a_chant_is_a_shout(
   proof_only(
     shouted.entries.is_prefix_of(chanted.entries)
       and identical(chanted.creature, shouted.creature)
-      and identical(chanted.memory, shouted.memory)
+      and identical(chanted.phrasebook, shouted.phrasebook)
       and identical(chanted.rng, shouted.rng)
   )
 }

@@ -9,7 +9,7 @@ const max_phrases = 16
 // and still full of gaps would give the creature away.
 pub data Phrase { voice: Name, words: List<Text>, spoken_in: RoomId, stolen_at: Duration }
 
-pub type Memory {
+pub type Phrasebook {
   // These are Frozen, or each change to the house would need room for a copy of all their words.
   pub readonly phrases: List<Frozen<Phrase>> = [],
   pub readonly overheard: ProofOnly<List<Hearing>> = proof_only([]),  // all that it has ever heard
@@ -23,13 +23,18 @@ pub spec fn was_overheard(overheard: [Hearing], voice: Name, words: [Text]) -> B
   }
 }
 
-pub fn Memory.new() -> Memory { Memory {} }
+pub fn Phrasebook.new() -> Phrasebook { Phrasebook {} }
 
 // The memory that its phrases take, going by 40 bytes to keep each word apart, and a line of text.
-pub fn Memory.held_bytes(self) -> Int { @phrases.sum(phrase => 40 * phrase.words.size + 512) }
+pub fn Phrasebook.held_bytes(self) -> Int { @phrases.sum(phrase => 40 * phrase.words.size + 512) }
 
 // Returns the words that it kept. If it's full, it forgets the oldest phrase.
-pub fn Memory.steal(edit self, hearing: Hearing, spoken_in: RoomId, now: Duration) -> List<Text> {
+pub fn Phrasebook.steal(
+  edit self,
+  hearing: Hearing,
+  spoken_in: RoomId,
+  now: Duration,
+) -> List<Text> {
   claim @overheard == old @overheard + [hearing]
 
   @overheard = proof_only(@overheard + [hearing])
@@ -41,20 +46,20 @@ pub fn Memory.steal(edit self, hearing: Hearing, spoken_in: RoomId, now: Duratio
 }
 
 // A phrase is used once, so a party that keeps quiet leaves the creature nothing to say.
-pub fn Memory.spend(edit self, at: Size) -> Phrase { @phrases.remove(at).value }
+pub fn Phrasebook.spend(edit self, at: Size) -> Phrase { @phrases.remove(at).value }
 
-pub fn Memory.forget_voice(edit self, voice: Name) {
+pub fn Phrasebook.forget_voice(edit self, voice: Name) {
   @phrases.retain(phrase => phrase.voice != voice)
 }
 
 test "it keeps the words that it heard, for the latest phrases only" {
-  var memory = Memory()
-  expect memory.steal(Hearing { voice: "ayu", via: :here, words: [none] }, 0, 0s).is_empty()
-  expect memory.phrases.is_empty()
+  var phrasebook = Phrasebook()
+  expect phrasebook.steal(Hearing { voice: "ayu", via: :here, words: [none] }, 0, 0s).is_empty()
+  expect phrasebook.phrases.is_empty()
 
   for i in 0..20 {
-    _ = memory.steal(Hearing { voice: "ayu", via: :here, words: ["di", none, "r{i}"] }, 0, 0s)
+    _ = phrasebook.steal(Hearing { voice: "ayu", via: :here, words: ["di", none, "r{i}"] }, 0, 0s)
   }
 
-  expect memory.phrases.size == 16 and memory.phrases[0].words == ["di", "r4"]
+  expect phrasebook.phrases.size == 16 and phrasebook.phrases[0].words == ["di", "r4"]
 }
