@@ -1,14 +1,12 @@
 // Closes the connections that are furthest behind, when what they have yet to read would leave the
 // others short of memory.
 import net
-import runtime
 import shared_state
 import tasks
 import server/listener
+import ./memory_policy
 import ./state { Seat, Shared }
 
-// Others begin to pay at 70% of memory, so slow readers have to pay before that.
-const roomy_percent = 65
 const check_interval = 100ms
 
 // Even a good link needs a moment for a replay, so a shorter wait isn't falling behind.
@@ -53,18 +51,10 @@ fn make_room() {
     waited: now - write.began,
   }))
 
+  shortfall = memory_policy.shortfall(shared_state.read(Shared, state => state.usage()))
+
   // This fails the connection's write, so it ends and frees its seat as any other does.
-  for lag in furthest_behind(lags, shortfall()) { Net.shutdown(writes[lag.seat].socket) }
-}
-
-// How many bytes have to be freed. Ending a night takes up to three times its replay's size.
-fn shortfall() -> Int {
-  limit = runtime.read(:memory_limit) else return 0
-
-  // A simulated shortage reports only the long-lived part.
-  in_use = runtime.read(:memory) else runtime.read(:memory_long_lived) else return 0
-  largest_replay = shared_state.read(Shared, state => state.largest_replay_bytes())
-  in_use + 3 * largest_replay - limit / 100 * roomy_percent
+  for lag in furthest_behind(lags, shortfall) { Net.shutdown(writes[lag.seat].socket) }
 }
 
 // A replay that several players share is freed only with the last of them, so this may choose too

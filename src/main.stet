@@ -10,6 +10,7 @@ import server/config
 import server/listener
 import ./backlog { Writes }
 import ./house { House, Settings }
+import ./memory_policy
 import ./mirror { SealCount }
 import ./plan { Plan }
 import ./replay { Replay }
@@ -38,7 +39,7 @@ data Options is cli.Cli {
 fn main() {
   Options { listen: address, plan: plan_file, night, seals, seed } = cli.read<Options>("voices")
   settings = Settings { plan: load_plan(plan_file), night_length: night, seals, seed }
-  with Shared = state.new(settings, state.budget()), Writes = backlog.new() {
+  with Shared = state.new(settings, memory_policy.budget()), Writes = backlog.new() {
     has_listened = listener.serve(
       address.host,
       address.port,

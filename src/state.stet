@@ -1,11 +1,11 @@
 // The houses that all connections share. A change runs on a draft, so if it fails or panics, the
 // state stays as it was and the other connections carry on.
-import runtime
 import shared_state { SharedState, Table, Tx, Visitor }
 import tasks
 import ./command { Play }
 import ./event { Ending }
 import ./house { House, Settings }
+import ./memory_policy { Budget, Timing, Usage }
 import ./names { Name }
 import ./outbox { Outbox }
 import ./refusal { Refusal }
@@ -23,7 +23,7 @@ pub type State {
   // A closed house stays until its members have gone, but has no name.
   open: Table<Name, HouseId> = Table(),
   next_id: HouseId = 0,
-  abandoned: List<HouseId> = [],  // houses whose night the timer has yet to end
+  given_up: List<HouseId> = [],  // houses whose night the timer has yet to end
 
   // A row for each player. When memory is nearly gone, only a change that removes a row is allowed,
   // and leaving has to be one.
@@ -32,9 +32,6 @@ pub type State {
   claim every id: HouseId {
     if @houses.has(id) { id < @next_id }
   }
-
-// The most bytes that all the running nights may hold together, in their replays and in all.
-pub data Budget { replays: Size, nights: Size }
 
 // A name can be used again once its house has closed, but an id never is.
 pub type HouseId = Size
@@ -46,13 +43,6 @@ fn State.visit_tables(edit self, edit visitor: Visitor) {
   @houses.visit_with_rows(edit visitor, House.visit_tables)
   @open.visit(edit visitor)
   @seats.visit(edit visitor)
-}
-
-// Commands are refused at 70% of memory. Nights can take up to half as much again as they're
-// counted as holding, since the gaps that they leave can't always be used.
-pub fn budget() -> Budget {
-  limit = runtime.read(:memory_limit) else Size.largest()
-  Budget { replays: limit / 6, nights: limit / 5 * 2 }
 }
 
 pub fn new(take settings: Settings, budget: Budget) -> SharedState<State> {
@@ -128,6 +118,8 @@ pub fn State.play(edit self, edit tx: Tx, seat: Seat, play: Play, now: Monotonic
 
 pub fn State.is_closed(self, id: HouseId) -> Bool { @houses.at(id).is_closed }
 
+pub fn State.has_night(self, id: HouseId) -> Bool { @houses.at(id).has_night() }
+
 fn due_time(house: House) -> MonotonicTime? { house.next_due() else house.closing_time() }
 
 pub fn State.next_due(self) -> MonotonicTime? {
@@ -159,7 +151,7 @@ pub fn State.advance(edit self, edit tx: Tx, id: HouseId, now: MonotonicTime) {
 pub fn State.end_night(edit self, edit tx: Tx, id: HouseId, ending: Ending, now: MonotonicTime) {
   claim @differs_only_in(old self, id)
 
-  @abandoned.retain(other => other != id)
+  @given_up.retain(other => other != id)
   edit house = @houses.get_to_edit(id) else return
   house.end_night(ending, now)
   tx.wake_all(output_added(id))
@@ -177,44 +169,42 @@ pub fn State.shut_down(edit self, edit tx: Tx, id: HouseId, now: MonotonicTime) 
   tx.wake_all(output_added(id))
 }
 
-// The timer ends it, since a connection that built a replay with so little memory could be dropped.
-pub fn State.abandon_night(edit self, edit tx: Tx, id: HouseId) fails Refusal {
-  if not @houses.at(id).has_night() { fail Refusal.no_night }
-  @abandoned.push_unique(id)
-  tx.wake_all(timer_needed)
+pub fn State.give_up_night(
+  edit self,
+  edit tx: Tx,
+  id: HouseId,
+  timing: Timing,
+  now: MonotonicTime,
+) {
+  match timing {
+    :at_once => @end_night(edit tx, id, :relay_fault, now)
+    :by_timer => {
+      @given_up.push_unique(id)
+      tx.wake_all(timer_needed)
+    }
+  }
 }
 
-// If the replays or the nights are over budget, the largest has to go. Otherwise a few loud houses
-// could use up the memory that all of them need.
+// The next night that the timer has to end for want of memory.
 pub fn State.night_to_cut_short(self) -> (HouseId, Ending)? {
-  if @abandoned.first() is some(id) { return (id, :relay_fault) }
-  if @replay_bytes() > @budget.replays {
-    return (try @houses.keys().max_by(id => @houses.at(id).replay_bytes()), :replay_full)
+  if @given_up.first() is some(id) { return (id, :relay_fault) }
+  largest = match try @budget.excess(@usage()) {
+    :in_replays => @houses.keys().max_by(id => @houses.at(id).replay_bytes())
+    :in_nights => @houses.keys().max_by(id => @houses.at(id).night_bytes())
   }
 
-  if @room_needed() <= @budget.nights { return none }
-  (try @houses.keys().max_by(id => @houses.at(id).night_bytes()), :replay_full)
+  (try largest, :replay_full)
 }
 
-pub fn State.replay_bytes(self) -> Int {
-  var total = 0
-  @houses.each((_, house) => { total += house.replay_bytes() })
-  total
-}
-
-// What the nights hold, and the two more copies of a replay that it takes to end any one of them.
-fn State.room_needed(self) -> Int {
-  var total = 0, largest_replay = 0
+pub fn State.usage(self) -> Usage {
+  var usage = Usage {}
   @houses.each((_, house) => {
-    total += house.night_bytes()
-    largest_replay = max(largest_replay, house.replay_bytes())
+    usage.replays += house.replay_bytes()
+    usage.nights += house.night_bytes()
+    usage.largest_replay = max(usage.largest_replay, house.replay_bytes())
   })
 
-  total + 2 * largest_replay
-}
-
-pub fn State.largest_replay_bytes(self) -> Size {
-  @houses.keys().map(id => @houses.at(id).replay_bytes()).max() else 0
+  usage
 }
 
 pub fn State.output_bytes(self, seat: Seat) -> Size {

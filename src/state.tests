@@ -2,7 +2,8 @@ import ./plan
 
 test "a full relay refuses a new house, but not a new player, until a house closes" {
   settings = Settings { plan: plan.built_in(), night_length: 10m, seals: 0, seed: none }
-  var state = State { settings: Frozen.of(settings), budget: budget() }, tx = Tx.for_test()
+  var state = State { settings: Frozen.of(settings), budget: memory_policy.budget() }
+  var tx = Tx.for_test()
   for i in 0..max_houses { _ = state.join(edit tx, "h{i}", "ayu", Clock.monotonic()) }
   expect state.join(edit tx, "new", "ayu", Clock.monotonic()) fails :server_full
   _ = state.join(edit tx, "h0", "budi", Clock.monotonic())
@@ -14,7 +15,8 @@ test "a full relay refuses a new house, but not a new player, until a house clos
 
 test "an idle house makes way for a new one, while its members are still being sent their lines" {
   settings = Settings { plan: plan.built_in(), night_length: 10m, seals: 0, seed: none }
-  var state = State { settings: Frozen.of(settings), budget: budget() }, tx = Tx.for_test()
+  var state = State { settings: Frozen.of(settings), budget: memory_policy.budget() }
+  var tx = Tx.for_test()
   began = Clock.monotonic()
   old_seats = ["ayu", "budi"].map(player => state.join(edit tx, "rumah", player, began))
   for i in 1..max_houses { _ = state.join(edit tx, "h{i}", "ayu", began + 1m) }
@@ -65,6 +67,6 @@ test "when the nights need room, the one that holds the most ends, though its re
     state.play(edit tx, seats[1], :act(:speak(:shout, many)), now)
   }
 
-  expect state.houses.at(seats[1].house).replay_bytes() < state.largest_replay_bytes()
+  expect state.houses.at(seats[1].house).replay_bytes() < state.usage().largest_replay
   expect state.night_to_cut_short() == some((seats[1].house, Ending.replay_full))
 }

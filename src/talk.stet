@@ -1,13 +1,12 @@
 // Handles one connection: it reads the client's commands, and sends what's in its outbox.
 import net
 import rate_limit { Bucket, BucketLimit }
-import serving
 import shared_state
 import tasks
-import server/config
 import server/listener
 import ./backlog
 import ./command { Play, max_line_size }
+import ./memory_policy
 import ./outbox { Outbox }
 import ./plan { Plan }
 import ./refusal { Refusal }
@@ -21,10 +20,6 @@ const bytes_per_token = 64
 // Up to this size, a player's line that's too long is only refused. Past it, they're disconnected.
 const max_refused_size = 4_096
 
-// Past this share of the process's memory, shared_state refuses a change that adds a row.
-const state_memory_percent = 75
-const spare_pages = 256  // 1 MiB, so that a step doesn't take memory past that itself
-
 pub const options: listener.Options = listener.Options {
   shutdown_timeout: 8s,
   files_per_connection: 0,
@@ -35,13 +30,11 @@ pub const options: listener.Options = listener.Options {
 // However a connection ends, even in a panic, its Joined is dropped, and that frees the seat.
 unique type Joined { seat: Seat } cleanup leave(seat)
 
-// Leaving adds to the night's replay, and would panic if there were no room for that. The seat has
-// to be freed all the same, so then the night is given up first.
 fn leave(seat: Seat) {
-  is_out_of_memory = serving.lasts_past(state_memory_percent, 0)
+  verdict = memory_policy.verdict(:leaving)
   shared_state.change(Shared, (state, tx) => {
-    if is_out_of_memory {
-      state.end_night(edit tx, seat.house, :relay_fault, Clock.monotonic())
+    if verdict is :give_up_night(timing) {
+      state.give_up_night(edit tx, seat.house, timing, Clock.monotonic())
     }
 
     state.leave(edit tx, seat, Clock.monotonic())
@@ -88,7 +81,7 @@ pub fn handle_connection(edit connection: listener.Connection) {
 fn join(line: [u8]) -> Joined fails Refusal {
   :join(house, player) = command.parse(line) else fail Refusal.not_joined
   if listener.is_stopping() { fail Refusal.shutting_down }
-  if not config.has_memory_for_growth() { fail Refusal.server_full }
+  if memory_policy.verdict(:adding) is :refuse { fail Refusal.server_full }
   seat = shared_state.change(
     Shared,
     (state, tx) => state.join(edit tx, house, player, Clock.monotonic()),
@@ -198,22 +191,21 @@ fn wait_for_output(seat: Seat, timeout: Duration) {
   _ = state.output_added(seat.house).wait_until(timeout, () => has_output(seat))
 }
 
-// All but a look and a recall add to the house's replay.
 pub fn send_to_house(seat: Seat, play: Play) fails Refusal {
   // A player is never kept from fleeing, looking or recalling for want of memory.
   claim if play is :act(:go(_) | :open(_)) { never fails :server_full }
   claim if play is :look | :recall(_) { never fails :server_full }
 
-  if play is not :look | :recall(_) and not config.has_memory_for_growth() {
-    if play is not :act(:go(_) | :open(_)) { fail Refusal.server_full }
-
-    // The creature is still hunting, so if there's no room for this step, the night can't go on.
-    if serving.lasts_past(state_memory_percent, spare_pages) {
-      return shared_state.change(Shared, (state, tx) => state.abandon_night(edit tx, seat.house))
+  match memory_policy.verdict(memory_policy.demand_of(play)) {
+    :go_ahead => {
+      shared_state.change(Shared, (state, tx) => state.play(edit tx, seat, play, Clock.monotonic()))
     }
+    :refuse => fail Refusal.server_full
+    :give_up_night(timing) => shared_state.change(Shared, (state, tx) => {
+      if not state.has_night(seat.house) { fail Refusal.no_night }
+      state.give_up_night(edit tx, seat.house, timing, Clock.monotonic())
+    })
   }
-
-  shared_state.change(Shared, (state, tx) => state.play(edit tx, seat, play, Clock.monotonic()))
 }
 
 // The listener calls this whenever a connection ends, unless handle_connection returned normally.

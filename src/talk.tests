@@ -11,7 +11,7 @@ fn small_relay() -> shared_state.SharedState<State> {
   plan = plans.parse("doorway x a b archway\ndoorway y b c archway")
   state.new(
     Settings { plan, night_length: 10m, seals: 0, seed: 1 },
-    state.Budget { replays: budget, nights: 1 << 20 },
+    memory_policy.Budget { replays: budget, nights: 1 << 20 },
   )
 }
 
@@ -37,11 +37,11 @@ fn shout_in_several_houses(seed: Int) {
   for step in 0..100 {
     at = if step % 10 == 0 { 0 } else { rng.between(1, seats.size - 1) }
     word = "a".repeat(if at == 0 { 1 } else { rng.between(1, 506) })
-    before = shared_state.read(Shared, state => state.replay_bytes())
+    before = shared_state.read(Shared, state => state.usage().replays)
     send_to_house(seats[at], :act(:speak(:shout, [word])))
     shouts[at] += 1
     _ = tasks.sleep(1ms)
-    expect shared_state.read(Shared, state => state.replay_bytes()) <= budget
+    expect shared_state.read(Shared, state => state.usage().replays) <= budget
 
     for i, seat in seats {
       received = receive(seat)

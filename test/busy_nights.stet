@@ -11,6 +11,7 @@ import tasks
 import unix
 import /src/command
 import /src/house { Settings }
+import /src/memory_policy
 import /src/names { Name }
 import /src/plan
 import /src/state { Seat, Shared }
@@ -165,7 +166,7 @@ fn main() {
     _serving = serving.begin()  // as the listener does, so that memory is limited in the same way
     floor = plan.parse(plan_text(load.doorways))
     settings = Settings { plan: floor, night_length: 10m, seals: 3, seed: 1 }
-    with Shared = state.new(settings, state.budget()) {
+    with Shared = state.new(settings, memory_policy.budget()) {
       return tasks.cancel_when(() => play_all_night(load), timer.run)
     }
   }
