@@ -13,10 +13,9 @@ pub type Command = join(house: Name, player: Name) | map | quit | play(Play)
 pub type Play = start | look | recall(voice: Name) | act(Action)
 
 pub fn parse(line: [u8]) -> Command fails Refusal {
-  // No part of a line that's too long is taken for a command.
-  claim (fails :line_too_long) == (line.size > 512)
+  // A line's size is judged as it's read.
+  claim never fails :line_too_long
 
-  if line.size > max_line_size { fail Refusal.line_too_long }
   text = line.utf8() else fail Refusal.bad_command
   fields = unicode.words(text)
   match fields {

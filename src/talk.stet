@@ -1,24 +1,17 @@
 // Handles one connection: it reads the client's commands, and sends what's in its outbox.
 import net
-import rate_limit { Bucket, BucketLimit }
+import rate_limit { Bucket }
 import shared_state
 import tasks
 import server/listener
 import ./backlog
-import ./command { Play, max_line_size }
+import ./command { Command, Play, max_line_size }
+import ./incoming { Line, pace }
 import ./memory_policy
 import ./outbox { Outbox }
 import ./plan { Plan }
 import ./refusal { Refusal }
 import ./state { Seat, Shared, State }
-
-// A client that sends lines faster than this is slowed down, and none of them is lost. A long line
-// counts as several, since the work of relaying it grows with its words.
-const pace = BucketLimit { n: 4, per: 1s, burst: 20 }
-const bytes_per_token = 64
-
-// Up to this size, a player's line that's too long is only refused. Past it, they're disconnected.
-const max_refused_size = 4_096
 
 pub const options: listener.Options = listener.Options {
   shutdown_timeout: 8s,
@@ -51,6 +44,9 @@ pub fn handle_connection(edit connection: listener.Connection) {
   claim before State.play(_, _, _, play, _) {
     last command.parse returned :play(asked) and asked == play
   }
+
+  // No line that's too long is taken for a command.
+  claim before command.parse(bytes) { bytes.size <= 512 }
 
   // It plays in that seat, and is sent no other seat's outbox.
   claim before State.play(_, _, seat, _, _) { last State.join returned joined and joined == seat }
@@ -105,51 +101,83 @@ fn serve_player(edit connection: listener.Connection, seat: Seat) {
   claim after listener.Connection.read_line_or failed :too_long { State.take_output called }
 
   var allowance = Bucket.full(pace, Clock.monotonic())
-  loop {
-    if not catch_up(edit connection, seat) { return }
-
-    // It isn't marked idle, or a shutdown could end it before it has sent the replay.
-    received = connection.read_line_or(
-      max_refused_size,
-      state.output_added(seat.house),
-      () => has_output(seat),
-    ) catch :too_long {
-      if catch_up(edit connection, seat) {
-        reply(edit connection, seat, Refusal.line_too_long.line())
-      }
-
+  while catch_up(edit connection, seat) {
+    line = next_line(edit connection, seat) else continue
+    if not keep_pace(edit connection, seat, edit allowance, line.tokens()) { return }
+    response = respond(seat, line)
+    if response.reply is some(text) and not reply_after_outbox(edit connection, seat, text) {
       return
     }
 
-    line = received else continue
-
-    is_too_long = line.size > max_line_size
-    tokens = if is_too_long { 1 } else { 1 + line.size / bytes_per_token }
-    for _ in 0..tokens {
-      while allowance.try_take(pace, Clock.monotonic()) is :wait(delay) {
-        wait_for_output(seat, delay)
-        if not catch_up(edit connection, seat) { return }
-      }
-    }
-
-    if line.trim().is_empty() and not is_too_long { continue }
-    answer = {
-      match command.parse(line) {
-        :join(_, _) => fail Refusal.already_joined
-        :map => shared_state.read(Shared, state => state.settings.plan.map_lines())
-        :play(play) => {
-          send_to_house(seat, play)
-          continue
-        }
-        :quit => return
-      }
-    } catch Refusal(refusal) {
-      refusal.line()
-    }
-
-    if not catch_up(edit connection, seat) { return }
-    reply(edit connection, seat, answer)
+    if response.is_last { return }
   }
+}
+
+// Returns none if there's something to send before a whole line has arrived.
+fn next_line(edit connection: listener.Connection, seat: Seat) -> Line? {
+  // It isn't marked idle, or a shutdown could end it before it has sent the replay.
+  received = connection.read_line_or(
+    incoming.max_refused_size,
+    state.output_added(seat.house),
+    () => has_output(seat),
+  ) catch :too_long {
+    return :far_too_long
+  }
+
+  Line(try received)
+}
+
+// Waits until the player's pace allows these tokens. Only their own lines are held up, so it sends
+// their outbox meanwhile. Like catch_up, it returns false if the connection has to end.
+fn keep_pace(
+  edit connection: listener.Connection,
+  seat: Seat,
+  edit allowance: Bucket,
+  tokens: Size,
+) -> Bool {
+  for _ in 0..tokens {
+    while allowance.try_take(pace, Clock.monotonic()) is :wait(delay) {
+      if tasks.is_canceled() { fail listener.EndReason.draining }
+      _ = state.output_added(seat.house).wait_until(delay, () => has_output(seat))
+      if not catch_up(edit connection, seat) { return false }
+    }
+  }
+
+  true
+}
+
+// What's left to do once a line has been acted on. Only a refusal and the map need a reply, since
+// the house answers all else through the outbox.
+data Response { reply: Text? = none, is_last: Bool = false }
+
+fn respond(seat: Seat, line: Line) -> Response {
+  match line {
+    :fits(bytes) if bytes.trim().is_empty() => Response {}
+    :fits(bytes) => obey(seat, command.parse(bytes)) catch refusal {
+      Response { reply: refusal.line() }
+    }
+    :too_long => Response { reply: Refusal.line_too_long.line() }
+    :far_too_long => Response { reply: Refusal.line_too_long.line(), is_last: true }
+  }
+}
+
+fn obey(seat: Seat, asked: Command) -> Response fails Refusal {
+  match asked {
+    :join(_, _) => fail Refusal.already_joined
+    :map => Response { reply: shared_state.read(Shared, state => state.settings.plan.map_lines()) }
+    :quit => Response { is_last: true }
+    :play(play) => {
+      send_to_house(seat, play)
+      Response {}
+    }
+  }
+}
+
+// Like catch_up, it returns false if the connection has to end. The reply then isn't sent.
+fn reply_after_outbox(edit connection: listener.Connection, seat: Seat, text: Str) -> Bool {
+  if not catch_up(edit connection, seat) { return false }
+  reply(edit connection, seat, text)
+  true
 }
 
 // This and send_outbox hold nothing back, so any wait for a player to read is one that the backlog
@@ -183,12 +211,6 @@ fn send_outbox(edit connection: listener.Connection, seat: Seat, outbox: Outbox)
   _sending = backlog.begin_sending(seat, connection.socket, outbox.bytes)
   for part in outbox.parts { connection.send(part.value) }
   connection.flush()
-}
-
-// Only a slowed player's own lines are held up, so this returns early if there's anything to send.
-fn wait_for_output(seat: Seat, timeout: Duration) {
-  if tasks.is_canceled() { fail listener.EndReason.draining }
-  _ = state.output_added(seat.house).wait_until(timeout, () => has_output(seat))
 }
 
 pub fn send_to_house(seat: Seat, play: Play) fails Refusal {
