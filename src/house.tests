@@ -1,9 +1,8 @@
 import ./plan as plans
+import ./samples { four_rooms }
 
-// With this seed, ayu wakes in b and budi in c, the lamp is in a and the creature in d.
 fn corridor() -> Settings {
-  plan = plans.parse("doorway ab a b open\ndoorway bc b c archway\ndoorway cd c d open")
-  Settings { plan, night_length: 10m, seals: 0, seed: 1 }
+  Settings { plan: plans.parse(four_rooms), night_length: 10m, seals: 0, seed: 1 }
 }
 
 fn started(settings: Settings, names: [Name]) -> House {

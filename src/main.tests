@@ -4,51 +4,15 @@ import runtime
 import sim
 import tasks
 import server/scenarios { checkpoint, close, send_sigterm, wait, write_bytes }
-
-// Four rooms in a row.
-const corridor = """
-  doorway ab a b open
-  doorway bc b c archway
-  doorway cd c d open
-  """
-
-// With this seed, ayu wakes in b and budi in c, the lamp is in a and the creature in d.
-const seed = 1
-
-fn with_server(scenario: fn()) {
-  scenarios.run(
-    main,
-    settings: [
-      "--listen",
-      "127.0.0.1:8090",
-      "--plan",
-      "test.plan",
-      "--seals",
-      "0",
-      "--seed",
-      "{seed}",
-    ],
-    files: [("test.plan", corridor)],
-    scenario,
-  )
+import ./samples { three_rooms }
+import ./scenes/relay {
+  join, receive, replay_at_dawn, send, start_night, wait_until, with_four_rooms, with_plan,
+  with_relay,
 }
-
-// Sends text on the named connection, which stays open, and returns what arrives at once.
-fn send(connection: Str, text: Str) -> Text {
-  write_bytes(connection, text, 100ms).bytes().utf8_lossy()
-}
-
-fn receive(connection: Str) -> Text { send(connection, "") }
-
-// Starts a night for ayu and budi, and returns what each of them is sent.
-fn start_night() -> (Text, Text) {
-  for name in ["ayu", "budi"] { _ = send(name, "join rumah {name}\n") }
-  _ = receive("ayu")
-  (send("ayu", "start\n"), receive("budi"))
-}
+import ./scenes/seed_4 { stolen, with_creature_waiting, with_night, with_seed_4, with_stolen_shout }
 
 test "a party sees who comes and goes, and other houses don't" with scenarios {
-  with_server(() => {
+  with_four_rooms(() => {
     expect send("ayu", "join rumah ayu\n") == "party ayu\n"
     expect send("other", "join villa ayu\n") == "party ayu\n"
     expect send("budi", "join rumah budi\r\n") == "party ayu budi\n"
@@ -61,7 +25,7 @@ test "a party sees who comes and goes, and other houses don't" with scenarios {
 }
 
 test "a dropped connection frees its name" with scenarios {
-  with_server(() => {
+  with_four_rooms(() => {
     _ = send("first", "join rumah ayu\n")
     expect send("second", "join rumah ayu\n").starts_with("error name_taken ")
     close("first")
@@ -71,7 +35,7 @@ test "a dropped connection frees its name" with scenarios {
 }
 
 test "a bad first line closes the connection, and a later one doesn't" with scenarios {
-  with_server(() => {
+  with_four_rooms(() => {
     reply = write_bytes("stranger", "hello\njoin rumah ayu\n", 1s)
     expect reply.bytes() == "error bad_command that isn't a command\n" and reply.is_closed()
 
@@ -82,7 +46,7 @@ test "a bad first line closes the connection, and a later one doesn't" with scen
 }
 
 test "a client that hasn't joined is told nothing of a night" with scenarios {
-  with_server(() => {
+  with_four_rooms(() => {
     _ = start_night()
     reply = write_bytes("stranger", each("look\n", "map\n", "shout halo\n", "recall ayu\n"), 1s)
     expect reply.bytes() == "error not_joined begin with: join HOUSE NAME\n" and reply.is_closed()
@@ -93,8 +57,8 @@ test "a client that hasn't joined is told nothing of a night" with scenarios {
 const shutting_down = "error shutting_down the relay is shutting down\n"
 
 test "a shutdown between nights sends only the error" with scenarios {
-  with_server(() => {
-    for name in ["ayu", "budi"] { _ = send(name, "join rumah {name}\n") }
+  with_four_rooms(() => {
+    join(["ayu", "budi"])
     _ = receive("ayu")
     send_sigterm()
     for name in ["ayu", "budi"] { expect receive(name) == shutting_down }
@@ -103,7 +67,7 @@ test "a shutdown between nights sends only the error" with scenarios {
 
 test "a shutdown sends the replay to a player who was taken, whatever they've been sending"
     with scenarios {
-  with_server(() => {
+  with_four_rooms(() => {
     _ = start_night()
     wait(15s)
     expect receive("budi").ends_with("taken\n")
@@ -118,16 +82,8 @@ test "a shutdown sends the replay to a player who was taken, whatever they've be
 
 const too_long = "error line_too_long that line is too long\n"
 
-// In the built-in house, ayu wakes in lorong and budi in teras.
-fn with_built_in_night(scenario: fn()) {
-  scenarios.run(main, settings: ["--listen", "127.0.0.1:8090", "--seed", "4"], () => {
-    _ = start_night()
-    scenario()
-  })
-}
-
 test "a line that's a little too long is only refused" with scenarios {
-  with_built_in_night(() => {
+  with_night(() => {
     view = send("ayu", "look\n")
     expect view.starts_with("room lorong\ndoorway ")
     expect send("ayu", "say {"a".repeat(509)}\nlook\n") == too_long + view
@@ -135,7 +91,7 @@ test "a line that's a little too long is only refused" with scenarios {
 
     longest = "b".repeat(508)
     expect send("ayu", "say {longest}\n") == "said say {longest}\n"
-    replay = replay_at_dawn()
+    replay = replay_at_dawn("budi")
     expect replay.count(" spoke ") == 1 and not replay.contains("aaa")
     expect receive("ayu").ends_with("replay done\n")
   })
@@ -143,7 +99,7 @@ test "a line that's a little too long is only refused" with scenarios {
 
 test "no part of a line of 4,096 bytes is acted on, and it doesn't hold up the next step"
     with scenarios {
-  with_built_in_night(() => {
+  with_night(() => {
     reply = send("ayu", "say halo{" ".repeat(4_084)}quit{each("\n", "\r\n")}go attic-hatch\n")
     expect reply.starts_with("{too_long}room loteng\n") and reply.count("error ") == 1
     expect receive("budi") == ""
@@ -151,7 +107,7 @@ test "no part of a line of 4,096 bytes is acted on, and it doesn't hold up the n
 }
 
 test "a longer line closes the connection" with scenarios {
-  with_built_in_night(() => {
+  with_night(() => {
     reply = write_bytes("ayu", "say halo{" ".repeat(4_085)}quit\ngo attic-hatch\n", 1s)
     expect reply.bytes() == too_long and reply.is_closed()
     expect receive("budi") == "party budi\n"
@@ -159,7 +115,7 @@ test "a longer line closes the connection" with scenarios {
 }
 
 test "so does a first line of over 512 bytes" with scenarios {
-  with_server(() => {
+  with_four_rooms(() => {
     expect send("ayu", "{"join rumah ayu".pad_end(512)}\n") == "party ayu\n"
     reply = write_bytes("budi", "{"join rumah budi".pad_end(513)}\n", 1s)
     expect reply.bytes() == too_long and reply.is_closed()
@@ -168,7 +124,7 @@ test "so does a first line of over 512 bytes" with scenarios {
 
 test "a minute's silence closes a connection before a join, or partway through a line"
     with scenarios {
-  with_server(() => {
+  with_four_rooms(() => {
     _ = send("ayu", each("", "join rumah", "join rumah ayu\nsay ha"))
     expect not write_bytes("ayu", "", 58s).is_closed()
     expect write_bytes("ayu", "", 5s).is_closed()
@@ -176,7 +132,7 @@ test "a minute's silence closes a connection before a join, or partway through a
 }
 
 test "of the clients that ask for one name at once, one gets it" with scenarios {
-  with_server(() => {
+  with_four_rooms(() => {
     replies = simulate(only: [], () => tasks.map_index(3, i => send("c{i}", "join rumah ayu\n")))
     expect replies.count(reply => reply == "party ayu\n") == 1
     expect replies.count(reply => reply.starts_with("error name_taken ")) == 2
@@ -184,7 +140,7 @@ test "of the clients that ask for one name at once, one gets it" with scenarios 
 }
 
 test "a house holds eight players" with scenarios {
-  with_server(() => {
+  with_four_rooms(() => {
     for i in 0..8 {
       expect send("c{i}", "join rumah p{i}\n").starts_with("party ")
     }
@@ -194,7 +150,7 @@ test "a house holds eight players" with scenarios {
 }
 
 test "a silent player stays, and doesn't hold up a shutdown" with scenarios {
-  with_server(() => {
+  with_four_rooms(() => {
     _ = send("ayu", "join rumah ayu\n")
     wait(10m)
     since = checkpoint()
@@ -207,17 +163,17 @@ test "a silent player stays, and doesn't hold up a shutdown" with scenarios {
 }
 
 test "the map is the plan that the relay was given" with scenarios {
-  with_server(() => {
+  with_four_rooms(() => {
     _ = send("ayu", "join rumah ayu\n")
     expect send("ayu", "map\n") == "map ab a b open\nmap bc b c archway\nmap cd c d open\n"
   })
 }
 
 test "two players wake apart, meet, and escape at the lamp" with scenarios {
-  with_server(() => {
-    (ayu, budi) = start_night()
-    expect ayu == "night 600\nroom b\ndoorway ab open a\ndoorway bc archway c\n"
-    expect budi == "night 600\nroom c\ndoorway bc archway b\ndoorway cd open d\n"
+  with_four_rooms(() => {
+    openings = start_night().openings
+    expect openings[0] == "night 600\nroom b\ndoorway ab open a\ndoorway bc archway c\n"
+    expect openings[1] == "night 600\nroom c\ndoorway bc archway b\ndoorway cd open d\n"
 
     expect send("budi", "go bc\n") == "room b\ndoorway ab open a\ndoorway bc archway c\nwith ayu\n"
     expect send("ayu", "go ab\n") == "came budi bc\nroom a\ndoorway ab open b\nlamp\n"
@@ -230,7 +186,7 @@ test "two players wake apart, meet, and escape at the lamp" with scenarios {
 }
 
 test "a night needs two players, and nobody joins or restarts it" with scenarios {
-  with_server(() => {
+  with_four_rooms(() => {
     _ = send("alone", "join villa ayu\n")
     expect send("alone", "start\n").starts_with("error too_few_players ")
     expect send("alone", each("look\n", "go ab\n", "chant api\n")).starts_with("error no_night ")
@@ -242,7 +198,7 @@ test "a night needs two players, and nobody joins or restarts it" with scenarios
 }
 
 test "dawn comes on time, and then the party can play again" with scenarios {
-  with_server(() => {
+  with_four_rooms(() => {
     _ = start_night()
     _ = send("budi", "go bc\n")  // They're safe together.
     wait(598s)
@@ -254,7 +210,7 @@ test "dawn comes on time, and then the party can play again" with scenarios {
 }
 
 test "if two players close one door at once, it closes once" with scenarios {
-  with_server(() => {
+  with_four_rooms(() => {
     _ = start_night()
     _ = send("budi", "go bc\n")
     _ = receive("ayu")
@@ -266,7 +222,7 @@ test "if two players close one door at once, it closes once" with scenarios {
 }
 
 test "if everyone starts at once, each is told of the night before they're refused" with scenarios {
-  with_server(() => {
+  with_four_rooms(() => {
     _ = tasks.map_index(40, house => {
       names = List.filled_by(8, i => "h{house} p{i}")
       for name in names { _ = send(name, "join {name}\n") }
@@ -281,7 +237,7 @@ test "if everyone starts at once, each is told of the night before they're refus
 }
 
 test "a house that everyone leaves in the night is closed" with scenarios {
-  with_server(() => {
+  with_four_rooms(() => {
     _ = start_night()
     close("ayu")
     expect receive("budi") == "party budi\n"
@@ -292,7 +248,7 @@ test "a house that everyone leaves in the night is closed" with scenarios {
 }
 
 test "a listener is told the doorway, and loses words to a closed door" with scenarios {
-  with_server(() => {
+  with_four_rooms(() => {
     _ = start_night()
     _ = send("ayu", "go ab\n")
     _ = receive("budi")
@@ -308,7 +264,7 @@ test "a listener is told the doorway, and loses words to a closed door" with sce
 }
 
 test "players who speak at once are heard in the same order by everyone" with scenarios {
-  with_server(() => {
+  with_four_rooms(() => {
     _ = start_night()
     players = ["ayu", "budi"]
     replies =
@@ -326,7 +282,7 @@ test "players who speak at once are heard in the same order by everyone" with sc
 }
 
 test "the creature takes players who stand alone, and the night ends with the last" with scenarios {
-  with_server(() => {
+  with_four_rooms(() => {
     _ = start_night()
     wait(15s)
     expect receive("budi") == "creature here\ntaken\n"
@@ -338,7 +294,7 @@ test "the creature takes players who stand alone, and the night ends with the la
 }
 
 test "a flood is slowed to four lines a second, and all of it is answered" with scenarios {
-  with_server(() => {
+  with_four_rooms(() => {
     _ = send("ayu", "join rumah ayu\n")
     expect send("ayu", "look\n".repeat(40)).count("error no_night ") == 20
     wait(2s)
@@ -349,14 +305,14 @@ test "a flood is slowed to four lines a second, and all of it is answered" with 
 }
 
 test "a long line counts as several" with scenarios {
-  with_server(() => {
+  with_four_rooms(() => {
     _ = send("ayu", "join rumah ayu\n")
     expect send("ayu", "say {"a".repeat(300)}\n".repeat(5)).count("error no_night ") == 4
   })
 }
 
 test "a line that's too long counts as one short one" with scenarios {
-  with_server(() => {
+  with_four_rooms(() => {
     _ = send("ayu", "join rumah ayu\n")
     expect send("ayu", "{"a".repeat(each(513, 4_096))}\n".repeat(22)) == too_long.repeat(20)
     wait(1s)
@@ -365,7 +321,7 @@ test "a line that's too long counts as one short one" with scenarios {
 }
 
 test "a player who is being slowed still sees the creature come" with scenarios {
-  with_server(() => {
+  with_four_rooms(() => {
     _ = start_night()
     wait(4s)
     _ = send("budi", "whisper {"a".repeat(504)}\n".repeat(3))
@@ -383,7 +339,7 @@ test "a player hears at once, whatever they've been sending" (
   is_finished: Bool,
   pause_ms: Pause,
 ) with scenarios {
-  with_server(() => {
+  with_four_rooms(() => {
     _ = start_night()
     backlog = lines.map(size => "whisper {"a".repeat(size)}").join("\n")
     _ = send("budi", "look\n".repeat(20) + backlog + if is_finished { "\n" } else { "" })
@@ -394,7 +350,7 @@ test "a player hears at once, whatever they've been sending" (
 }
 
 test "a shutdown doesn't wait for a slowed client's backlog" with scenarios {
-  with_server(() => {
+  with_four_rooms(() => {
     _ = send("ayu", "join rumah ayu\n{"look\n".repeat(100)}")
     since = checkpoint()
     send_sigterm()
@@ -407,43 +363,20 @@ test "a shutdown doesn't wait for a slowed client's backlog" with scenarios {
 
 // This is the first night that README.md shows.
 test "a stolen shout lures a player, and only the replay shows that it was fake" with scenarios {
-  scenarios.run(main, settings: ["--listen", "127.0.0.1:8090", "--seed", "4"], () => {
-    _ = start_night()
-    wait(2s)
-    words = "budi aku di sini cepat ikuti suaraku jangan takut"
-    _ = send("ayu", "shout {words}\n")
+  with_stolen_shout(_ => {
     expect receive("budi") == "hear ayu front-door budi aku di sini cepat ikuti suaraku ... takut\n"
     wait(12s)
-    expect receive("budi") == "hear ayu front-door {words}\n"
+    expect receive("budi") == "hear ayu front-door {stolen}\n"
     expect receive("ayu") == ""
     expect send("budi", "go front-door\ngo carved-arch\n").ends_with("creature here\ntaken\n")
 
     close("ayu")
     replay = receive("budi")
-    expect replay.contains(" spoke ayu lorong shout {words}\n")
-    expect replay.contains("replay 10.7 faked ayu ruang-makan shout {words}\n")
-    expect replay.contains("replay 10.7 fooled budi front-door {words}\n")
+    expect replay.contains(" spoke ayu lorong shout {stolen}\n")
+    expect replay.contains("replay 10.7 faked ayu ruang-makan shout {stolen}\n")
+    expect replay.contains("replay 10.7 fooled budi front-door {stolen}\n")
   })
 }
-
-const stolen = "budi aku di sini cepat ikuti suaraku jangan takut"
-
-// The same night, 12 seconds in. The creature has called from ruang-makan, and only budi heard it.
-// `play` gets the time when the night began.
-fn with_creature_waiting(play: fn(MonotonicTime)) {
-  scenarios.run(main, settings: ["--listen", "127.0.0.1:8090", "--seed", "4"], () => {
-    for name in ["ayu", "budi"] { _ = send(name, "join rumah {name}\n") }
-    nightfall = Clock.monotonic()
-    _ = send("budi", "start\n")
-    wait_until(nightfall + 2s)
-    _ = send("ayu", "shout {stolen}\n")
-    wait_until(nightfall + 11800ms)
-    expect receive("ayu") == "" and receive("budi").ends_with("hear ayu front-door {stolen}\n")
-    play(nightfall)
-  })
-}
-
-fn wait_until(time: MonotonicTime) { wait(time - Clock.monotonic()) }
 
 test "a player who never heard the call can walk in and flee" with scenarios {
   with_creature_waiting(nightfall => {
@@ -461,7 +394,7 @@ test "if they stay, they're taken at its next turn" with scenarios {
     _ = send("ayu", "go dark-arch\n")
     wait_until(nightfall + 17s)
     expect receive("ayu") == "taken\n"
-    expect replay_at_dawn().contains("replay 16.5 taken ayu ruang-makan\n")
+    expect replay_at_dawn("budi").contains("replay 16.5 taken ayu ruang-makan\n")
   })
 }
 
@@ -509,8 +442,8 @@ const counting = "satu dua tiga empat lima enam tujuh delapan sembilan sepuluh"
 // In the built-in house, ayu shouts at half a second, and budi closes these doors at 8 seconds.
 // `check` gets what he heard of the shout, and the `hear` lines that he then got by 11 seconds.
 fn with_stolen_count(night_seed: Int, doors: [Str], check: fn(Text, List<Text>)) {
-  scenarios.run(main, settings: ["--listen", "127.0.0.1:8090", "--seed", "{night_seed}"], () => {
-    for name in ["ayu", "budi"] { _ = send(name, "join rumah {name}\n") }
+  with_relay(["--seed", "{night_seed}"], () => {
+    join(["ayu", "budi"])
     _ = send("budi", "start\n")
     wait(400ms)
     _ = send("ayu", "shout {counting}\n")
@@ -524,11 +457,6 @@ fn with_stolen_count(night_seed: Int, doors: [Str], check: fn(Text, List<Text>))
   })
 }
 
-fn replay_at_dawn() -> Text {
-  wait(10m)
-  receive("budi")
-}
-
 // The words in these `hear` lines that aren't among those allowed.
 fn words_beyond(allowed: Str, heard: [Text]) -> List<Text> {
   heard
@@ -540,7 +468,7 @@ test "the creature calls through an open door without raising its voice" with sc
   with_stolen_count(6, [], (shout, calls) => {
     expect shout == "hear ayu teak-door satu ... tiga empat lima enam tujuh ... sembilan sepuluh\n"
     expect calls == ["hear ayu low-door satu tiga ... lima enam tujuh ... sepuluh"]
-    expect replay_at_dawn().contains("replay 10.3 fooled budi low-door ")
+    expect replay_at_dawn("budi").contains("replay 10.3 fooled budi low-door ")
   })
 }
 
@@ -553,7 +481,7 @@ test "closing that door lets no more of the call through" with scenarios {
 test "the creature calls through a door that it has forced" with scenarios {
   with_stolen_count(11, [], (_, calls) => {
     expect calls == ["hear ayu iron-door ... dua empat ... sembilan"]
-    replay = replay_at_dawn()
+    replay = replay_at_dawn("budi")
     expect replay.contains("replay 4.5 forced iron-door\n")
     expect replay.contains("replay 9.7 fooled budi iron-door ")
   })
@@ -569,8 +497,8 @@ const server_full = "error server_full the relay is full, so try again later\n"
 
 test "while memory is short, joining, starting, speaking and closing doors are refused"
     with scenarios {
-  with_server(() => {
-    for name in ["citra", "dewi"] { _ = send(name, "join villa {name}\n") }
+  with_four_rooms(() => {
+    join(["citra", "dewi"], house: "villa")
     _ = start_night()
     runtime.simulate_memory_shortage(true)
     reply = write_bytes("eko", "join villa eko\n", 1s)
@@ -595,15 +523,14 @@ test "while memory is short, joining, starting, speaking and closing doors are r
 // With no memory left, the creature's next turn can't be added to the replay, and so it panics.
 test "a fault ends one night, with its whole replay, and the relay carries on" with scenarios {
   sim.allow_panics(1)
-  scenarios.run(main, settings: ["--listen", "127.0.0.1:8090", "--seed", "4"], () => {
-    _ = start_night()
+  with_night(() => {
     wait(2s)
     _ = send("ayu", "shout budi aku di sini\n")
     wait(22s)
     [_, call] = receive("budi").lines().map(line => Text(line)) else panic("it should have called")
 
     // The shortage is over before the first turn of the creature in the other house.
-    for name in ["citra", "dewi"] { _ = send(name, "join villa {name}\n") }
+    join(["citra", "dewi"], house: "villa")
     _ = send("dewi", "start\n")
     runtime.simulate_memory_shortage(true)
     wait(3500ms)
@@ -616,14 +543,14 @@ test "a fault ends one night, with its whole replay, and the relay carries on" w
 
     // The timer is still running, and the next replay has nothing of the night that was abandoned.
     expect send("ayu", "start\n").starts_with("night 600\n")
-    replay = replay_at_dawn()
+    replay = replay_at_dawn("budi")
     expect replay.ends_with("replay done\n") and not replay.contains("sini")
     expect not replay.contains("relay_fault")
   })
 }
 
 test "a player who leaves while memory is short still frees their name" with scenarios {
-  with_server(() => {
+  with_four_rooms(() => {
     _ = start_night()
     runtime.simulate_memory_shortage(true)
     close("ayu")
@@ -637,7 +564,7 @@ test "a player who leaves while memory is short still frees their name" with sce
 }
 
 test "a player who flees while memory is short isn't refused" with scenarios {
-  with_server(() => {
+  with_four_rooms(() => {
     _ = start_night()
     runtime.simulate_memory_shortage(true)
     ending = send("ayu", "go ab\n")
@@ -652,7 +579,7 @@ type Step = go_ab | go_bc | go_cd | open_ab | open_bc | open_cd
 // ayu has closed a door, and then tries these steps. Returns the replies.
 fn try_steps(steps: [Step], short_from: Int) -> List<Text> {
   var replies = List<Text>()
-  with_server(() => {
+  with_four_rooms(() => {
     _ = start_night()
     _ = send("ayu", "close ab\n")
     for at, step in steps {
@@ -699,7 +626,7 @@ fn expect_idle_at(time: MonotonicTime, names: [Str]) {
 }
 
 test "a house closes 15 minutes after its last join, and is then free" with scenarios {
-  with_server(() => {
+  with_four_rooms(() => {
     began = Clock.monotonic()
     _ = send("ayu", "join rumah ayu\n")
     wait_until(began + 5m)
@@ -712,9 +639,9 @@ test "a house closes 15 minutes after its last join, and is then free" with scen
 }
 
 test "leaving, a refused join and a refused command don't keep a house open" with scenarios {
-  with_server(() => {
+  with_four_rooms(() => {
     began = Clock.monotonic()
-    for name in ["ayu", "budi"] { _ = send(name, "join rumah {name}\n") }
+    join(["ayu", "budi"])
     wait(5m)
     _ = send("budi", "quit\n")
     expect send("other", "join rumah ayu\n").starts_with("error name_taken ")
@@ -724,9 +651,7 @@ test "leaving, a refused join and a refused command don't keep a house open" wit
 }
 
 test "a silent night is never idle, and the count starts again at its end" with scenarios {
-  settings = ["--listen", "127.0.0.1:8090", "--plan", "test.plan", "--night", "30m"]
-  plan = "doorway x a b archway\ndoorway y b c archway"
-  scenarios.run(main, settings: settings, files: [("test.plan", plan)], () => {
+  with_plan(three_rooms, ["--night", "30m"], () => {
     _ = start_night()
     began = Clock.monotonic()
     for _ in 0..3 { wait(599s) }
@@ -738,8 +663,7 @@ test "a silent night is never idle, and the count starts again at its end" with 
 }
 
 test "a closed door isn't on the map, in another house or in the next night" with scenarios {
-  settings = ["--listen", "127.0.0.1:8090", "--seed", "4", "--night", "3s"]
-  scenarios.run(main, settings: settings, () => {
+  with_seed_4(["--night", "3s"], () => {
     for name in ["ayu", "budi"] { _ = send("other {name}", "join villa {name}\n") }
     _ = send("other budi", "start\n")
     _ = start_night()
@@ -757,14 +681,14 @@ test "a closed door isn't on the map, in another house or in the next night" wit
 
 test "a join is refused for a night under way, then for its name, and the party isn't told"
     with scenarios {
-  scenarios.run(main, settings: ["--listen", "127.0.0.1:8090", "--seed", "4"], () => {
+  with_seed_4(() => {
     (has_started, wanted, code) = each(
       (false, "p0", "name_taken"),
       (true, "p0", "night_under_way"),
       (true, "p8", "night_under_way"),
     )
     party = ["p0", "p1", "p2", "p3", "p4", "p5", "p6", "p7"]
-    for name in party { _ = send(name, "join rumah {name}\n") }
+    join(party)
     if has_started { _ = send("p0", "start\n") }
     for name in party { _ = receive(name) }
 
@@ -776,7 +700,7 @@ test "a join is refused for a night under way, then for its name, and the party 
 
 test "words are split at any run of blanks, a spoken gap is a word, and commands are lower-case"
     with scenarios {
-  with_built_in_night(() => {
+  with_night(() => {
     expect send("budi", "go front-door\ngo carved-arch\ngo dark-arch\n").ends_with("with ayu\n")
     _ = receive("ayu")
     expect send("ayu", "whisper\taku-di-sini   ...\t\t... \t cepat \n")
@@ -788,7 +712,7 @@ test "words are split at any run of blanks, a spoken gap is a word, and commands
 
 test "a player who has been taken can't act, but still gets the map, the party and the replay"
     with scenarios {
-  with_built_in_night(() => {
+  with_night(() => {
     _ = send("ayu", "go dark-arch\ngo bead-curtain\n")
     wait(5500ms)
     expect receive("ayu") == "taken\n"
@@ -809,9 +733,8 @@ test "a player who has been taken can't act, but still gets the map, the party a
 }
 
 test "a night's length is announced in whole seconds, but dawn keeps the fraction" with scenarios {
-  settings = ["--listen", "127.0.0.1:8090", "--seed", "4", "--night", "1500ms"]
-  scenarios.run(main, settings: settings, () => {
-    for name in ["ayu", "budi"] { _ = send(name, "join rumah {name}\n") }
+  with_seed_4(["--night", "1500ms"], () => {
+    join(["ayu", "budi"])
     nightfall = Clock.monotonic()
     expect send("budi", "start\n").starts_with("night 1\n")
     wait_until(nightfall + 1490ms)

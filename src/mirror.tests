@@ -1,5 +1,6 @@
 import random
 import ./plan as plans
+import ./samples { three_rooms }
 
 fn named_route(plan: Plan, lamp: Str, seals: SealCount) -> Text {
   from = plan.rooms.find_where(name => name == lamp) else panic("that isn't a room")
@@ -10,7 +11,7 @@ expect named_route(plans.built_in(), "gudang", 5) == "loteng teras kamar-anak lo
 expect named_route(plans.built_in(), "gudang", 0) == ""
 
 test "the mirror starts over when it runs out of rooms" {
-  plan = plans.parse("doorway x a b archway\ndoorway y b c archway")
+  plan = plans.parse(three_rooms)
   expect named_route(plan, "b", 5) == "a c a c a"
   expect named_route(plan, "a", 3) == "c b c"
 }

@@ -1,4 +1,5 @@
 import ./plan
+import ./samples { three_rooms }
 
 test "a full relay refuses a new house, but not a new player, until a house closes" {
   settings = Settings { plan: plan.built_in(), night_length: 10m, seals: 0, seed: none }
@@ -39,7 +40,7 @@ fn State.receive(edit self, seat: Seat) -> Text {
 }
 
 test "when the nights need room, the one that holds the most ends, though its replay is smaller" {
-  floor = plan.parse("doorway x a b archway\ndoorway y b c archway")
+  floor = plan.parse(three_rooms)
   settings = Settings { plan: floor, night_length: 10m, seals: 3, seed: 1 }
   var state = State {
     settings: Frozen.of(settings),

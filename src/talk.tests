@@ -2,13 +2,13 @@ import random
 import ./house { Settings }
 import ./names { Name }
 import ./plan as plans
+import ./samples { three_rooms }
 import ./timer
 
 const budget = 20_000
 
-// Both players of a house wake in one room.
 fn small_relay() -> shared_state.SharedState<State> {
-  plan = plans.parse("doorway x a b archway\ndoorway y b c archway")
+  plan = plans.parse(three_rooms)
   state.new(
     Settings { plan, night_length: 10m, seals: 0, seed: 1 },
     memory_policy.Budget { replays: budget, nights: 1 << 20 },

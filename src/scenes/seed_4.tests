@@ -1,0 +1,38 @@
+// Scenes in the built-in house with seed 4, which README.md uses too. ayu wakes in lorong, budi in
+// teras and the creature in dapur. The lamp is in gudang, and the mirror's rooms are loteng, teras
+// and kamar-anak.
+import ./relay { Nightfall, receive, send, start_night, wait_until, with_relay }
+
+pub fn with_seed_4(options: [Str] = [], scene: fn()) {
+  with_relay(["--seed", "4"] + options, scene)
+}
+
+// The night has just begun.
+pub fn with_night(scene: fn()) {
+  with_seed_4(() => {
+    _ = start_night()
+    scene()
+  })
+}
+
+pub const stolen = "budi aku di sini cepat ikuti suaraku jangan takut"
+
+// Two seconds into the night, ayu has shouted the words that the creature will call out.
+pub fn with_stolen_shout(options: [Str] = [], scene: fn(Nightfall)) {
+  with_seed_4(options, () => {
+    nightfall = start_night()
+    wait_until(nightfall.at + 2s)
+    expect send("ayu", "shout {stolen}\n") == "said shout {stolen}\n"
+    scene(nightfall)
+  })
+}
+
+// The same night, 12 seconds in. The creature has called from ruang-makan, and only budi heard it.
+// The scene gets the time when the night began.
+pub fn with_creature_waiting(scene: fn(MonotonicTime)) {
+  with_stolen_shout(nightfall => {
+    wait_until(nightfall.at + 11800ms)
+    expect receive("ayu") == "" and receive("budi").ends_with("hear ayu front-door {stolen}\n")
+    scene(nightfall.at)
+  })
+}
