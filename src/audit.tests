@@ -1,14 +1,14 @@
 // Plays generated nights, in one House and then on the whole relay, and audits each of them.
 import random { Rng }
 import tasks
-import server/scenarios { wait, write_bytes }
+import server/scenarios { wait }
 import ./auditor { Deed, Transcript, audit_night }
 import ./command
 import ./house { House, Settings }
-import ./main
 import ./mirror { SealCount }
 import ./names { Name }
 import ./plan { Plan }
+import ./scenes/relay { receive, send, with_plan }
 
 // Each room is joined to an earlier one. A few more doorways make loops, or double one up.
 fn random_plan(edit rng: Rng) -> Text {
@@ -180,14 +180,11 @@ test "in those nights, charms fade, chants go wrong, seals break and parties esc
   }
 }
 
-// Sends text on a player's connection, and returns what arrives at once.
-fn send(house: Int, name: Str, text: Str) -> Text {
-  write_bytes("h{house} {name}", text, 100ms).bytes().utf8_lossy()
-}
+fn connection(house: Int, name: Str) -> Text { "h{house} {name}" }
 
 // Keeps what arrives, apart from the refusal of this line. Returns false if there was one.
 fn Transcript.send(edit self, house: Int, name: Text, text: Str) -> Bool {
-  lines = send(house, name, text).lines().map(line => "{line}\n")
+  lines = send(connection(house, name), text).lines().map(line => "{line}\n")
   @received.get_or_insert(name, "") += lines.filter(line => not line.starts_with("error ")).join("")
   not lines.any(line => line.starts_with("error "))
 }
@@ -199,9 +196,9 @@ const wire_night = 40s
 fn play_over_the_wire(house: Int, floor: Plan, seals: SealCount, seed: Int) -> List<Text> {
   var rng = random.stream(seed, house), spoken = house * 100_000, step = 0
   var party = List.filled_by(rng.between(2, 8), i => "p{i}")
-  for name in party { _ = send(house, name, "join h{house} {name}\n") }
-  for name in party { _ = send(house, name, "") }
-  var transcript = Transcript { map: send(house, "p0", "map\n"), party }
+  for name in party { _ = send(connection(house, name), "join h{house} {name}\n") }
+  for name in party { _ = receive(connection(house, name)) }
+  var transcript = Transcript { map: send(connection(house, "p0"), "map\n"), party }
   expect transcript.send(house, "p0", "start\n")
 
   while not transcript.received.any((_, text) => text.contains("\nend ")) {
@@ -243,14 +240,8 @@ test "with several houses at once, each connection gets just its own player's li
   var rng = random.new(seed)
   text = random_plan(edit rng)
   floor = plan.parse(text)
-  settings = ["--listen", "127.0.0.1:8090", "--plan", "test.plan", "--night", "{wire_night}"]
-  scenarios.run(
-    main.main,
-    settings: settings + ["--seals", "{seals}"],
-    files: [("test.plan", text)],
-    () => {
-      replays = tasks.map_index(4, house => play_over_the_wire(house, floor, seals, seed))
-      expect count_with(replays, " heard ") >= 2
-    },
-  )
+  with_plan(text, ["--night", "{wire_night}", "--seals", "{seals}"], () => {
+    replays = tasks.map_index(4, house => play_over_the_wire(house, floor, seals, seed))
+    expect count_with(replays, " heard ") >= 2
+  })
 }

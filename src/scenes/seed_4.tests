@@ -36,3 +36,28 @@ pub fn with_creature_waiting(scene: fn(MonotonicTime)) {
     scene(nightfall.at)
   })
 }
+
+pub const loteng = "room loteng\ndoorway attic-hatch open lorong\nmirror\n"
+pub const to_loteng = "go low-door\ngo teak-door\ngo carved-arch\ngo dark-arch\ngo attic-hatch\n"
+
+// The text has to be these lines and then a charm. Returns the charm's words.
+pub fn charm_after(lines: Str, text: Str) -> Text {
+  expect text.starts_with("{lines}charm ")
+  words = text.trim_prefix("{lines}charm ").trim_suffix("\n")
+  expect words.words().count() == 4
+  words
+}
+
+// ayu is with the mirror, and budi at the lamp. The scene gets the words of her charm.
+pub fn with_charm(seals: Str?, scene: fn(Text)) {
+  option: List<Str> = if seals is some(count) { ["--seals", count] } else { [] }
+  with_seed_4(option, () => {
+    _ = start_night()
+    charm = charm_after(loteng, send("ayu", "go attic-hatch\n"))
+    walk = send("budi", "go front-door\nopen teak-door\ngo teak-door\ngo low-door\n")
+    expect walk.ends_with("\nlamp\nseals {seals else "3"} loteng\n")
+    expect not walk.words().any(word => word == "charm" or charm.words().has(word))
+    expect send("budi", "open iron-door\n") == "door iron-door open\n"
+    scene(charm)
+  })
+}

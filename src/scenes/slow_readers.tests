@@ -1,21 +1,14 @@
-// Runs the real relay with players who don't keep up. In these tests, a connection's sends wait
-// once 64 KB is unread.
+// Scenes with players who don't keep up. In a scene, a connection's sends wait once 64 KB is
+// unread.
 import runtime
 import server/scenarios { checkpoint, send_sigterm, wait, write_bytes }
-import ./main
+import ./relay { join, receive, send, with_plan }
 
 // Everyone wakes in one room, so nobody is taken. The doorways are there to make the map long.
-fn with_server(scenario: fn()) {
+fn with_long_map(scene: fn()) {
   plan = List.filled_by(200, i => "doorway {i.zero_pad(32)} a b archway\n").join("")
-  scenarios.run(
-    main.main,
-    settings: ["--listen", "127.0.0.1:8090", "--plan", "test.plan", "--night", "5m"],
-    files: [("test.plan", plan + "doorway y b c archway\n")],
-    scenario,
-  )
+  with_plan(plan + "doorway y b c archway\n", ["--night", "5m"], scene)
 }
-
-fn send(name: Str, text: Str) -> Text { write_bytes(name, text, 100ms).bytes().utf8_lossy() }
 
 const shout = "shout {"a".repeat(500)}\n"
 
@@ -24,7 +17,7 @@ type Stall = never_stalls | in_the_night | in_the_replay | in_replies
 
 test "when memory is short, those who are behind are closed, and nobody else" (stalls: [Stall; 3])
     with scenarios {
-  with_server(() => {
+  with_long_map(() => {
     _ = send("ayu", "join rumah ayu\n")
     for at in 0..3 { _ = send("p{at}", "join rumah p{at}\n") }
     _ = send("ayu", "start\n")
@@ -32,28 +25,26 @@ test "when memory is short, those who are behind are closed, and nobody else" (s
     // Starting late keeps a stall in the night under a minute, which is a limit of its own. So
     // does reading the first view, which is 10 KB in some rooms.
     wait(20s)
-    for at in 0..3 { _ = send("p{at}", "") }
+    for at in 0..3 { _ = receive("p{at}") }
     for _ in 0..5 {
       _ = send("ayu", shout.repeat(28))
       wait(55s)
       for at, stall in stalls {
-        if stall is not :in_the_night { _ = send("p{at}", "") }
+        if stall is not :in_the_night { _ = receive("p{at}") }
       }
     }
 
     wait(5s)
-    expect send("ayu", "").ends_with("replay done\n")
+    expect receive("ayu").ends_with("replay done\n")
     for at, stall in stalls {
-      if stall is :never_stalls | :in_replies {
-        expect send("p{at}", "").ends_with("replay done\n")
-      }
+      if stall is :never_stalls | :in_replies { expect receive("p{at}").ends_with("replay done\n") }
 
       if stall is :in_replies { _ = send("p{at}", "map\n".repeat(40)) }
     }
 
     // They can take their time while there's room.
     wait(10s)
-    expect send("ayu", "") == ""
+    expect receive("ayu") == ""
 
     runtime.simulate_memory_shortage(true)
     wait(1s)
@@ -68,20 +59,20 @@ test "when memory is short, those who are behind are closed, and nobody else" (s
 }
 
 test "a player who takes nothing for a minute is closed, even while there's room" with scenarios {
-  with_server(() => {
-    for name in ["ayu", "budi"] { _ = send(name, "join rumah {name}\n") }
-    _ = send("ayu", "")
+  with_long_map(() => {
+    join(["ayu", "budi"])
+    _ = receive("ayu")
     _ = send("budi", "map\n".repeat(40))
     wait(58s)
-    expect send("ayu", "") == ""
+    expect receive("ayu") == ""
     wait(5s)
-    expect send("ayu", "") == "party ayu\n"
+    expect receive("ayu") == "party ayu\n"
   })
 }
 
 test "a player who isn't reading costs the others nothing at a shutdown" with scenarios {
-  with_server(() => {
-    for name in ["ayu", "budi"] { _ = send(name, "join rumah {name}\n") }
+  with_long_map(() => {
+    join(["ayu", "budi"])
     _ = send("ayu", "start\n")
     _ = send("budi", "map\n".repeat(40))
     wait(10s)
@@ -89,7 +80,7 @@ test "a player who isn't reading costs the others nothing at a shutdown" with sc
     send_sigterm()
     elapsed_ms = checkpoint().at - since.at
     expect since.exit_codes() == [0] and elapsed_ms < 10_000
-    ending = send("ayu", "")
+    ending = receive("ayu")
     expect ending.contains("end shutdown\n") and not ending.contains(" left ")
     expect ending.ends_with("replay done\nerror shutting_down the relay is shutting down\n")
   })
@@ -97,7 +88,7 @@ test "a player who isn't reading costs the others nothing at a shutdown" with sc
 
 test "a player who is behind doesn't hold an idle house, and still gets their last lines"
     with scenarios {
-  with_server(() => {
+  with_long_map(() => {
     _ = send("ayu", "join rumah ayu\n")
     for _ in 0..2 { wait(440s) }
     _ = send("ayu", "map\n".repeat(40))

@@ -1,28 +1,25 @@
 // Plays one night twice on the real relay. In one, a call is the creature's, and in the other the
 // friend really makes it. Nothing that the listener is sent may differ until the replay.
 import tasks
-import server/scenarios { close, wait, write_bytes }
-import ./main
-
-const words = "budi aku di sini cepat ikuti suaraku jangan takut"
-
-fn send(name: Str, text: Str) -> Text { write_bytes(name, text, 100ms).bytes().utf8_lossy() }
+import server/scenarios { close, wait }
+import ./relay { join, replay_at_dawn, send }
+import ./seed_4 { stolen, with_seed_4 }
 
 // With this seed, the creature calls in ayu's voice from the room next to hers, at 10.7 seconds.
 // If she is in there then, it keeps quiet.
 fn play_ayu(is_real: Bool) {
   wait(2s)
-  _ = send("ayu", "shout {words}\n")
+  _ = send("ayu", "shout {stolen}\n")
   wait(8300ms)
   _ = send("ayu", if is_real { "go dark-arch\n" } else { "" })
   wait(100ms)
-  _ = send("ayu", if is_real { "shout {words}\n" } else { "" })
+  _ = send("ayu", if is_real { "shout {stolen}\n" } else { "" })
   wait(800ms)
   _ = send("ayu", if is_real { "go dark-arch\n" } else { "" })
 
   // Which words this loses would show whether the two calls drew on the same random numbers.
   wait(1s)
-  _ = send("ayu", "shout {words}\n")
+  _ = send("ayu", "shout {stolen}\n")
 }
 
 // Each second, budi tries all that he can without leaving his room. Returns every reply.
@@ -40,13 +37,12 @@ fn play_budi(closes_door: Bool) -> List<Text> {
 // Returns what budi was sent during the night, and then his replay.
 fn play_night(is_real: Bool, closes_door: Bool) -> (List<Text>, Text) {
   var night = List<Text>(), replay = ""
-  scenarios.run(main.main, settings: ["--listen", "127.0.0.1:8090", "--seed", "4"], () => {
-    for name in ["ayu", "budi"] { _ = send(name, "join rumah {name}\n") }
+  with_seed_4(() => {
+    join(["ayu", "budi"])
     _ = send("ayu", "start\n")
     night = tasks.all(() => play_ayu(is_real), () => play_budi(closes_door)).1
     close("ayu")
-    wait(10m)
-    replay = send("budi", "")
+    replay = replay_at_dawn("budi")
   })
 
   (night, replay)
@@ -60,7 +56,7 @@ test "a listener is sent the same, whether a call is fake or real" with scenario
   expect fake.join("").count("hear ayu front-door ") == 3
   expect fake.join("").contains("recall 10.7 ayu front-door budi aku ")
 
-  call = "ayu ruang-makan shout {words}\n"
+  call = "ayu ruang-makan shout {stolen}\n"
   expect fake_replay.contains(" faked {call}") and not fake_replay.contains(" spoke {call}")
   expect real_replay.contains(" spoke {call}") and not real_replay.contains(" faked {call}")
 }

@@ -1,38 +1,15 @@
-// Plays nights with a sealed lamp on the real relay. With seed 4 the lamp is in gudang, and the
-// mirror's rooms are loteng, teras and kamar-anak.
+// Scenes with a sealed lamp.
 import tasks
-import server/scenarios { wait, write_bytes }
-import ./main
-
-pub const seeded = ["--listen", "127.0.0.1:8090", "--seed", "4"]
-const loteng = "room loteng\ndoorway attic-hatch open lorong\nmirror\n"
+import server/scenarios { wait }
+import ../samples { three_rooms }
+import ./relay { receive, replay_at_dawn, send, start_night, with_plan }
+import ./seed_4 { charm_after, loteng, stolen, to_loteng, with_charm, with_stolen_shout }
 
 const gudang =
   "room gudang\ndoorway low-door open kamar-nenek\ndoorway iron-door open dapur\nlamp\n"
 
 const from_lorong = "go dark-arch\ngo carved-arch\ngo teak-door\ngo low-door\n"
 const to_lamp = "go attic-hatch\n{from_lorong}"
-pub const to_loteng = "go low-door\ngo teak-door\ngo carved-arch\ngo dark-arch\ngo attic-hatch\n"
-
-pub fn send(name: Str, text: Str) -> Text { write_bytes(name, text, 100ms).bytes().utf8_lossy() }
-
-pub fn receive(name: Str) -> Text { send(name, "") }
-
-// Returns what each player is sent as the night begins.
-pub fn start_night(party: [Str]) -> List<Text> {
-  for name in party { _ = send(name, "join rumah {name}\n") }
-  for name in party { _ = receive(name) }
-  opening = send("budi", "start\n")
-  party.map(name => if name == "budi" { copy opening } else { receive(name) })
-}
-
-// The text has to be these lines and then a charm. Returns the charm's words.
-fn charm_after(lines: Str, text: Str) -> Text {
-  expect text.starts_with("{lines}charm ")
-  words = text.trim_prefix("{lines}charm ").trim_suffix("\n")
-  expect words.words().count() == 4
-  words
-}
 
 // The text has to begin with a `hear` line that has two or three of the words. Returns the rest.
 fn after_hearing(source: Str, words: Str, text: Str) -> Text {
@@ -43,24 +20,9 @@ fn after_hearing(source: Str, words: Str, text: Str) -> Text {
   rest else ""
 }
 
-// ayu is with the mirror, and budi at the lamp. `play` gets the words of her charm.
-pub fn with_charm(seals: Str?, play: fn(Text)) {
-  option: List<Str> = if seals is some(count) { ["--seals", count] } else { [] }
-  scenarios.run(main.main, settings: seeded + option, () => {
-    _ = start_night(["ayu", "budi"])
-    charm = charm_after(loteng, send("ayu", "go attic-hatch\n"))
-    walk = send("budi", "go front-door\nopen teak-door\ngo teak-door\ngo low-door\n")
-    expect walk.ends_with("\nlamp\nseals {seals else "3"} loteng\n")
-    expect not walk.words().any(word => word == "charm" or charm.words().has(word))
-    expect send("budi", "open iron-door\n") == "door iron-door open\n"
-    play(charm)
-  })
-}
-
 // The replay's events, without their times.
-fn replay_at_dawn() -> Text {
-  wait(10m)
-  receive("ayu")
+fn events_at_dawn() -> Text {
+  replay_at_dawn("ayu")
     .lines()
     .filter_map(line => "{try (try line.strip_prefix("replay ")).cut(' ').1}\n")
     .join("")
@@ -86,7 +48,7 @@ test "a charm breaks one seal when it's chanted, and none when it's shouted" wit
     expect after_hearing("budi attic-hatch", typed, receive("ayu")) == "mirror gone\n"
     expect send("budi", "chant {typed}\n") == "said shout {typed}\nmiscast\n"
 
-    replay = replay_at_dawn()
+    replay = events_at_dawn()
     after = (replay.cut_text("spoke budi gudang shout {typed}\n").1 else "").lines()
     expect after[0].starts_with("heard ayu ") and after[1].starts_with("stole budi ")
     expect after[2..4] == ["unsealed budi", "mirror teras"]
@@ -128,7 +90,7 @@ test "a miscast kills the charm, and its reader gets another" with scenarios {
     expect told.starts_with("hear budi attic-hatch ")
     next = charm_after("{told.lines()[0]}\nfaded\n", told)
     expect next != charm
-    expect replay_at_dawn().contains("\nmiscast budi\nfaded ayu\ncharm ayu {next}\n")
+    expect events_at_dawn().contains("\nmiscast budi\nfaded ayu\ncharm ayu {next}\n")
   })
 }
 
@@ -190,19 +152,14 @@ test "if the reader steps out just as it's chanted, a charm is either spent or d
 }
 
 // With this seed the lamp is in b, and everyone wakes in a.
-fn with_three_rooms(play: fn()) {
-  scenarios.run(
-    main.main,
-    settings: ["--listen", "127.0.0.1:8090", "--plan", "test.plan", "--seals", "5", "--seed", "9"],
-    files: [("test.plan", "doorway x a b archway\ndoorway y b c archway")],
-    play,
-  )
+fn with_three_rooms(scene: fn()) {
+  with_plan(three_rooms, ["--seals", "5", "--seed", "9"], scene)
 }
 
 test "players who wake together get no charm, and the mirror goes back and forth" with scenarios {
   with_three_rooms(() => {
     view = "night 600\nroom a\ndoorway x archway b\nmirror\n"
-    expect start_night(["ayu", "budi"]) == ["{view}with budi\n", "{view}with ayu\n"]
+    expect start_night().openings == ["{view}with budi\n", "{view}with ayu\n"]
     _ = send("budi", "go x\n")
     expect send("ayu", "go x\n").contains("\nseals 5 a\n")
     for (doorway, left) in [("x", "4 c"), ("y", "3 a"), ("x", "2 c"), ("y", "1 a"), ("x", "0")] {
@@ -231,20 +188,16 @@ test "if several players chant one charm at once, it breaks one seal" with scena
 // The lines are what the relay sent before there were seals.
 test "seals add one line to the replay of README.md's stolen shout, and no other" with scenarios {
   (seals, added) = each(("0", ""), ("3", "\nreplay 0.0 mirror loteng"))
-  scenarios.run(main.main, settings: seeded + ["--seals", seals], () => {
-    words = "budi aku di sini cepat ikuti suaraku jangan takut"
-    opening = start_night(["ayu", "budi"])[1]
-    wait(1800ms)
-    expect send("ayu", "shout {words}\n") == "said shout {words}\n"
+  with_stolen_shout(["--seals", seals], nightfall => {
     wait(13900ms)
     night = send("budi", "go front-door\ngo carved-arch\n")
     expect send("ayu", "quit\n") == ""
-    expect opening + night + receive("budi") == """
+    expect nightfall.openings[1] + night + receive("budi") == """
       night 600
       room teras
       doorway front-door open ruang-tamu
       hear ayu front-door budi aku di sini cepat ikuti suaraku ... takut
-      hear ayu front-door {words}
+      hear ayu front-door {stolen}
       room ruang-tamu
       doorway front-door open teras
       doorway carved-arch archway ruang-makan
@@ -262,12 +215,12 @@ test "seals add one line to the replay of README.md's stolen shout, and no other
       replay 0.0 creature dapur
       replay 0.0 woke ayu lorong
       replay 0.0 woke budi teras{added}
-      replay 2.0 spoke ayu lorong shout {words}
+      replay 2.0 spoke ayu lorong shout {stolen}
       replay 2.0 heard budi front-door budi aku di sini cepat ikuti suaraku ... takut
-      replay 2.0 stole ayu {words}
+      replay 2.0 stole ayu {stolen}
       replay 5.5 creature ruang-makan
-      replay 10.7 faked ayu ruang-makan shout {words}
-      replay 10.7 fooled budi front-door {words}
+      replay 10.7 faked ayu ruang-makan shout {stolen}
+      replay 10.7 fooled budi front-door {stolen}
       replay 16.0 moved budi ruang-tamu
       replay 16.0 moved budi ruang-makan
       replay 16.0 taken budi ruang-makan

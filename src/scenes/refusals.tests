@@ -1,13 +1,7 @@
-// Runs the real relay with players whose lines are refused.
-import server/scenarios { wait, write_bytes }
-import ./main
-
-fn with_server(scenario: fn()) {
-  settings = ["--listen", "127.0.0.1:8090", "--seed", "4", "--night", "30s"]
-  scenarios.run(main.main, settings: settings, scenario)
-}
-
-fn send(name: Str, bytes: [u8]) -> Text { write_bytes(name, bytes, 100ms).bytes().utf8_lossy() }
+// Scenes with players whose lines are refused.
+import server/scenarios { wait }
+import ./relay { join, receive, send, wait_until }
+import ./seed_4 { stolen, with_seed_4 }
 
 // ayu wakes in lorong, where the last three of these are refused only if they're too long.
 table Attempt | text: Str          | code: Str? {
@@ -32,16 +26,16 @@ type LineSize = Int where 0 <= it <= 4_096
 // that she and budi are sent, up to the end of the replay.
 fn play_night(line: Str) -> (Text, List<Text>) {
   var reply = "", rest = List<Text>()
-  with_server(() => {
-    for name in ["ayu", "budi"] { _ = send(name, "join rumah {name}\n") }
+  with_seed_4(["--night", "30s"], () => {
+    join(["ayu", "budi"])
     nightfall = Clock.monotonic()
     _ = send("ayu", "start\n")
-    wait(nightfall + 1s - Clock.monotonic())
+    wait_until(nightfall + 1s)
     reply = send("ayu", line)
-    wait(nightfall + 2s - Clock.monotonic())
-    rest.push(send("ayu", "shout budi aku di sini cepat ikuti suaraku jangan takut\n"))
+    wait_until(nightfall + 2s)
+    rest.push(send("ayu", "shout {stolen}\n"))
     wait(30s)
-    for name in ["ayu", "budi"] { rest.push(send(name, "")) }
+    for name in ["ayu", "budi"] { rest.push(receive(name)) }
   })
 
   (reply, rest)
