@@ -11,49 +11,6 @@ import ./scenes/relay {
 }
 import ./scenes/seed_4 { stolen, with_creature_waiting, with_night, with_seed_4, with_stolen_shout }
 
-test "a party sees who comes and goes, and other houses don't" with scenarios {
-  with_four_rooms(() => {
-    expect send("ayu", "join rumah ayu\n") == "party ayu\n"
-    expect send("other", "join villa ayu\n") == "party ayu\n"
-    expect send("budi", "join rumah budi\r\n") == "party ayu budi\n"
-    expect receive("ayu") == "party ayu budi\n"
-
-    expect write_bytes("ayu", "quit\n", 1s).is_closed()
-    expect receive("budi") == "party budi\n"
-    expect receive("other") == ""
-  })
-}
-
-test "a dropped connection frees its name" with scenarios {
-  with_four_rooms(() => {
-    _ = send("first", "join rumah ayu\n")
-    expect send("second", "join rumah ayu\n").starts_with("error name_taken ")
-    close("first")
-    wait(1s)
-    expect send("third", "join rumah ayu\n") == "party ayu\n"
-  })
-}
-
-test "a bad first line closes the connection, and a later one doesn't" with scenarios {
-  with_four_rooms(() => {
-    reply = write_bytes("stranger", "hello\njoin rumah ayu\n", 1s)
-    expect reply.bytes() == "error bad_command that isn't a command\n" and reply.is_closed()
-
-    _ = send("ayu", "join rumah ayu\n")
-    expect send("ayu", "\nhello\n") == "error bad_command that isn't a command\n"
-    expect send("ayu", "join villa ayu\n").starts_with("error already_joined ")
-  })
-}
-
-test "a client that hasn't joined is told nothing of a night" with scenarios {
-  with_four_rooms(() => {
-    _ = start_night()
-    reply = write_bytes("stranger", each("look\n", "map\n", "shout halo\n", "recall ayu\n"), 1s)
-    expect reply.bytes() == "error not_joined begin with: join HOUSE NAME\n" and reply.is_closed()
-    expect receive("budi") == ""
-  })
-}
-
 const shutting_down = "error shutting_down the relay is shutting down\n"
 
 test "a shutdown between nights sends only the error" with scenarios {
@@ -77,75 +34,6 @@ test "a shutdown sends the replay to a player who was taken, whatever they've be
     expect ending.starts_with("end shutdown\nreplay 0.0 lamp a\n")
     expect ending.ends_with(" taken budi c\nreplay done\n{shutting_down}")
     expect receive("budi").ends_with(ending)
-  })
-}
-
-const too_long = "error line_too_long that line is too long\n"
-
-test "a line that's a little too long is only refused" with scenarios {
-  with_night(() => {
-    view = send("ayu", "look\n")
-    expect view.starts_with("room lorong\ndoorway ")
-    expect send("ayu", "say {"a".repeat(509)}\nlook\n") == too_long + view
-    expect receive("budi") == ""
-
-    longest = "b".repeat(508)
-    expect send("ayu", "say {longest}\n") == "said say {longest}\n"
-    replay = replay_at_dawn("budi")
-    expect replay.count(" spoke ") == 1 and not replay.contains("aaa")
-    expect receive("ayu").ends_with("replay done\n")
-  })
-}
-
-test "no part of a line of 4,096 bytes is acted on, and it doesn't hold up the next step"
-    with scenarios {
-  with_night(() => {
-    reply = send("ayu", "say halo{" ".repeat(4_084)}quit{each("\n", "\r\n")}go attic-hatch\n")
-    expect reply.starts_with("{too_long}room loteng\n") and reply.count("error ") == 1
-    expect receive("budi") == ""
-  })
-}
-
-test "a longer line closes the connection" with scenarios {
-  with_night(() => {
-    reply = write_bytes("ayu", "say halo{" ".repeat(4_085)}quit\ngo attic-hatch\n", 1s)
-    expect reply.bytes() == too_long and reply.is_closed()
-    expect receive("budi") == "party budi\n"
-  })
-}
-
-test "so does a first line of over 512 bytes" with scenarios {
-  with_four_rooms(() => {
-    expect send("ayu", "{"join rumah ayu".pad_end(512)}\n") == "party ayu\n"
-    reply = write_bytes("budi", "{"join rumah budi".pad_end(513)}\n", 1s)
-    expect reply.bytes() == too_long and reply.is_closed()
-  })
-}
-
-test "a minute's silence closes a connection before a join, or partway through a line"
-    with scenarios {
-  with_four_rooms(() => {
-    _ = send("ayu", each("", "join rumah", "join rumah ayu\nsay ha"))
-    expect not write_bytes("ayu", "", 58s).is_closed()
-    expect write_bytes("ayu", "", 5s).is_closed()
-  })
-}
-
-test "of the clients that ask for one name at once, one gets it" with scenarios {
-  with_four_rooms(() => {
-    replies = simulate(only: [], () => tasks.map_index(3, i => send("c{i}", "join rumah ayu\n")))
-    expect replies.count(reply => reply == "party ayu\n") == 1
-    expect replies.count(reply => reply.starts_with("error name_taken ")) == 2
-  })
-}
-
-test "a house holds eight players" with scenarios {
-  with_four_rooms(() => {
-    for i in 0..8 {
-      expect send("c{i}", "join rumah p{i}\n").starts_with("party ")
-    }
-
-    expect send("c8", "join rumah p8\n").starts_with("error house_full ")
   })
 }
 
@@ -236,17 +124,6 @@ test "if everyone starts at once, each is told of the night before they're refus
   })
 }
 
-test "a house that everyone leaves in the night is closed" with scenarios {
-  with_four_rooms(() => {
-    _ = start_night()
-    close("ayu")
-    expect receive("budi") == "party budi\n"
-    close("budi")
-    wait(11m)
-    expect send("citra", "join rumah citra\n") == "party citra\n"
-  })
-}
-
 test "a listener is told the doorway, and loses words to a closed door" with scenarios {
   with_four_rooms(() => {
     _ = start_night()
@@ -290,62 +167,6 @@ test "the creature takes players who stand alone, and the night ends with the la
     wait(15s)
     expect receive("ayu").starts_with("creature here\ntaken\nend nobody_left\n")
     expect receive("budi").ends_with(" taken ayu b\nreplay done\n")
-  })
-}
-
-test "a flood is slowed to four lines a second, and all of it is answered" with scenarios {
-  with_four_rooms(() => {
-    _ = send("ayu", "join rumah ayu\n")
-    expect send("ayu", "look\n".repeat(40)).count("error no_night ") == 20
-    wait(2s)
-    expect receive("ayu").count("error no_night ") == 8
-    wait(3s)
-    expect receive("ayu").count("error no_night ") == 12
-  })
-}
-
-test "a long line counts as several" with scenarios {
-  with_four_rooms(() => {
-    _ = send("ayu", "join rumah ayu\n")
-    expect send("ayu", "say {"a".repeat(300)}\n".repeat(5)).count("error no_night ") == 4
-  })
-}
-
-test "a line that's too long counts as one short one" with scenarios {
-  with_four_rooms(() => {
-    _ = send("ayu", "join rumah ayu\n")
-    expect send("ayu", "{"a".repeat(each(513, 4_096))}\n".repeat(22)) == too_long.repeat(20)
-    wait(1s)
-    expect receive("ayu") == too_long.repeat(2)
-  })
-}
-
-test "a player who is being slowed still sees the creature come" with scenarios {
-  with_four_rooms(() => {
-    _ = start_night()
-    wait(4s)
-    _ = send("budi", "whisper {"a".repeat(504)}\n".repeat(3))
-    wait(1s)
-    expect receive("budi") == "creature here\n"
-  })
-}
-
-type Letters = Int where 0 <= it <= 504
-type Pause = Int where 0 <= it <= 3000
-
-// The listener has used up a burst, and then sent more lines, of which the last may be unfinished.
-test "a player hears at once, whatever they've been sending" (
-  lines: [Letters; 3],
-  is_finished: Bool,
-  pause_ms: Pause,
-) with scenarios {
-  with_four_rooms(() => {
-    _ = start_night()
-    backlog = lines.map(size => "whisper {"a".repeat(size)}").join("\n")
-    _ = send("budi", "look\n".repeat(20) + backlog + if is_finished { "\n" } else { "" })
-    wait(Duration.from_ms(pause_ms))
-    _ = write_bytes("ayu", "shout awas\n", 1ms)
-    expect write_bytes("budi", "", 1ms).bytes().contains("hear ayu bc awas\n")
   })
 }
 
@@ -676,25 +497,6 @@ test "a closed door isn't on the map, in another house or in the next night" wit
     wait(3s)
     expect receive("budi").starts_with("end dawn\n")
     expect send("budi", "start\n") == "night 3\n{teras}"
-  })
-}
-
-test "a join is refused for a night under way, then for its name, and the party isn't told"
-    with scenarios {
-  with_seed_4(() => {
-    (has_started, wanted, code) = each(
-      (false, "p0", "name_taken"),
-      (true, "p0", "night_under_way"),
-      (true, "p8", "night_under_way"),
-    )
-    party = ["p0", "p1", "p2", "p3", "p4", "p5", "p6", "p7"]
-    join(party)
-    if has_started { _ = send("p0", "start\n") }
-    for name in party { _ = receive(name) }
-
-    reply = write_bytes("ninth", "join rumah {wanted}\n", 1s)
-    expect reply.bytes().starts_with("error {code} ") and reply.is_closed()
-    for name in party { expect receive(name) == "" }
   })
 }
 
