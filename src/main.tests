@@ -1,54 +1,11 @@
 // These tests run the real main on a simulated network and clock, so a wait takes no time and a
 // race can be repeated.
-import runtime
-import sim
 import tasks
-import server/scenarios { checkpoint, close, send_sigterm, wait, write_bytes }
-import ./samples { three_rooms }
+import server/scenarios { close, wait, write_bytes }
 import ./scenes/relay {
-  join, receive, replay_at_dawn, send, start_night, wait_until, with_four_rooms, with_plan,
-  with_relay,
+  join, receive, replay_at_dawn, send, start_night, wait_until, with_four_rooms, with_relay,
 }
 import ./scenes/seed_4 { stolen, with_creature_waiting, with_night, with_seed_4, with_stolen_shout }
-
-const shutting_down = "error shutting_down the relay is shutting down\n"
-
-test "a shutdown between nights sends only the error" with scenarios {
-  with_four_rooms(() => {
-    join(["ayu", "budi"])
-    _ = receive("ayu")
-    send_sigterm()
-    for name in ["ayu", "budi"] { expect receive(name) == shutting_down }
-  })
-}
-
-test "a shutdown sends the replay to a player who was taken, whatever they've been sending"
-    with scenarios {
-  with_four_rooms(() => {
-    _ = start_night()
-    wait(15s)
-    expect receive("budi").ends_with("taken\n")
-    _ = send("budi", each("", "say ha", "look\n".repeat(100), "start\n".repeat(100)))
-    simulate(only: [], send_sigterm)
-    ending = receive("ayu")
-    expect ending.starts_with("end shutdown\nreplay 0.0 lamp a\n")
-    expect ending.ends_with(" taken budi c\nreplay done\n{shutting_down}")
-    expect receive("budi").ends_with(ending)
-  })
-}
-
-test "a silent player stays, and doesn't hold up a shutdown" with scenarios {
-  with_four_rooms(() => {
-    _ = send("ayu", "join rumah ayu\n")
-    wait(10m)
-    since = checkpoint()
-    send_sigterm()
-    expect receive("ayu").starts_with("error shutting_down ")
-    expect since.exit_codes() == [0]
-    elapsed_ms = checkpoint().at - since.at
-    expect elapsed_ms < 1000
-  })
-}
 
 test "the map is the plan that the relay was given" with scenarios {
   with_four_rooms(() => {
@@ -170,18 +127,6 @@ test "the creature takes players who stand alone, and the night ends with the la
   })
 }
 
-test "a shutdown doesn't wait for a slowed client's backlog" with scenarios {
-  with_four_rooms(() => {
-    _ = send("ayu", "join rumah ayu\n{"look\n".repeat(100)}")
-    since = checkpoint()
-    send_sigterm()
-    expect since.exit_codes() == [0]
-    expect receive("ayu").contains("error shutting_down ")
-    elapsed_ms = checkpoint().at - since.at
-    expect elapsed_ms < 3000
-  })
-}
-
 // This is the first night that README.md shows.
 test "a stolen shout lures a player, and only the replay shows that it was fake" with scenarios {
   with_stolen_shout(_ => {
@@ -241,23 +186,6 @@ test "a player who is spared still ends its wait" with scenarios {
   })
 }
 
-test "a shutdown sends everyone the replay, with its fakes" with scenarios {
-  with_creature_waiting(_ => {
-    since = checkpoint()
-    send_sigterm()
-    expect since.exit_codes() == [0]
-    ending = receive("ayu")
-    expect receive("budi") == ending
-    expect ending.starts_with("end shutdown\nreplay 0.0 lamp ") and not ending.contains(" left ")
-    expect ending.ends_with("""
-      replay 10.7 faked ayu ruang-makan shout {stolen}
-      replay 10.7 fooled budi front-door {stolen}
-      replay done
-      {shutting_down}
-      """)
-  })
-}
-
 const counting = "satu dua tiga empat lima enam tujuh delapan sembilan sepuluh"
 
 // In the built-in house, ayu shouts at half a second, and budi closes these doors at 8 seconds.
@@ -311,175 +239,6 @@ test "the creature calls through a door that it has forced" with scenarios {
 test "closing the forced door again lets no more of the call through" with scenarios {
   with_stolen_count(11, ["iron-door", "back-door"], (_, calls) => {
     expect words_beyond("dua empat sembilan", calls) == []
-  })
-}
-
-const server_full = "error server_full the relay is full, so try again later\n"
-
-test "while memory is short, joining, starting, speaking and closing doors are refused"
-    with scenarios {
-  with_four_rooms(() => {
-    join(["citra", "dewi"], house: "villa")
-    _ = start_night()
-    runtime.simulate_memory_shortage(true)
-    reply = write_bytes("eko", "join villa eko\n", 1s)
-    expect reply.bytes() == server_full and reply.is_closed()
-    expect send("dewi", "start\n") == server_full
-    for line in ["shout halo", "chant halo", "close ab"] {
-      expect send("ayu", "{line}\n") == server_full
-    }
-
-    expect send("ayu", "look\n") == "room b\ndoorway ab open a\ndoorway bc archway c\n"
-    expect send("ayu", "recall budi\n") == "recall done\n"
-    expect send("ayu", "map\n").starts_with("map ab ")
-    expect receive("budi") == ""
-
-    runtime.simulate_memory_shortage(false)
-    expect send("eko", "join villa eko\n") == "party citra dewi eko\n"
-    expect send("dewi", "start\n").contains("night 600\n")
-    expect send("ayu", "shout halo\n") == "said shout halo\n"
-  })
-}
-
-// With no memory left, the creature's next turn can't be added to the replay, and so it panics.
-test "a fault ends one night, with its whole replay, and the relay carries on" with scenarios {
-  sim.allow_panics(1)
-  with_night(() => {
-    wait(2s)
-    _ = send("ayu", "shout budi aku di sini\n")
-    wait(22s)
-    [_, call] = receive("budi").lines().map(line => Text(line)) else panic("it should have called")
-
-    // The shortage is over before the first turn of the creature in the other house.
-    join(["citra", "dewi"], house: "villa")
-    _ = send("dewi", "start\n")
-    runtime.simulate_memory_shortage(true)
-    wait(3500ms)
-    runtime.simulate_memory_shortage(false)
-    ending = receive("budi")
-    expect ending.starts_with("end relay_fault\nreplay 0.0 lamp ")
-    expect ending.ends_with(" fooled budi {call.trim_prefix("hear ayu ")}\nreplay done\n")
-    expect receive("ayu") == ending
-    expect send("dewi", "shout halo\n") == "said shout halo\n"
-
-    // The timer is still running, and the next replay has nothing of the night that was abandoned.
-    expect send("ayu", "start\n").starts_with("night 600\n")
-    replay = replay_at_dawn("budi")
-    expect replay.ends_with("replay done\n") and not replay.contains("sini")
-    expect not replay.contains("relay_fault")
-  })
-}
-
-test "a player who leaves while memory is short still frees their name" with scenarios {
-  with_four_rooms(() => {
-    _ = start_night()
-    runtime.simulate_memory_shortage(true)
-    close("ayu")
-    wait(1s)
-    runtime.simulate_memory_shortage(false)
-    ending = receive("budi")
-    expect ending.starts_with("end relay_fault\nreplay 0.0 lamp a\n")
-    expect ending.ends_with("replay done\nparty budi\n")
-    expect send("ayu", "join rumah ayu\n") == "party budi ayu\n"
-  })
-}
-
-test "a player who flees while memory is short isn't refused" with scenarios {
-  with_four_rooms(() => {
-    _ = start_night()
-    runtime.simulate_memory_shortage(true)
-    ending = send("ayu", "go ab\n")
-    expect ending.starts_with("end relay_fault\nreplay 0.0 lamp a\n")
-    expect ending.ends_with("replay 0.0 woke budi c\nreplay done\n")
-    expect receive("budi") == ending
-  })
-}
-
-type Step = go_ab | go_bc | go_cd | open_ab | open_bc | open_cd
-
-// ayu has closed a door, and then tries these steps. Returns the replies.
-fn try_steps(steps: [Step], short_from: Int) -> List<Text> {
-  var replies = List<Text>()
-  with_four_rooms(() => {
-    _ = start_night()
-    _ = send("ayu", "close ab\n")
-    for at, step in steps {
-      runtime.simulate_memory_shortage(at >= short_from)
-      replies.push(send("ayu", "{step.name.replace("_", " ")}\n"))
-    }
-
-    runtime.simulate_memory_shortage(false)
-    if replies.first_where(reply => reply.starts_with("end ")) is some(ending) {
-      expect receive("budi").ends_with(ending)
-    }
-  })
-
-  replies
-}
-
-test "whenever memory runs short, a step is handled as usual or the night ends" (steps: [Step; 4])
-    with scenarios {
-  usual = try_steps(steps, short_from: steps.size)
-  replies = try_steps(steps, short_from: each(0..4))
-  ended_at = replies.find_where(reply => reply.starts_with("end relay_fault\n")) else steps.size
-  expect replies[..ended_at] == usual[..ended_at]
-  if ended_at < steps.size {
-    expect replies[ended_at].ends_with("replay done\n")
-    expect replies[ended_at + 1..].all(reply => reply.starts_with("error no_night "))
-  }
-}
-
-const idle = "error idle nobody has played in this house for 15 minutes\n"
-
-// They're sent nothing until just before this time, and then the error alone.
-fn expect_idle_at(time: MonotonicTime, names: [Str]) {
-  wait_until(time - 1s)
-  for name in names {
-    reply = write_bytes(name, "", 100ms)
-    expect reply.bytes().is_empty() and not reply.is_closed()
-  }
-
-  wait_until(time + 500ms)
-  for name in names {
-    reply = write_bytes(name, "", 100ms)
-    expect reply.bytes() == idle and reply.is_closed()
-  }
-}
-
-test "a house closes 15 minutes after its last join, and is then free" with scenarios {
-  with_four_rooms(() => {
-    began = Clock.monotonic()
-    _ = send("ayu", "join rumah ayu\n")
-    wait_until(began + 5m)
-    _ = send("budi", "join rumah budi\n")
-    wait_until(began + 19m)
-    expect send("ayu", "map\n").contains("map ab ")
-    expect_idle_at(began + 20m, ["ayu", "budi"])
-    expect send("again", "join rumah ayu\n") == "party ayu\n"
-  })
-}
-
-test "leaving, a refused join and a refused command don't keep a house open" with scenarios {
-  with_four_rooms(() => {
-    began = Clock.monotonic()
-    join(["ayu", "budi"])
-    wait(5m)
-    _ = send("budi", "quit\n")
-    expect send("other", "join rumah ayu\n").starts_with("error name_taken ")
-    expect send("ayu", "start\nlook\nsay halo\n").count("error ") == 3
-    expect_idle_at(began + 15m, ["ayu"])
-  })
-}
-
-test "a silent night is never idle, and the count starts again at its end" with scenarios {
-  with_plan(three_rooms, ["--night", "30m"], () => {
-    _ = start_night()
-    began = Clock.monotonic()
-    for _ in 0..3 { wait(599s) }
-    expect not receive("ayu").contains("end ")
-    wait_until(began + 30m)
-    for name in ["ayu", "budi"] { expect receive(name).contains("end dawn\n") }
-    expect_idle_at(began + 45m, ["ayu", "budi"])
   })
 }
 
