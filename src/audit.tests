@@ -152,28 +152,30 @@ fn count_with(replays: [List<Text>], wanted: Str) -> Int {
   replays.count(lines => lines.any(line => line.contains(wanted)))
 }
 
-test "a random night keeps every rule" (seed: Int) { _ = audit_built_in_night(seed) }
+test "a random night in the built-in house keeps every rule" (seed: Int) {
+  _ = audit_built_in_night(seed)
+}
 
-test "the random nights do have fakes in them" {
+test "the random nights in the built-in house do have fakes in them" {
   expect count_with(List.filled_by(20, seed => audit_built_in_night(seed)), " fooled ") >= 15
 }
 
-test "so do nights on any plan, with any party, and with players who leave" (seed: Int) {
+test "a night on any plan keeps every rule, whoever plays or leaves" (seed: Int) {
   _ = audit_random_house(seed, seals: 0)
 }
 
-test "those nights have every kind of event and ending" {
+test "the nights on random plans have every kind of event and ending" {
   replays = List.filled_by(40, seed => audit_random_house(seed, seals: 0))
   for wanted in [" fooled ", " left ", " taken ", " forced ", "escaped", "dawn", "nobody_left"] {
     expect count_with(replays, wanted) >= 5
   }
 }
 
-test "so do nights with any number of seals" (seed: Int, seals: SealCount) {
+test "a night with any number of seals keeps every rule" (seed: Int, seals: SealCount) {
   _ = audit_random_house(seed, seals)
 }
 
-test "in those nights, charms fade, chants go wrong, seals break and parties escape" {
+test "in the random nights with seals, charms fade, chants go wrong, seals break and parties escape" {
   replays = List.filled_by(150, seed => audit_random_house(seed, seals: 1 + seed % 2))
   for wanted in [" faded ", " miscast ", " unsealed ", "escaped"] {
     expect count_with(replays, wanted) >= 5

@@ -16,7 +16,7 @@ test "the mirror starts over when it runs out of rooms" {
   expect named_route(plan, "a", 3) == "c b c"
 }
 
-test "it's never more than four doorways from the lamp" {
+test "the mirror is never more than four doorways from the lamp" {
   plan = plans.parse(List.filled_by(6, n => "doorway d{n} r{n} r{n + 1} closed\n").join(""))
   expect named_route(plan, "r0", 5) == "r4 r3 r2 r1 r4"
   expect named_route(plan, "r6", 5) == "r2 r3 r4 r5 r2"

@@ -88,7 +88,7 @@ test "the party escapes once everyone who is left is at the lamp" {
   expect night.ending() == Ending.escaped(["ayu", "budi"])
 }
 
-test "otherwise the night ends at dawn, or when nobody is left" {
+test "with no escape, a night ends at dawn, or when nobody is left" {
   var night = night_with([("ayu", 0)])
   night.advance(10m - 1ms)
   expect night.ending() is none
@@ -148,7 +148,7 @@ test "the creature follows a shout, and takes a player who stays" {
   expect night.told("ayu").last() == Notice.taken
 }
 
-test "a sound that's out of its earshot doesn't change where it goes" (seed: Int) {
+test "a sound that's out of the creature's earshot doesn't change where it goes" (seed: Int) {
   var silent = night_with([("ayu", 0), ("budi", 0)])
   silent.creature = Creature(2, seed)
   var whispering = copy silent
@@ -170,7 +170,7 @@ test "a closed door costs the creature a turn" {
   expect night.creature.room == 0
 }
 
-test "a player who walks in on it has time to flee" {
+test "a player who walks in on the creature has time to flee" {
   var night = night_with([("ayu", 0)], lair: 1)
   night.act("ayu", :go("d0"), night.next_due() - 1ms)
   night.run_turns(1)
@@ -179,7 +179,7 @@ test "a player who walks in on it has time to flee" {
   expect night.ending() == Ending.nobody_left
 }
 
-test "so does a player whose friend runs off or leaves the game" {
+test "a player whose friend runs off or leaves the game has time to flee" {
   var night = night_with([("ayu", 0), ("budi", 0)], lair: 1)
   night.does("ayu", :speak(:say, ["halo"]))
   night.run_turns(1)
@@ -198,7 +198,7 @@ test "so does a player whose friend runs off or leaves the game" {
   expect night.told("budi").last() == Notice.taken
 }
 
-test "players who stay together see it come and go, and last until dawn" {
+test "players who stay together see the creature come and go, and last until dawn" {
   var night = night_with([("ayu", 2), ("budi", 2)])
   while night.ending() is none { night.run_turns(1) }
   expect night.ending() == Ending.dawn and night.players.size == 2
@@ -268,7 +268,7 @@ test "the creature doesn't call to a group, or where a group can see it" {
   expect night.fakes().is_empty()
 }
 
-test "it keeps the voice of a player it has taken, but not of one who has left" {
+test "the creature keeps the voice of a player it has taken, but not of one who has left" {
   has_left = each(false, true)
   var night = night_with_stolen_phrase([("budi", 4)])
   if has_left { night.leave("ayu", 0s) } else { night.catch_player(copy night.players[0]) }
@@ -276,7 +276,7 @@ test "it keeps the voice of a player it has taken, but not of one who has left" 
   expect night.fakes().is_empty() == has_left
 }
 
-test "after a call it keeps still for a while" {
+test "after a call the creature keeps still for a while" {
   var night = night_with_stolen_phrase([("budi", 4)])
   night.advance(8s)
   night.advance(19s)
@@ -292,7 +292,7 @@ test "a player who follows the call alone is taken at once" {
   expect night.told("budi").last() == Notice.taken
 }
 
-test "so is one who heard nothing of it but a gap" {
+test "a player who heard only a gap of the call, and follows it, is taken at once" {
   var night = night_with([("ayu", 0), ("budi", 2), ("citra", 6)], lair: 3)
   _ = night.phrasebook.steal(Hearing { voice: "ayu", via: :here, words: ["sini"] }, 0, 0s)
   night.advance(8s)
@@ -301,7 +301,7 @@ test "so is one who heard nothing of it but a gap" {
   expect night.told("citra").last() == Notice.taken
 }
 
-test "one who heard only an earlier call has time to flee" {
+test "a player who heard only an earlier call has time to flee" {
   var night = night_with_stolen_phrase([("budi", 4)])
   night.advance(8s)
   expect night.last_heard("budi") is not none
@@ -322,7 +322,7 @@ test "nobody is taken once dawn has come" {
   expect night.look("budi").has_creature
 }
 
-test "one who comes late, or with a friend behind them, can still flee" {
+test "a player who follows a call late, or with a friend behind them, can still flee" {
   is_late = each(false, true)
   var night = night_with_stolen_phrase([("budi", 4), ("citra", 5)])
   night.advance(8s)
@@ -388,7 +388,7 @@ test "with more doors closed, nobody gets a new word of the creature's turn" (se
   _ = shut_doors_one_by_one(seed)
 }
 
-test "those turns do have calls that get through" {
+test "the random turns with doors closed do have calls that get through" {
   expect List.filled_by(200, seed => shut_doors_one_by_one(seed)).count(calls => calls > 0) >= 80
 }
 

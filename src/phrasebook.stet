@@ -52,7 +52,7 @@ pub fn Phrasebook.forget_voice(edit self, voice: Name) {
   @phrases.retain(phrase => phrase.voice != voice)
 }
 
-test "it keeps the words that it heard, for the latest phrases only" {
+test "the creature keeps the words that it heard, for the latest phrases only" {
   var phrasebook = Phrasebook()
   expect phrasebook.steal(Hearing { voice: "ayu", via: :here, words: [none] }, 0, 0s).is_empty()
   expect phrasebook.phrases.is_empty()

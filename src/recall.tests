@@ -5,7 +5,7 @@ fn Recollections.hear(edit self, listener: Name, voice: Name, at: Duration, word
   @add(plans.built_in(), at, [Letter { to: voice, notice: :miscast }, letter])
 }
 
-test "it keeps a voice's last five lines, even those with no word, oldest first" {
+test "a recall has a voice's last five lines, even those with no word, oldest first" {
   var recollections = Recollections()
   for i in 0..6 {
     recollections.hear("budi", "ayu", 1260ms * i, ["w{i}", none, none])
