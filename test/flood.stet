@@ -1,103 +1,78 @@
 // Runs the built relay with little memory, while as many houses as it lets in shout as fast as
 // they're allowed. Everyone has to get their replay, and a quiet house has to play as usual.
-import exec
-import io
 import net
-import settings
 import tasks
+import ./support/client { Client, Refused, join, longest_names, most_words }
+import ./support/relay { Setup, three_rooms, with_relay }
 
 const loud_houses = 100
 const promised_players = 170  // what README.md says will fit in 64 MB
 const night_seconds = 35
 
-// The players all wake in one room, where everyone hears everyone and nobody is taken.
-const three_rooms = "doorway x a b archway\ndoorway y b c archway\n"
+// A slowed player's last shouts come after their night has ended.
+const too_late = ["no_night"]
 
-unique type Client { socket: net.Conn, unread: Text = "", ending: Text = "" }
-
-// Skips to the next line that begins this way, and returns it.
-fn Client.next_line(edit self, start: Str) -> Text {
-  loop {
-    (line, rest) = @unread.cut('\n')
-    if rest is none {
-      @unread.add((@socket.next() else panic("dropped before `{start}`")).utf8_lossy())
-      continue
-    }
-
-    found = Text(line)
-    @unread = Text(rest else "")
-    if found.starts_with(start) { return found }
-    if found.starts_with("error ") and not found.starts_with("error no_night ") { panic("{found}") }
-  }
-}
+unique type Player { client: Client, ending: Text = "" }
 
 // Returns those who were let in.
-fn join_party(port: net.Port, house: Str, size: Int) -> List<Client> {
-  var party = List<Client>()
-  for player in 0..size {
-    var client = Client { socket: net.connect("127.0.0.1", port) }
-    client.socket.add("join {house} {"p".repeat(31)}{player}\n")
-    reply = client.next_line("")
-    if reply.starts_with("error server_full ") { break }
-    if not reply.starts_with("party ") { panic("{reply}") }
-    party.push(client)
+fn join_until_full(port: net.Port, house: Str, size: Size) -> List<Player> {
+  var party = List<Player>()
+  for name in longest_names(size) {
+    client = join(port, house, name) catch Refused { code: "server_full" } { break }
+    party.push(Player { client })
   }
 
   party
 }
 
-fn play_loudly(edit party: [Client]) {
-  party[0].socket.add("start\n")
-  tasks.each(edit party, (_, client) => {
-    _ = client.next_line("night ")
-    client.socket.add("shout {"a ".repeat(252)}zz\n".repeat(night_seconds))
-    client.ending = client.next_line("end ")
-    _ = client.next_line("replay done")
+fn play_loudly(edit party: [Player]) {
+  party[0].client.send("start\n")
+  tasks.each(edit party, (_, player) => {
+    _ = player.client.read_until("night ")
+    player.client.send("shout {most_words}\n".repeat(night_seconds))
+    night = player.client.read_until("replay done", too_late)
+    player.ending = night.first_where(line => line.starts_with("end ")) else panic("no ending")
   })
 }
 
-fn play_quietly(edit party: [Client]) {
+fn play_quietly(edit speaker: Client, edit listener: Client) {
   last_word = Clock.monotonic() + Duration.from_seconds(night_seconds - 4)
-  party[0].socket.add("start\n")
+  speaker.send("start\n")
   for second in 0..night_seconds {
     if Clock.monotonic() > last_word { break }
-    party[0].socket.add("say {second}\n")
-    if not party[1].next_line("hear ").ends_with(" here {second}") { panic("speech was lost") }
-    _ = party[0].next_line("said ")
+    speaker.send("say {second}\n")
+    heard = listener.read_until("hear ")
+    if not heard.has("hear {speaker.name} here {second}") { panic("speech was lost") }
+    _ = speaker.read_until("said ")
     _ = tasks.sleep(1s)
   }
 
-  if party[1].next_line("end ") != "end dawn" { panic("the quiet house's night was cut short") }
+  if not listener.read_until("end ").has("end dawn") {
+    panic("the quiet house's night was cut short")
+  }
 }
 
 fn main() {
-  program = Env.get("PROGRAM") else panic("PROGRAM isn't set")
-  port = settings.port("PORT") else panic("PORT isn't set")
-  io.save("small.plan", three_rooms)
+  night = Duration.from_seconds(night_seconds)
+  with_relay(Setup { plan: three_rooms, night, memory: "64M" }, port => {
+    var parties = List<List<Player>>()
+    parties.push(join_until_full(port, "quiet", 2))
+    for house in 0..loud_houses { parties.push(join_until_full(port, "h{house}", 8)) }
+    if parties.sum(party => party.size) < promised_players { panic("too few players were let in") }
 
-  options = ["--listen", "127.0.0.1:{port}", "--plan", "small.plan", "--night", "{night_seconds}s"]
-  :started(server) = exec.start(exec.any_program(program, options), exec.Start {
-    output: :pipe,
-    error: :inherit,
-    settings: [exec.EnvVar { name: "STET_MEMORY", value: "64M" }],
-  }) else panic("the relay didn't start")
+    parties.retain(party => party.size >= 2)
+    tasks.each(edit parties, (at, party) => {
+      if at == 0 {
+        play_quietly(edit party[0].client, edit party[1].client)
+      } else {
+        play_loudly(edit party)
+      }
+    })
 
-  if Exec.stream(server, :output)?.next() is none { panic("the relay didn't start") }
-
-  var parties = List<List<Client>>()
-  parties.push(join_party(port, "quiet", 2))
-  for house in 0..loud_houses { parties.push(join_party(port, "h{house}", 8)) }
-  if parties.sum(party => party.size) < promised_players { panic("too few players were let in") }
-
-  parties.retain(party => party.size >= 2)
-  tasks.each(edit parties, (at, party) => {
-    if at == 0 { play_quietly(edit party) } else { play_loudly(edit party) }
+    endings =
+      Set.of(parties[1..].flat_map(party => party.map(player => player.ending))).keys().sorted()
+    if endings != ["end dawn", "end replay_full"] {
+      panic("some loud nights should end early and the rest at dawn, but they got {endings}")
+    }
   })
-
-  endings = Set.of(parties[1..].flat_map(party => party.map(client => client.ending)))
-  if endings.keys().sorted() != ["end dawn", "end replay_full"] {
-    panic("some loud nights should end early and the rest at dawn, but they got {endings.keys()}")
-  }
-
-  if exec.stop(server, :term, 10s) is not :exited(0) { panic("the relay didn't stop cleanly") }
 }

@@ -1,34 +1,27 @@
 // Runs the built relay with the most to recall: a full house with the longest names, in which
 // everyone shouts the longest line six times, and then recalls everyone else.
-import exec
-import io
-import net
-import settings
+import ./support/client { Client, join_party, longest_names }
+import ./support/relay { Setup, three_rooms, with_relay }
 
 const players = 8
 const shouts = 6
 
-// The players all wake in one room, where everyone hears everyone and nobody is taken.
-const three_rooms = "doorway x a b archway\ndoorway y b c archway\n"
-
-unique type Client { name: Text, socket: net.Conn, received: Text = "" }
-
-fn Client.read_until(edit self, wanted: Str, times: Int = 1) {
-  while @received.count(wanted) < times {
-    @received.add((@socket.next() else panic("closed before sending {wanted}")).utf8_lossy())
-  }
-}
-
 // With its command, this is a line of 512 bytes.
 fn words(shout: Int) -> Text { "{"a ".repeat(252)}z{shout}" }
 
-fn Client.check_recall(edit self, voice: Str) {
-  @received.clear()
-  @socket.add("recall {voice}\n")
-  @read_until("recall done\n")
+// Each player's last shout arrives once, as `said` or as `hear`.
+fn hear_everyone_out(edit client: Client) {
+  for _ in 0..players {
+    while not client.next_line().ends_with(words(shouts - 1)) {}
+  }
+}
+
+fn check_recall(edit client: Client, voice: Str) {
+  client.send("recall {voice}\n")
 
   // The creature follows the shouts, and may come or go at any time.
-  lines = @received.lines().filter(line => line is not "creature here" | "creature gone")
+  lines =
+    client.read_until("recall done").filter(line => line is not "creature here" | "creature gone")
   if lines.size != 6 { panic("a recall has {lines.size} lines") }
   for at in 0..5 {
     if not lines[at].ends_with(" {voice} here {words(shouts - 5 + at)}") { panic("{lines[at]}") }
@@ -36,37 +29,20 @@ fn Client.check_recall(edit self, voice: Str) {
 }
 
 fn main() {
-  program = Env.get("PROGRAM") else panic("PROGRAM isn't set")
-  port = settings.port("PORT") else panic("PORT isn't set")
-  io.save("small.plan", three_rooms)
-
-  options = ["--listen", "127.0.0.1:{port}", "--plan", "small.plan"]
-  :started(server) = exec.start(exec.any_program(program, options), exec.Start {
-    output: :pipe,
-    error: :inherit,
-  }) else panic("the relay didn't start")
-
-  if Exec.stream(server, :output)?.next() is none { panic("the relay didn't start") }
-
-  names = List.filled_by(players, i => "{"p".repeat(31)}{i}")
-  var party = names.map(name => Client { name, socket: net.connect("127.0.0.1", port) })
-  for edit client in party {
-    client.socket.add("join rumah {client.name}\n")
-    client.read_until("party ")
-  }
-
-  party[0].socket.add("start\n")
-  for edit client in party {
-    client.read_until("room ")
-    for shout in 0..shouts { client.socket.add("shout {words(shout)}\n") }
-  }
-
-  for edit client in party {
-    client.read_until("{words(shouts - 1)}\n", times: players)
-    for voice in names {
-      if voice != client.name { client.check_recall(voice) }
+  with_relay(Setup { plan: three_rooms }, port => {
+    names = longest_names(players)
+    var party = join_party(port, "rumah", names)
+    party[0].send("start\n")
+    for edit client in party {
+      _ = client.read_until("room ")
+      for shout in 0..shouts { client.send("shout {words(shout)}\n") }
     }
-  }
 
-  if exec.stop(server, :term, 10s) is not :exited(0) { panic("the relay didn't stop cleanly") }
+    for edit client in party {
+      hear_everyone_out(edit client)
+      for voice in names {
+        if voice != client.name { check_recall(edit client, voice) }
+      }
+    }
+  })
 }
