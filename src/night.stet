@@ -1,7 +1,7 @@
 // The rules of one night. The players wake apart, and escape if they break the lamp's seals and
 // all gather there. Nothing here waits or reads a clock: the caller passes the time, and collects
-// what happened.
-part proofs/night, proofs/seals, proofs/twins
+// what happened. The terms that its claims use, and its longer proofs, are in these parts.
+part proofs/common, proofs/voices, proofs/doors, proofs/seals, proofs/twins
 
 import random { Rng }
 import ./charm { Charm }
@@ -23,15 +23,6 @@ pub type Action =
   | close(doorway: Name)
   | speak(volume: Volume, words: List<Text>)
   | chant(words: List<Text>)
-
-// The volume and the words of an action that makes a sound.
-spec fn Action.voiced(self) -> (Volume, List<Text>)? {
-  match self {
-    :speak(volume, words) => (volume, words)
-    :chant(words) => (Volume.shout, words)
-    :go(_) | :open(_) | :close(_) => none
-  }
-}
 
 // How long a player has to get away once they're alone with the creature.
 const time_to_flee = creature.shortest_pause
@@ -72,35 +63,6 @@ pub type Night {
   claim every entry in @entries {
     every letter in entry.letters { keeps_charm_secret(entry.event, letter) }
   }
-
-spec fn fakes_in(entries: [Entry]) -> Int { entries.count(entry => entry.event is :faked(_)) }
-spec fn speeches_in(entries: [Entry]) -> Int { entries.count(entry => entry.event is :spoke(_)) }
-
-spec fn is_honest(overheard: [Hearing], event: Event) -> Bool {
-  if event is :faked(fake) {
-    phrasebook.was_overheard(overheard, fake.voice, fake.speech.words.map(word => word.text))
-  }
-}
-
-// The creature has heard just what a player in its room would of this utterance, and nothing else.
-spec fn Night.has_overheard(self, before: Night, utterance: Utterance) -> Bool {
-  if earshot.is_in_earshot(before.plan, utterance, before.creature.room) {
-    @phrasebook.overheard.last() is some(heard)
-      and @phrasebook.overheard == before.phrasebook.overheard + [heard]
-      and earshot.is_true_to(before.plan, utterance, before.creature.room, heard)
-  } else {
-    @phrasebook.overheard == before.phrasebook.overheard
-  }
-}
-
-spec fn Night.has_lured_its_hearers(self, before: Night) -> Bool {
-  if @entries.last() is some(entry) and entry.event is :faked(_) {
-    @creature.lured == entry.letters.map(letter => letter.to)
-      and every letter in entry.letters { letter.notice is :hear(_) }
-  } else {
-    @creature.lured == before.creature.lured
-  }
-}
 
 // Players share a room only if there are too few to go around.
 pub fn Night.new(
@@ -418,39 +380,6 @@ fn Night.take_creature_turn(edit self) {
   if @choose_lure() is some(chosen) { @call(chosen) } else { @prowl() }
 }
 
-// Plays any turn of the creature's twice, the second time with one more door closed. Every word
-// that a player gets the second time, they got the first time too.
-pub fn closing_a_door_never_helps_a_call(
-  night: Night,
-  doorway: DoorwayId,
-  now: Duration,
-) -> ProofOnly<Bool> {
-  require night.entries.is_empty()
-  require night.plan.doorways.get(doorway)?.door == Door.open
-  claim result
-
-  var open = copy night, shut = copy night
-  shut.plan.swing(doorway, is_closed: true)
-  proof shut_turn_brings_no_more(Night { ..night, now }, Night { ..shut, now }, doorway)
-  open.advance(now)
-  shut.advance(now)
-  proof_only(has_no_new_word(open.entries, shut.entries))
-}
-
-spec fn has_no_new_word(before: [Entry], after: [Entry]) -> Bool {
-  every name: Name, word: Text {
-    if gets_word(after, name, word) { gets_word(before, name, word) }
-  }
-}
-
-spec fn gets_word(entries: [Entry], name: Name, word: Text) -> Bool {
-  any entry in entries {
-    any letter in entry.letters {
-      letter.to == name and letter.notice is :hear(hearing) and hearing.words.has(some(word))
-    }
-  }
-}
-
 // It calls only from an empty room, where nobody can see who is speaking.
 fn Night.choose_lure(self) -> Lure? {
   if not @creature.may_call or not @players_in(@creature.room).is_empty() { return none }
@@ -593,19 +522,6 @@ fn Night.record(edit self, take event: Event) {
   @entries.push(Entry { at: @now, event, letters })
 }
 
-spec fn may_be_told(plan: Plan, player: Player, event: Event, notice: Notice) -> Bool {
-  match notice {
-    :hear(hearing) => match event {
-      :spoke(utterance) | :faked(utterance) =>
-        earshot.is_true_to(plan, utterance, player.room, hearing)
-      else => false
-    }
-    :said(speech) =>
-      event is :spoke(utterance) and utterance.voice == player.name and utterance.speech == speech
-    else => keeps_charm_secret(event, Letter { to: player.name, notice })
-  }
-}
-
 // All that a player learns of an event comes from here.
 fn Night.perceive(self, player: Player, event: Event) -> Notice? {
   claim if result is some(notice) { may_be_told(@plan, player, event, notice) }
@@ -648,14 +564,6 @@ fn Night.perceive(self, player: Player, event: Event) -> Notice? {
     :unsealed(_, old_mirror) => if player.room == old_mirror { :mirror_went } else { none }
     :mirror_moved(to) => if player.room == to { :mirror_came } else { none }
     :miscast(_) => if player.room == @lamp { :miscast } else { none }
-  }
-}
-
-// A fake that reaches a player is just what they'd get if their friend had really said it there.
-pub proof fn fakes_pass_for_real(night: Night, at: Size, utterance: Utterance) {
-  require at < night.players.size
-  claim if night.perceive(night.players[at], :faked(utterance)) is some(notice) {
-    notice is :hear(_) and night.perceive(night.players[at], :spoke(utterance)) == notice
   }
 }
 

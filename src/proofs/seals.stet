@@ -39,10 +39,6 @@ spec fn Night.charms_unaccounted(self) -> Int {
     - if @charm is none { 0 } else { 1 }
 }
 
-spec fn unsealings_in(entries: [Entry]) -> Int {
-  entries.count(entry => entry.event is :unsealed(_, _))
-}
-
 // No charm has gone astray, and the live one is the same as before or has just been read.
 spec fn Night.keeps_charm_rules(self, before: Night) -> Bool {
   @charms_unaccounted() == before.charms_unaccounted()
@@ -50,15 +46,6 @@ spec fn Night.keeps_charm_rules(self, before: Night) -> Bool {
     and if @charm is some(alive) and before.charm != alive {
       @entries.last()?.event == Event.charmed(alive)
     }
-}
-
-spec fn Night.has_no_new_voice(self, before: Night) -> Bool {
-  fakes_in(@entries) == fakes_in(before.entries)
-    and speeches_in(@entries) == speeches_in(before.entries)
-}
-
-spec fn Night.has_no_new_voice_or_unsealing(self, before: Night) -> Bool {
-  @has_no_new_voice(before) and unsealings_in(@entries) == unsealings_in(before.entries)
 }
 
 // Voices aside, the letter holds no charm but one that its addressee has just read.

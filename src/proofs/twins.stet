@@ -44,21 +44,15 @@ pub fn a_call_passes_for_speech(night: Night, at: Size, now: Duration) -> ProofO
   )
 }
 
-fn Night.is_only_one_named(self, name: Name) -> Bool {
-  @players.count(player => player.name == name) == 1
-}
-
-// All that this player is told, in order.
-spec fn notices_to(name: Name, entries: [Entry]) -> [Notice] {
-  entries.flat_map(entry => notices_in(name, entry.letters))
-}
-
-spec fn notices_in(name: Name, letters: [Letter]) -> [Notice] {
-  letters.filter(letter => letter.to == name).map(letter => letter.notice)
-}
-
-spec fn listed(notice: Notice?) -> [Notice] {
-  if notice is some(one) { [one] } else { [] }
+// A fake that reaches a player is just what they'd get if their friend had really said it there.
+// This adds those whom a_call_passes_for_speech leaves out: the voice's owner, and anyone who
+// stands with them. So the owner, who would get `said` for real speech, is never sent a fake. It
+// also holds for any utterance, whether or not the creature would choose it.
+pub proof fn fakes_pass_for_real(night: Night, at: Size, utterance: Utterance) {
+  require at < night.players.size
+  claim if night.perceive(night.players[at], :faked(utterance)) is some(notice) {
+    notice is :hear(_) and night.perceive(night.players[at], :spoke(utterance)) == notice
+  }
 }
 
 spec fn hearing_of(plan: Plan, utterance: Utterance, player: Player) -> [Notice] {
@@ -99,23 +93,6 @@ spec fn Night.has_only_spoken(self, before: Night) -> Bool {
 fn drawn(said: Speech, take rng: Rng) -> (Speech, Rng) {
   again = Speech(said.words.map(word => word.text), said.volume, edit rng)
   (again, rng)
-}
-
-proof fn gets_own_letter(night: Night, players: [Player], one: Player, event: Event) {
-  spec named = players.count(player => player.name == one.name)
-  spec letters = players.filter_map(player => Letter {
-    to: player.name,
-    notice: try night.perceive(player, event),
-  })
-
-  claim if named == 0 { notices_in(one.name, letters).is_empty() }
-  claim if named == 1 and players.has(one) {
-    notices_in(one.name, letters) == listed(night.perceive(one, event))
-  }
-
-  if not players.is_empty() {
-    gets_own_letter(night, players[..players.size - 1], one, event)
-  }
 }
 
 // Moving a player between two other rooms doesn't change who is with this one.

@@ -2,6 +2,39 @@
 // none, and that call carries no further.
 part of night
 
+// Plays any turn of the creature's twice, the second time with one more door closed. Every word
+// that a player gets the second time, they got the first time too.
+pub fn closing_a_door_never_helps_a_call(
+  night: Night,
+  doorway: DoorwayId,
+  now: Duration,
+) -> ProofOnly<Bool> {
+  require night.entries.is_empty()
+  require night.plan.doorways.get(doorway)?.door == Door.open
+  claim result
+
+  var open = copy night, shut = copy night
+  shut.plan.swing(doorway, is_closed: true)
+  proof shut_turn_brings_no_more(Night { ..night, now }, Night { ..shut, now }, doorway)
+  open.advance(now)
+  shut.advance(now)
+  proof_only(has_no_new_word(open.entries, shut.entries))
+}
+
+spec fn has_no_new_word(before: [Entry], after: [Entry]) -> Bool {
+  every name: Name, word: Text {
+    if gets_word(after, name, word) { gets_word(before, name, word) }
+  }
+}
+
+spec fn gets_word(entries: [Entry], name: Name, word: Text) -> Bool {
+  any entry in entries {
+    any letter in entry.letters {
+      letter.to == name and letter.notice is :hear(hearing) and hearing.words.has(some(word))
+    }
+  }
+}
+
 // The creature's next turn brings this word to this player.
 spec fn Night.turn_brings(self, name: Name, word: Text) -> Bool {
   not @creature.is_waiting(@now)
