@@ -1,95 +1,95 @@
 # Voices Through the House
 
-A relay for a haunted house game in which talking is the risky part. Two to eight players wake in different rooms, and escape if they break the lamp's seals and all gather there before dawn. Each seal takes a charm, which is read in one room and chanted in another. Their speech loses words in every room and door that it passes. A creature listens too. It follows sounds, takes players who are alone, and calls out the words that it has stolen in a friend's name. Only the replay at the end says which voices were real.
+This is the server, or *relay*, for a haunted house game in which talking is the risky part. Two to eight players wake in different rooms, and escape if they break the lamp's seals and all gather there before dawn. Each seal takes a charm, which is read in one room and chanted in another. Their speech loses words in every room and door that it passes. A creature listens too. It follows sounds, takes players who are alone, and calls out the words that it has stolen in a friend's name. Only the replay at the end says which voices were real.
 
 **A whisper is private only while the night lasts.** The whole party gets the same replay, and reads every whisper in it, even one that nobody overheard.
 
-## Running it
+Players send and receive lines of UTF-8 over plain TCP, so a client such as `nc` will do.
+
+## Your first nights
+Build the relay first. This writes it to tmp/main.
 
     stet build
-    tmp/main --listen 127.0.0.1:7000 --seed 4
 
-| Option | |
-|-|-|
-| `--listen HOST:PORT` | Where players connect |
-| `--plan FILE` | A floor plan of your own, with at most 2,000 doorways. [src/rumah.plan](src/rumah.plan) is the built-in one, and shows the format |
-| `--night 10m` | How long it is until dawn |
-| `--seals 3` | How many seals the lamp begins each night with, from 0 to 5 |
-| `--seed N` | Starts every night the same way, and with the same charms. Leave it out for real games |
+### Watch two players escape
+Paste this into bash. It starts a relay with one seal, plays both ayu and budi, and after seven seconds prints all that budi was sent. The seed makes the night the same every time.
 
-It speaks lines of UTF-8 over plain TCP, so a client such as `nc` will do, and it keeps everything in memory. With that seed, send `join rumah ayu` from one client, and `join rumah budi` from another. Two seconds after budi sends `start`, have ayu send `shout budi aku di sini cepat ikuti suaraku jangan takut`. This is budi's side, with `>` before what he sends:
+```bash
+tmp/main --listen 127.0.0.1:7000 --seed 4 --seals 1 &
+sleep 1
+exec 3<>/dev/tcp/127.0.0.1/7000 4<>/dev/tcp/127.0.0.1/7000
+ayu() { printf '%s\n' "$@" >&3; sleep 0.5; }
+budi() { printf '%s\n' "$@" >&4; sleep 0.5; }
 
-    > start
-    night 600
-    room teras
-    doorway front-door open ruang-tamu
-    hear ayu front-door budi aku di sini cepat ikuti suaraku ... takut
-    hear ayu front-door budi aku di sini cepat ikuti suaraku jangan takut
-    > go front-door
-    > go carved-arch
-    room ruang-makan
-    creature here
-    taken
+ayu 'join rumah ayu'
+budi 'join rumah budi' 'start'
+ayu 'go attic-hatch'
+budi 'go front-door' 'open teak-door' 'go teak-door' 'go low-door' 'open iron-door'
+for n in 1 2 3 4; do ayu 'shout ular ikan mata besi'; done
+budi 'recall ayu' 'chant ular ikan mata besi'
+ayu 'go attic-hatch' 'go dark-arch' 'go carved-arch' 'go teak-door' 'go low-door'
+budi 'quit'
+cat <&4
+kill $!
+```
 
-The second call was clearer, as if she had come closer. When ayu sends `quit`, he finds out why (both excerpts leave out some lines):
-
-    end nobody_left
-    replay 2.0 spoke ayu lorong shout budi aku di sini cepat ikuti suaraku jangan takut
-    replay 2.0 stole ayu budi aku di sini cepat ikuti suaraku jangan takut
-    replay 10.7 faked ayu ruang-makan shout budi aku di sini cepat ikuti suaraku jangan takut
-    replay 10.7 fooled budi front-door budi aku di sini cepat ikuti suaraku jangan takut
-    replay 16.0 taken budi ruang-makan
-    replay done
-
-Give the relay 1 GiB to hold all 2,000 players. It goes by `STET_MEMORY`, as in `STET_MEMORY=1G`, or else by the container's or the machine's memory. It lets in about 170 players for each 64 MiB, and keeps a sixth for replays. If nights need more room than they have, the largest ends early with `end replay_full` and its whole replay, whatever its players have been doing.
-
-While there's room, it's safe for a player on a poor link to read 10,000 bytes a second. A slower reader may be dropped, since the relay can't tell very slow reading from none. When there's no room, those who are furthest behind are disconnected, so that nobody else is refused or loses a night.
-
-On SIGTERM, each running night ends with `end shutdown` and its replay, and then everyone gets `error shutting_down`. The relay exits with 0 within ten seconds, so a client that isn't reading may lose the rest of its replay.
-
-There are no accounts. A venue's players can share one address, though once the relay is three quarters full, a public address that holds half of its places gets no more. That limit is approximate, it doesn't apply to a private network, and it hasn't been tested here. An idle house closes after 15 minutes, but anyone can keep one open by playing in it. So a relay that's open to strangers needs its own guard against someone who holds houses on purpose.
-
-## Breaking the seals
-While seals remain, one room has a mirror, and the lamp says which. Whoever is alone with the mirror reads a charm of four words. It dies if they leave, are joined, are taken or quit, so they have to call it across the house to someone who can chant it at the lamp.
-
-With `--seed 4` again, start a night, and send all of this before the creature moves at 5.5 seconds. budi reaches the lamp with `go front-door`, `open teak-door`, `go teak-door` and `go low-door`, and sends `open iron-door` to hear better. His view of the room ends with:
+ayu climbs to the mirror in loteng, where she alone is sent `charm ular ikan mata besi`. budi walks to the lamp, and opens a door to hear better. None of her four shouts reaches him whole, so he pieces them together with `recall`, and chants the charm. That breaks the seal, and they escape as soon as she joins him. This is the middle of what's printed, though your times may differ a little:
 
     lamp
-    seals 3 loteng
-
-ayu goes to loteng, and shouts what she reads there four times:
-
-    > go attic-hatch
-    room loteng
-    doorway attic-hatch open lorong
-    mirror
-    charm ular ikan mata besi
-    > shout ular ikan mata besi
-
-budi pieces it together, with `recall` to see her last few lines in one place. Your times will differ:
-
+    seals 1 loteng
+    door iron-door open
     hear ayu iron-door ular ... besi
     hear ayu iron-door ular ... mata besi
     hear ayu iron-door ... mata besi
     hear ayu iron-door ... ikan mata ...
-    > recall ayu
-    recall 1.0 ayu iron-door ular ... besi
+    recall 1.5 ayu iron-door ular ... besi
     recall 2.0 ayu iron-door ular ... mata besi
-    recall 3.0 ayu iron-door ... mata besi
-    recall 4.0 ayu iron-door ... ikan mata ...
+    recall 2.5 ayu iron-door ... mata besi
+    recall 3.0 ayu iron-door ... ikan mata ...
     recall done
-    > chant ular ikan mata besi
     said shout ular ikan mata besi
-    seals 2 teras
+    seals 0
+    came ayu low-door
+    end escaped ayu budi
 
-That charm is spent. ayu gets `mirror gone`, and the next one is to be read in teras.
+### Follow a stolen voice
+Play this night by hand, in three terminals. Run the relay in the first:
+
+    tmp/main --listen 127.0.0.1:7000 --seed 4
+
+1. Run `nc 127.0.0.1 7000` in each of the other two. Type `join rumah ayu` in one, and after that `join rumah budi` in the other.
+2. Paste these two lines together into ayu's terminal:
+
+       start
+       shout budi aku di sini cepat ikuti suaraku jangan takut
+
+3. Watch budi's terminal. He hears her at once, and 11 seconds later he hears her again. The second call is clearer, as if she had come closer:
+
+       hear ayu front-door budi aku di sini cepat ikuti suaraku ... takut
+       hear ayu front-door budi aku di sini cepat ikuti suaraku jangan takut
+
+4. Within 12 seconds of that second call, have budi follow it with `go front-door` and then `go carved-arch`. His view of the second room ends with:
+
+       creature here
+       taken
+
+5. Wait about 15 seconds, until the creature has found ayu too. That ends the night, and these lines of the replay show whose voice he followed:
+
+       replay 10.7 faked ayu ruang-makan shout budi aku di sini cepat ikuti suaraku jangan takut
+       replay 10.7 fooled budi front-door budi aku di sini cepat ikuti suaraku jangan takut
+
+Either player can now `start` another night. For a real game, leave out `--seed`, listen on an address that your friends can reach, and have everyone join the same house. Use `map` and `look` to find your way.
+
+## The rules
+### Breaking the seals
+While seals remain, one room has a mirror, and the lamp says which. Whoever is alone with the mirror reads a charm of four words. It dies if they leave, are joined, are taken or quit, so they have to call it across the house to someone who can chant it at the lamp. That spends the charm and breaks one seal, and the next charm is read in another room.
 
 - A chant has to be exactly the live charm's words, in order, in any capitals. Anything else is a `miscast`, which kills the charm. A reader who's still alone with the mirror gets a new one.
 - A chant is a shout, so the creature follows it and steals it. It may call out a charm, alive or dead, but neither its calls nor ordinary speech can break a seal or kill a charm.
 - The last player left in a night can carry a charm to the lamp.
 - The mirror's rooms are those one to four doorways from the lamp by the shortest walk, whether doors are closed or not. It takes the furthest first, with ties in the order that the plan first names them, and starts over if they run out.
 
-## How sound travels
+### How sound travels
 A whisper starts with a strength of 4, speech with 10 and a shout with 18. A sound loses 3 through an archway or an open door, and 7 through a closed one. It takes the path that loses least, and a room that it reaches with nothing left is out of earshot. Each point of strength carries a tenth of the words, or a quarter of a whisper's. Lost words become `...`. The creature's calls lose words in the same way, so one may be only `...`.
 
 ## The protocol
@@ -130,6 +130,27 @@ A name is 1 to 32 lower-case letters, digits or hyphens. A line is at most 512 b
 | `error CODE REASON` | A line was refused, or the relay is closing your connection, as with `error idle`. A refusal comes after your lines for all that happened before it. [src/refusal.stet](src/refusal.stet) has the codes |
 
 A replay's events are `lamp ROOM`, `woke NAME ROOM`, `moved NAME ROOM`, `door NAME DOORWAY STATE`, `left NAME` and `spoke NAME ROOM VOLUME WORDS`, which is followed by `heard LISTENER DOORWAY WORDS` for each listener. The creature's are `creature ROOM`, `forced DOORWAY`, `stole NAME WORDS`, `taken NAME ROOM` and `faked NAME ROOM VOLUME WORDS`, which is followed by `fooled LISTENER DOORWAY WORDS`. Seals add `mirror ROOM`, `charm NAME WORDS` and `faded NAME`. A chant is shown as a shout, and then `unsealed NAME` or `miscast NAME`.
+
+## Running a relay for others
+The relay keeps everything in memory, and takes these options:
+
+| Option | |
+|-|-|
+| `--listen HOST:PORT` | Where players connect |
+| `--plan FILE` | A floor plan of your own, with at most 2,000 doorways. [src/rumah.plan](src/rumah.plan) is the built-in one, and shows the format |
+| `--night 10m` | How long it is until dawn |
+| `--seals 3` | How many seals the lamp begins each night with, from 0 to 5 |
+| `--seed N` | Starts every night the same way, and with the same charms in the same order. Leave it out for real games |
+
+**Memory.** Give the relay 1 GiB to hold all 2,000 players. It goes by `STET_MEMORY`, as in `STET_MEMORY=1G`, or else by the container's or the machine's memory, and lets in about 170 players for each 64 MiB. If nights need more room than they have, the largest ends early with `end replay_full` and its whole replay, whatever its players have been doing. [NOTES.md](NOTES.md#memory) gives each limit in order.
+
+**Slow readers.** While there's room, it's safe for a player on a poor link to read 10,000 bytes a second. A slower reader may be dropped, since the relay can't tell very slow reading from none. When there's no room, those who are furthest behind are disconnected, so that nobody else is refused or loses a night.
+
+**Stopping.** On SIGTERM, each running night ends with `end shutdown` and its replay, and then everyone gets `error shutting_down`. The relay exits with 0 within ten seconds, so a client that's slow to read may lose the rest of its replay. It exits with 2 for a bad option or plan, and with 1 if it can't listen.
+
+**Strangers.** There are no accounts, so anyone who knows a house's name may join it between nights. An idle house closes after 15 minutes, but anyone can keep one open by playing in it. So a relay that's open to strangers needs its own guard against someone who holds houses on purpose.
+
+**Shared addresses.** A venue's players can share one address, though once the relay is three quarters full, a public address that holds half of its places gets no more. That limit is approximate, it doesn't apply to a private network, and it hasn't been tested here.
 
 ## What's proved, and what's tested
 These are proved on any floor plan. It isn't proved that the relay never hits an internal fault, but a change that hits one is undone. A player's *outbox* holds the lines that are waiting to be sent to them.

@@ -3,7 +3,6 @@ import server/scenarios { close, wait }
 import ./relay { receive, replay_at_dawn, send, wait_until }
 import ./seed_4 { stolen, with_creature_waiting, with_stolen_shout }
 
-// This is the first night that README.md shows.
 test "a stolen shout lures a player, and only the replay shows that it was fake" with scenarios {
   with_stolen_shout(_ => {
     expect receive("budi") == "hear ayu front-door budi aku di sini cepat ikuti suaraku ... takut\n"

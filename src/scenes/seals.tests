@@ -55,7 +55,7 @@ test "a charm breaks one seal when it's chanted, and none when it's shouted" wit
   })
 }
 
-test "a charm is pieced together from four shouts, as README.md shows" with scenarios {
+test "a charm is pieced together from four shouts" with scenarios {
   with_charm(seals: none, charm => {
     expect charm == "ular ikan mata besi"
     wait(500ms)
@@ -186,7 +186,7 @@ test "if several players chant one charm at once, it breaks one seal" with scena
 }
 
 // The lines are what the relay sent before there were seals.
-test "seals add one line to the replay of README.md's stolen shout, and no other" with scenarios {
+test "seals add one line to the replay of the stolen shout, and no other" with scenarios {
   (seals, added) = each(("0", ""), ("3", "\nreplay 0.0 mirror loteng"))
   with_stolen_shout(["--seals", seals], nightfall => {
     wait(13900ms)
