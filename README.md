@@ -152,58 +152,102 @@ The relay keeps everything in memory, and takes these options:
 
 **Shared addresses.** A venue's players can share one address, though once the relay is three quarters full, a public address that holds half of its places gets no more. That limit is approximate, it doesn't apply to a private network, and it hasn't been tested here.
 
-## What's proved, and what's tested
-These are proved on any floor plan. It isn't proved that the relay never hits an internal fault, but a change that hits one is undone. A player's *outbox* holds the lines that are waiting to be sent to them.
+## What's proved, and what's only tested
+A promise that's **proved** holds on any floor plan, whatever the players do. One that's **only tested** has held in the cases that were tried. It isn't proved that the relay never hits an internal fault, but a change that hits one is undone.
 
-Sound and the creature:
-- A listener gets a word exactly when some path carries it to their room, and no player in earshot misses a friend's voice. The doorway that they're told is the end of a clearest path. How strong each volume starts, and the share of words that each strength carries, are only tested.
+### Sound
+**Proved:**
+- A listener gets a word exactly when some path carries it to their room, and no player in earshot misses a friend's voice. The doorway that they're told is the end of a clearest path.
 - Closing doors never lets anyone hear a word of a line that they'd have missed with those doors open.
-- On any one turn of the creature's, closing a door brings no player a word that they wouldn't have had with it open. That covers its choice of phrase and volume, and whether it calls at all.
-- The creature hears just what a player in its room would. Each thing that it says is exactly the words that it heard of one line, in that speaker's name.
-- On a turn when it calls, a player is told just what they'd be told if their friend stood in the creature's room and said those words. They then see the same room, too. This leaves out the friend and anyone standing with them, who hear no fake. It stops at that turn: walking into the room, or asking the friend, can still give the creature away.
-- A step gets a player taken at once only if the creature is still waiting, and they were sent a `hear` line for its latest call. The four seconds that anyone else has are only tested.
 
-Seals and charms:
+**Only tested:**
+- Each volume starts with the strength that's given above, and each strength carries its share of the words.
+
+### The creature
+**Proved:**
+- It hears just what a player in its room would. Each thing that it says is exactly the words that it heard of one line, in that speaker's name.
+- On any one of its turns, closing a door brings no player a word that they wouldn't have had with it open. That covers its choice of phrase and volume, and whether it calls at all.
+- On a turn when it calls, a player is told just what they'd be told if their friend stood in the creature's room and said those words, and then sees the same room. The friend and anyone standing with them hear no word of it. This covers only that turn, since walking into the room or asking the friend can still give the creature away.
+- A step gets a player taken at once only if the creature is still waiting, and they were sent a `hear` line for its latest call.
+- From dawn on, it takes nobody.
+
+**Only tested:**
+- A player who isn't ambushed has four seconds to flee.
+- Refusals, replies to later commands and timing don't give a fake away.
+- Each call is a line that the friend could have sent.
+- It hunts as NOTES.md says, which includes when it calls and how loudly.
+
+### Seals, rooms and escape
+**Proved:**
+- The party escapes exactly when no seal remains and everyone who is left is at the lamp before dawn.
 - A night begins with the number of seals that it's given. One breaks exactly when a player at the lamp chants the live charm. No charm is spent twice or comes back to life, and each one that dies is recorded.
 - While the night lasts, only its reader is sent a `charm` line. The creature learns words only from speech and chants in its earshot.
 - After each thing that a player or the creature does, a live charm's reader is alone with the mirror, or is the last player. If none is alive, nobody is alone with the mirror.
 - Unless it's refused, a chant is heard just as a shout of its words would be, by the players and by the creature.
 - Ordinary speech, doors and refused commands leave the charm as it was. So does any turn of the creature's on which it takes nobody.
 
-Recalling:
+**Only tested:**
+- The mirror visits the right rooms, and a charm is four different words.
+- A miscast kills the charm, and the last player can carry one.
+- The right players are sent `seals`, `mirror`, `miscast` and `faded`.
+- A seed gives the same starting rooms, creature and lost words with any number of seals.
+- Players walk, move doors and see their rooms as the protocol says.
+- Dawn comes when `--night` says.
+
+### Recalls and the replay
+**Proved:**
 - A `recall` gets exactly the last five `hear` lines that the player was sent in that voice in this night, or all of them if there are fewer. They come oldest first, each with the time that the replay gives it, whether the voice was a friend's or a fake. So none has a word that the player didn't catch.
-- It changes nothing in the house but the asker's outbox.
-- The house refuses it just when it would refuse a `look`, with the same error. Neither is ever refused with `server_full`.
-
-Dawn:
-- The party escapes exactly when no seal remains and everyone who is left is at the lamp before dawn. From dawn on, the creature takes nobody.
-
-The replay:
+- A `recall` changes nothing in the house but what the asker is sent. The house refuses it just when it would refuse a `look`, with the same error.
 - Every voice that a player hears is recorded as either a friend's or a fake. Nothing that a player does is recorded as a fake, and nothing that the creature does as a player's speech.
-- The replay has every recorded event of that night in order, and no other. That steps, doors and players being taken are all recorded is only tested.
+- The replay has every recorded event of that night in order, and no other.
 - Each fake, and nothing else, is written as `faked`, with a `fooled` line for each player who got it.
-- It's sent only as the night ends, and then to everyone who is still connected to the house.
+- The replay is sent only as the night ends, and then to everyone who is still connected to the house.
 
-Delivery:
-- A player's outbox gets just these, in order: what the night tells that player, the answers to their `look` and `recall`, the `party` and `night` lines, the ending with its replay, and the error that closes the house. [src/protocol.stet](src/protocol.stet) gives the bytes. An outbox loses nothing unless it overflows.
-- A change to one house leaves every other as it was. They do share memory, so a night can end early to make room for the rest.
-- A `go` or an `open` is never refused with `server_full`. That it's then handled, or ends the night, is only tested.
-- A connection plays as the player that it joined as. It's sent only that player's outbox, in order, and refusals and the map.
+**Only tested:**
+- Steps, doors and players being taken are all recorded.
+- The times in a replay or a recall are when things really happened.
+- No word can hold a line break, and so forge a line of the replay.
+
+### Connections
+A player's *outbox* holds the lines that are waiting to be sent to them. The proofs stop where bytes are handed to the connection.
+
+**Proved:**
+- An outbox gets just these, in order: what the night tells that player, the answers to their `look` and `recall`, the `party` and `night` lines, the ending with its replay, and the error that closes the house. [src/protocol.stet](src/protocol.stet) gives the bytes. An outbox loses nothing unless it overflows.
+- A connection plays as the player that it joined as. It's sent only that player's outbox, and refusals and the map.
 - When a joined player's line is refused, they're first sent all that was in their outbox, so the refusal never overtakes the news that explains it.
-- A line of over 512 bytes is never read as a command. That the player plays on, that it counts once for their pace, and that no refused line changes the night, are only tested.
-- No plan has over 2,000 doorways. That one of 2,000 is accepted, and that a full relay can play on it, is only tested, by test/large_plan.stet.
+- A line of over 512 bytes is never read as a command.
 
-The proofs stop where bytes are handed to the connection. These are only tested too:
-- The night's clock: that dawn comes when `--night` says, and that the times in a replay or a recall are when things really happened.
-- That a waiting connection is woken and sends what it has, that the timer moves each night along and closes idle houses, that SIGTERM closes them all, and that a closed connection frees its seat.
-- That each command is read rightly and reaches the player's house, and that no word can hold a line break, and so forge a line of the replay.
-- That refusals, replies to later commands and timing don't give a fake away. src/twins.tests plays one night twice, with a call that's fake and one that's real, and compares all that the listener is sent, second by second.
-- Which rooms the mirror is in, how a charm's words are drawn, that a miscast kills it, that the last player can carry it, and who is sent `seals`, `mirror`, `miscast` and `faded`.
-- That seals don't change a seed's starting rooms, creature or lost words.
-- That each call is a line that the friend could have sent.
-- What a player sees of their room, that a slowed player still hears at once, and the rules for walking, doors and hunting, including when the creature calls and how loudly.
-- That the largest night is the one to end when they need room, that nobody else is refused or loses a replay, and that a quiet house plays on beside busy ones. test/busy_nights.stet tries 40 ways of filling a relay, on real memory but with no connections. On the built relay in 64 MiB, test/flood.stet has everyone shout, and slow/walking.stet has them walk all night.
-- That slow readers are closed before anyone else pays for them, and in what order. test/slow_readers.stet runs that on the built relay, in 64 MiB, and slow/poor_link.stet reads a 1 MB replay at 10,000 bytes a second.
-- The refusals when memory is short, and `end relay_fault`, on a simulated shortage. If memory runs out altogether, connections are dropped, and a dropped player's name may stay taken until the relay restarts.
+**Only tested:**
+- Each command is read rightly and reaches the player's house, and no refused line changes the night.
+- After a line of 513 to 4,096 bytes, the player plays on, and it counts once for their pace.
+- A waiting connection is woken and sends what it has, even while its player is being slowed.
+- A closed connection frees its seat.
+- The timer moves each night along and closes idle houses, and SIGTERM closes them all.
 
-src/audit.tests plays random nights on random plans, with two to eight players who may leave, chant or recall, both directly and over the wire in several houses at once. It holds each replay against what the players really did and an independent model of sound, checks how long each player had to flee, and compares every line of the night that each was sent. test/run.stet runs the built relay with 2,000 players, and test/recall.stet has a full house recall the longest lines.
+### Memory and other houses
+**Proved:**
+- A change to one house leaves every other as it was. Houses do share memory, so a night can still end early to make room for the rest.
+- A `go`, an `open`, a `look` or a `recall` is never refused with `server_full`.
+- No plan has over 2,000 doorways.
+
+**Only tested:**
+- The relay holds 2,000 players, and one that's full can play on a plan of 2,000 doorways.
+- When nights need room, the largest is the one to end. Nobody else is refused or loses a replay, and a quiet house plays on beside busy ones.
+- Slow readers are closed before anyone else pays for them, starting with those who are furthest behind. While there's room, one who reads 10,000 bytes a second gets a whole replay.
+- In a simulated shortage, the right commands are refused, and a `go` or an `open` is either handled or ends the night with `end relay_fault`.
+
+Nothing is promised if memory runs out altogether. Connections are then dropped, and a dropped player's name may stay taken until the relay restarts.
+
+### Running the checks
+`stet prove --thorough` checks the proofs, and `stet test --thorough --scripts` runs the tests, apart from those in slow/. These are the widest:
+
+| Test | What it does |
+|-|-|
+| src/audit.tests | It plays random nights on random plans, both directly and over the wire in several houses at once. It holds each replay against what the players really did and an independent model of sound, checks how long each player had to flee, and compares every line that each was sent |
+| src/scenes/twins.tests | It plays one night with a fake call and then with a real one, and compares all that the listener is sent, second by second |
+| test/two_thousand_players.stet | It fills every house of the built relay |
+| test/recall.stet | It has a full house recall the longest lines |
+| test/busy_nights.stet | It tries 40 ways of filling a relay, on real memory but with no connections |
+| test/flood.stet, test/large_plan.stet, test/slow_readers.stet | They fill the built relay in 64 MiB, with everyone shouting, with the largest plan and with slow readers |
+| slow/walking.stet | It has everyone walk all night, in 64 MiB |
+| slow/poor_link.stet | It reads a 1 MB replay at 10,000 bytes a second |
